@@ -1,0 +1,120 @@
+// The panels, and how they're wired into chains.
+import json { Json }
+import ./field { Plot }
+import ./pitch { Root }
+
+pub const longest_chain = 12
+
+// Each chain feeds a flower, and is known by that flower's name.
+pub table Flower | label: Str   | color: Literal | first_root: Root {
+  poppy          | "Poppy"      | "#ff8272"      | :c2
+  marigold       | "Marigold"   | "#ffb347"      | :f2
+  cornflower     | "Cornflower" | "#7cc4ff"      | :a2
+  lavender       | "Lavender"   | "#c5a3ff"      | :g2
+  mint           | "Mint"       | "#6fe8c0"      | :c2
+  foxglove       | "Foxglove"   | "#ff9ad5"      | :f2
+  primrose       | "Primrose"   | "#f4ef7a"      | :d2
+  daisy          | "Daisy"      | "#f3f1ea"      | :c3
+}
+
+pub Flower is Json
+
+// A panel has room to name only one chain. A loose one names none, and gives no power.
+pub data Panel { plot: Plot, has_bypass: Bool = false, chain: Flower? = none }
+
+// A chain's wire runs through its panels in the order that they have here.
+pub type Farm { pub readonly panels: List<Panel>, roots: Map<Flower, Root> }
+  // allow(slow-guard): There are only 50 plots, so a longer list fails by its 51st panel.
+  claim every later in 0..@panels.size {
+    every earlier in 0..later { @panels[earlier].plot != @panels[later].plot }
+  }
+  claim every flower in Flower.all { length_of(@panels, flower) <= longest_chain }
+
+pub Farm is Json
+
+fn length_of(panels: [Panel], flower: Flower) -> Size {
+  panels.count(panel => panel.chain == flower)
+}
+
+pub fn Farm.new() -> Farm { Farm { panels: [], roots: Map() } }
+
+pub fn Farm.panel_at(self, plot: Plot) -> Panel? { @panels.first_where(it => it.plot == plot) }
+
+// A chain's panels, from its flower to its far end.
+pub fn Farm.chain(self, flower: Flower) -> List<Panel> {
+  claim result.size <= longest_chain
+
+  @panels.filter(panel => panel.chain == flower)
+}
+
+pub proof fn no_panel_is_in_two_chains(farm: Farm, flower: Flower, other: Flower) {
+  require flower != other
+  claim every panel in farm.chain(flower) {
+    every other_panel in farm.chain(other) { panel.plot != other_panel.plot }
+  }
+}
+
+// The flowers that have a chain.
+pub fn Farm.flowers(self) -> List<Flower> {
+  Flower.all.filter(flower => length_of(@panels, flower) > 0)
+}
+
+pub fn Farm.spare_flower(self) -> Flower? {
+  Flower.all.first_where(flower => length_of(@panels, flower) == 0)
+}
+
+pub fn Farm.root(self, flower: Flower) -> Root { @roots.get(flower) else flower.first_root }
+
+pub fn Farm.tune(edit self, flower: Flower, root: Root) { @roots[flower] = root }
+
+// Puts a loose panel on a plot, unless there's a panel there.
+pub fn Farm.lay(edit self, plot: Plot) {
+  if @position_of(plot) is none { @panels.push(Panel { plot }) }
+}
+
+// If the panel was in a chain, the wire closes up around the gap.
+pub fn Farm.remove(edit self, plot: Plot) {
+  claim every panel in @panels { panel.plot != plot }
+
+  if @position_of(plot) is some(position) { _ = @panels.remove(position) }
+}
+
+// The panel keeps its bypass and its place in its chain. It stays put if the other plot is taken.
+pub fn Farm.move(edit self, from: Plot, to: Plot) {
+  position = @position_of(from) else return
+  if @position_of(to) is none { @panels[position].plot = to }
+}
+
+pub fn Farm.set_bypass(edit self, plot: Plot, has_bypass: Bool) {
+  position = @position_of(plot) else return
+  @panels[position].has_bypass = has_bypass
+}
+
+// Adds a plot's panel to the end of a chain, and so takes it out of any other. An empty plot gets a
+// new panel. Nothing happens if the chain is full.
+pub fn Farm.wire(edit self, plot: Plot, flower: Flower) {
+  claim if length_of(old @panels, flower) < longest_chain {
+    any panel in @panels { panel.plot == plot and panel.chain == flower }
+  }
+
+  if length_of(@panels, flower) == longest_chain { return }
+  has_bypass = @panel_at(plot)?.has_bypass else false
+  @remove(plot)
+  @panels.push(Panel { plot, has_bypass, chain: flower })
+}
+
+// Leaves a panel standing loose.
+pub fn Farm.unwire(edit self, plot: Plot) {
+  position = @position_of(plot) else return
+  @panels[position].chain = none
+}
+
+pub fn Farm.unwire_chain(edit self, flower: Flower) {
+  for panel in @chain(flower) { @unwire(panel.plot) }
+}
+
+pub fn Farm.set_chain_bypasses(edit self, flower: Flower, has_bypass: Bool) {
+  for panel in @chain(flower) { @set_bypass(panel.plot, has_bypass) }
+}
+
+fn Farm.position_of(self, plot: Plot) -> Size? { @panels.find_where(it => it.plot == plot) }

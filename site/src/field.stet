@@ -1,0 +1,40 @@
+// The lie of the land. The scene is a meadow seen from above, with a grid of plots in its middle.
+import json { Json }
+
+pub const width = 1400
+pub const height = 700
+
+pub const columns = 10
+pub const rows = 5
+pub const plot_size = 110
+pub const left: Int = (width - columns * plot_size) / 2
+pub const top: Int = (height - rows * plot_size) / 2
+
+pub type X = Int where 0 <= it < width
+pub type Y = Int where 0 <= it < height
+pub data Point { x: X, y: Y }
+
+pub type Column = Int where 0 <= it < columns
+pub type Row = Int where 0 <= it < rows
+
+// A place for one panel.
+pub data Plot { column: Column, row: Row }
+pub Plot is Json
+
+pub fn plot_at(column: Int, row: Int) -> Plot? {
+  Plot { column: try Column.of(column), row: try Row.of(row) }
+}
+
+pub fn Plot.center(self) -> Point {
+  Point { x: left + @column * plot_size + plot_size / 2, y: top + @row * plot_size + plot_size / 2 }
+}
+
+// The plot that this point is in, if it isn't out in the meadow.
+pub fn Point.plot(self) -> Plot? {
+  plot_at((@x - left).floor_div(plot_size), (@y - top).floor_div(plot_size))
+}
+
+test "a point belongs to the plot around it" (plot: Plot) { expect plot.center().plot() == plot }
+
+expect Point { x: left - 1, y: top }.plot() is none
+expect Point { x: left, y: height - top }.plot() is none
