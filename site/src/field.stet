@@ -13,6 +13,7 @@ pub const top: Int = (height - rows * plot_size) / 2
 pub type X = Int where 0 <= it < width
 pub type Y = Int where 0 <= it < height
 pub data Point { x: X, y: Y }
+pub Point is Json
 
 pub type Column = Int where 0 <= it < columns
 pub type Row = Int where 0 <= it < rows

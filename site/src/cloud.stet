@@ -1,0 +1,100 @@
+// Clouds, and the light that gets through them.
+import json { Json }
+import ./circuit { Light, full_sun }
+import ./field { Point }
+
+pub const most_clouds = 8
+pub const most_puffs = 30
+
+// A stroke leaves a new puff each time that it has gone this far.
+const puff_spacing = 44
+
+pub type Percent = Int where 0 <= it <= 100
+
+// `thickness` is how much light a puff stops at its core, and `core` is the share of its radius
+// that's so thick. From there it thins out to its rim.
+pub table Kind | label: Str | thickness: Percent | core: Percent | radius: Int {
+  haze         | "Haze"     | 40                 | 20            | 130
+  cumulus      | "Cumulus"  | 80                 | 55            | 92
+  storm        | "Storm"    | 100                | 78            | 84
+}
+
+pub Kind is Json
+
+pub type Radius = Int where 1 <= it <= 200
+pub data Puff { center: Point, radius: Radius }
+
+pub type Puffs = List<Puff> where 1 <= it.size <= most_puffs
+pub data Cloud { kind: Kind, puffs: Puffs }
+pub Cloud is Json
+
+pub fn Cloud.new(kind: Kind, start: Point) -> Cloud {
+  Cloud { kind, puffs: [new_puff(kind, start, 0)] }
+}
+
+pub fn Cloud.is_full(self) -> Bool { @puffs.size == most_puffs }
+
+// Follows a stroke that has reached this point.
+pub fn Cloud.draw_to(edit self, point: Point) {
+  last = @puffs[@puffs.size - 1]
+  if @is_full() or squared_distance(last.center, point) < puff_spacing * puff_spacing { return }
+  @puffs = @puffs + [new_puff(@kind, point, @puffs.size)]
+}
+
+// Puffs of uneven sizes make a stroke look like a cloud, and not like a sausage.
+const puff_sizes = [100, 78, 112, 86, 104, 72, 94]
+
+fn new_puff(kind: Kind, center: Point, index: Size) -> Puff {
+  Puff { center, radius: kind.radius * puff_sizes[index % puff_sizes.size] / 100 }
+}
+
+// A cloud is as dark as its thickest puff at that point, so going over a stroke adds nothing.
+pub fn Cloud.shade_at(self, point: Point) -> Percent {
+  var shade: Percent = 0
+  for puff in @puffs { shade = max(shade, puff.shade_at(point, @kind)) }
+  shade
+}
+
+fn Puff.shade_at(self, point: Point, kind: Kind) -> Percent {
+  distance = squared_distance(@center, point)
+  rim = @radius * @radius
+  if distance >= rim { return 0 }
+  core = rim * kind.core * kind.core / 10_000
+  if distance <= core { return kind.thickness }
+  kind.thickness * (rim - distance) / (rim - core)
+}
+
+// The sky wraps around, so the short way may be over an edge.
+fn squared_distance(from: Point, to: Point) -> Int {
+  across = (from.x - to.x).abs()
+  down = (from.y - to.y).abs()
+  x = min(across, field.width - across)
+  y = min(down, field.height - down)
+  x * x + y * y
+}
+
+// Each cloud stops its share of the light that the ones before it let through.
+pub fn light_through(clouds: [Cloud], point: Point) -> Light {
+  claim result == light_left(clouds, point)
+
+  var light: Light = full_sun
+  for i, cloud in clouds {
+    invariant light == light_left(clouds[..i], point)
+
+    light = light * (100 - cloud.shade_at(point)) / 100
+  }
+
+  light
+}
+
+spec fn light_left(clouds: [Cloud], point: Point) -> Int {
+  claim 0 <= result <= full_sun
+
+  last = clouds.last() else return full_sun
+  light_left(clouds[..clouds.size - 1], point) * (100 - last.shade_at(point)) / 100
+}
+
+pub proof fn a_cloud_never_brightens(clouds: [Cloud], more: [Cloud], added: Cloud, point: Point) {
+  require more == clouds + [added]
+  claim light_through(more, point) <= light_through(clouds, point)
+}

@@ -1,0 +1,85 @@
+// The wind, and how far it has carried the clouds. The sky wraps around, so a cloud that leaves by
+// one edge of the scene comes back by the other.
+import json { Json }
+import ./field { Point }
+
+pub const strongest = 10
+
+// In the scene's units each second. A plot takes about 18 seconds to cross at strength 1.
+const speed_per_strength = 6.0
+
+// Drift is counted in millionths of a unit. With whole numbers, a thousand small steps end exactly
+// where one long step does, so the forecast can't stray from what's played.
+const fineness = 1_000_000
+
+pub type Strength = Int where 0 <= it <= strongest
+
+// Where the wind blows to, in degrees clockwise from the top of the scene.
+pub type Heading = Int where 0 <= it < 360
+
+pub data Wind { heading: Heading = 90, strength: Strength = 4 }
+pub Wind is Json
+
+const compass_points: List<Text> = [
+  "north", "northeast", "east", "southeast", "south", "southwest", "west", "northwest",
+]
+
+pub fn Wind.compass_point(self) -> Text { compass_points[(@heading + 22) / 45 % 8] }
+
+// In millionths of a unit each millisecond, to the right and downward.
+fn Wind.velocity(self) -> (Int, Int) {
+  speed = F64(@strength) * speed_per_strength * 1000.0
+  angle = F64(@heading).to_radians()
+  (whole(speed * angle.sin()), whole(-speed * angle.cos()))
+}
+
+fn whole(speed: F64) -> Int { speed.round().to_int_clamped(-fineness, fineness) }
+
+pub type Drift { x: Int, y: Int }
+  claim 0 <= @x < field.width * fineness and 0 <= @y < field.height * fineness
+
+pub fn Drift.new() -> Drift { Drift { x: 0, y: 0 } }
+
+// Up to an hour, in milliseconds. A negative one looks back.
+pub type Lapse = Int where -3_600_000 <= it <= 3_600_000
+
+pub fn Drift.after(self, wind: Wind, milliseconds: Lapse) -> Drift {
+  claim never panics
+
+  (across, down) = wind.velocity()
+  Drift {
+    x: (@x + across * milliseconds).floor_mod(field.width * fineness),
+    y: (@y + down * milliseconds).floor_mod(field.height * fineness),
+  }
+}
+
+// The point of the sky that's now over this point of the ground.
+pub fn Drift.above(self, ground: Point) -> Point {
+  Point {
+    x: (ground.x - @x / fineness).floor_mod(field.width),
+    y: (ground.y - @y / fineness).floor_mod(field.height),
+  }
+}
+
+// How far the sky has moved, in the scene's units.
+pub fn Drift.offset(self) -> (F64, F64) { (F64(@x) / F64(fineness), F64(@y) / F64(fineness)) }
+
+pub proof fn steps_add_up(drift: Drift, wind: Wind, first: Lapse, second: Lapse) {
+  require -3_600_000 <= first + second <= 3_600_000
+  claim drift.after(wind, first).after(wind, second) == drift.after(wind, first + second)
+}
+
+test "the wind carries the sky the way that it's heading" {
+  expect Drift().after(Wind { heading: 90, strength: 5 }, 2000).offset() == (60.0, 0.0)
+  expect Drift().after(Wind { heading: 180, strength: 1 }, 1000).offset() == (0.0, 6.0)
+  expect Drift().after(Wind { heading: 270, strength: 5 }, 2000).offset() == (1340.0, 0.0)
+}
+
+test "a point of the ground is under sky that started upwind" {
+  drift = Drift().after(Wind { heading: 90, strength: 5 }, 2000)
+  expect drift.above(Point { x: 100, y: 50 }) == Point { x: 40, y: 50 }
+  expect drift.above(Point { x: 10, y: 50 }) == Point { x: 1350, y: 50 }
+}
+
+expect Wind { heading: 345 }.compass_point() == "north"
+expect Wind { heading: 120 }.compass_point() == "southeast"
