@@ -1,0 +1,106 @@
+// Everything that a listener makes, and what it gives at a moment.
+import json { Json }
+import ./chord { Chord }
+import ./circuit { Arrangement, Light, Member }
+import ./cloud { Cloud }
+import ./farm { Farm, Flower }
+import ./field { Plot }
+import ./pitch { Root }
+import ./wind { Drift, Wind }
+
+pub type Clouds = List<Cloud> where it.size <= cloud.most_clouds
+
+pub data Garden { farm: Farm, clouds: Clouds = [], wind: Wind = Wind {} }
+pub Garden is Json
+
+// Nothing happens if the sky is full.
+pub fn Garden.add_cloud(edit self, added: Cloud) {
+  if @clouds.size < cloud.most_clouds { @clouds = @clouds + [added] }
+}
+
+// What one chain is playing.
+pub data Tone { key flower: Flower, root: Root, arrangement: Arrangement }
+
+pub fn Tone.overtone(self) -> Size { @arrangement.overtone() }
+
+pub fn Tone.watts(self) -> Int { @arrangement.watts() }
+
+pub fn Tone.is_silent(self) -> Bool { @watts() == 0 }
+
+pub fn Tone.hertz(self) -> F64 { @root.hertz(@overtone()) }
+
+pub fn Tone.note(self) -> pitch.Note { pitch.nearest_note(@hertz()) }
+
+pub fn chord_of(tones: [Tone]) -> Chord {
+  Chord(tones.filter(tone => not tone.is_silent()).map(tone => tone.note()))
+}
+
+// Separate chains add together.
+pub fn total_watts(tones: [Tone]) -> Int { tones.sum(tone => tone.watts()) }
+
+pub fn Garden.light_on(self, plot: Plot, drift: Drift) -> Light {
+  cloud.light_through(@clouds, drift.above(plot.center()))
+}
+
+// There's a tone for each chain, even one that's in the dark.
+pub fn Garden.tones(self, drift: Drift) -> List<Tone> {
+  @farm.flowers().map(flower => @tone_of(flower, drift))
+}
+
+fn Garden.tone_of(self, flower: Flower, drift: Drift) -> Tone {
+  arrangement = circuit.best_arrangement(@members(flower, drift))
+  Tone { flower, root: @farm.root(flower), arrangement }
+}
+
+fn Garden.members(self, flower: Flower, drift: Drift) -> List<Member> {
+  @farm.chain(flower).map(panel => {
+    Member { light: @light_on(panel.plot, drift), has_bypass: panel.has_bypass }
+  })
+}
+
+// This covers any two skies over one farm, whether a cloud has moved, grown or been added.
+pub proof fn shade_never_increases_total_power(
+  shaded: Garden,
+  shaded_drift: Drift,
+  sunny: Garden,
+  sunny_drift: Drift,
+) {
+  require identical(shaded.farm, sunny.farm)
+  require every panel in sunny.farm.panels {
+    shaded.light_on(panel.plot, shaded_drift) <= sunny.light_on(panel.plot, sunny_drift)
+  }
+
+  claim total_watts(shaded.tones(shaded_drift)) <= total_watts(sunny.tones(sunny_drift))
+
+  prove every flower in sunny.farm.flowers() {
+    shaded.tone_of(flower, shaded_drift).watts() <= sunny.tone_of(flower, sunny_drift).watts()
+  } by {
+    circuit.shade_never_helps_a_chain(
+      shaded.members(flower, shaded_drift),
+      sunny.members(flower, sunny_drift),
+    )
+  }
+}
+
+pub proof fn a_new_cloud_never_adds_power(
+  before: Garden,
+  after: Garden,
+  added: Cloud,
+  drift: Drift,
+) {
+  require identical(after.farm, before.farm) and after.clouds == before.clouds + [added]
+  claim total_watts(after.tones(drift)) <= total_watts(before.tones(drift))
+
+  prove every panel in before.farm.panels {
+    after.light_on(panel.plot, drift) <= before.light_on(panel.plot, drift)
+  } by {
+    cloud.a_cloud_never_brightens(
+      before.clouds,
+      after.clouds,
+      added,
+      drift.above(panel.plot.center()),
+    )
+  }
+
+  shade_never_increases_total_power(after, drift, before, drift)
+}
