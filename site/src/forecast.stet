@@ -1,0 +1,74 @@
+// What the garden will play, if nobody touches it.
+import ./chord { Chord }
+import ./farm { Flower }
+import ./garden { Garden, Tone }
+import ./wind { Drift }
+
+pub const step_milliseconds = 250
+
+pub type StepCount = Int where 0 <= it <= 1000
+
+// `steps` has the tones at each step, beginning at the clock time `start`.
+pub data Forecast { start: Int, steps: List<List<Tone>> }
+
+// `drift` is where the sky is at `start`.
+pub fn Forecast.new(garden: Garden, drift: Drift, start: Int, count: StepCount) -> Forecast {
+  claim result.start == start and result.steps.size == count
+  claim every step in 0..count {
+    result.steps[step] == garden.tones(drift.after(garden.wind, step * step_milliseconds))
+  }
+
+  var steps = List<List<Tone>>()
+  for step in 0..count {
+    steps.push(garden.tones(drift.after(garden.wind, step * step_milliseconds)))
+  }
+
+  Forecast { start, steps }
+}
+
+fn Forecast.time_of(self, step: Int) -> Int { @start + step * step_milliseconds }
+
+// A stretch of time with one chord. It ends just before `to`.
+pub data Passage { key from: Int, to: Int, chord: Chord }
+
+pub fn Forecast.passages(self) -> List<Passage> {
+  var passages = List<Passage>()
+  for step, tones in @steps {
+    chord = garden.chord_of(tones)
+    to = @time_of(step + 1)
+    if passages.last()?.chord == chord {
+      passages[passages.size - 1].to = to
+    } else {
+      passages.push(Passage { from: @time_of(step), to, chord })
+    }
+  }
+
+  passages
+}
+
+// A stretch of time in which a chain sounds one overtone. `watts` has its power at each step.
+pub data Ribbon { flower: Flower, from: Int, hertz: F64, overtone: Int, watts: List<Int> }
+
+pub fn Ribbon.to(self) -> Int { @from + @watts.size * step_milliseconds }
+
+// A chain's ribbon breaks where its overtone changes, and it has none while it's silent.
+pub fn Forecast.ribbons(self, flower: Flower) -> List<Ribbon> {
+  var ribbons = List<Ribbon>()
+  for step, tones in @steps {
+    tone = tones.first_where(it => it.flower == flower and not it.is_silent()) else continue
+    from = @time_of(step)
+    if ribbons.last() is some(last) and last.to() == from and last.overtone == tone.overtone() {
+      ribbons[ribbons.size - 1].watts.push(tone.watts())
+    } else {
+      ribbons.push(Ribbon {
+        flower,
+        from,
+        hertz: tone.hertz(),
+        overtone: tone.overtone(),
+        watts: [tone.watts()],
+      })
+    }
+  }
+
+  ribbons
+}

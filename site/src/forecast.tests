@@ -1,0 +1,32 @@
+import ./cloud { Cloud }
+import ./farm { Farm }
+import ./field { Plot, Point }
+import ./wind { Wind }
+
+// Three panels are at x = 535, 645 and 755. A storm starts at x = 400 and moves 60 units a second.
+// It darkens a panel from 84 units away, and blacks it out from 65.
+fn approaching_storm(has_bypass: Bool) -> Forecast {
+  var farm = Farm()
+  for column in 3..6 { farm.wire(Plot { column, row: 2 }, :poppy) }
+  farm.set_chain_bypasses(:poppy, has_bypass)
+  storm = Cloud(:storm, Point { x: 400, y: 350 })
+  Forecast(Garden { farm, clouds: [storm], wind: Wind { strength: 10 } }, Drift(), 1000, 40)
+}
+
+test "a hole is forecast as silence, and as a break in the ribbon" {
+  forecast = approaching_storm(false)
+  passages = forecast.passages().map(it => (it.from, it.to, it.chord.spelling()))
+
+  // The storm reaches each panel before it has left the last.
+  expect passages == [(1000, 2250, "G3"), (2250, 8250, ""), (8250, 11_000, "G3")]
+  expect forecast.ribbons(:poppy).map(it => (it.from, it.to())) == [(1000, 2250), (8250, 11_000)]
+  expect forecast.ribbons(:poppy)[0].watts == [300, 300, 300, 300, 147]
+}
+
+test "bypasses are forecast as steps, with no break" {
+  ribbons = approaching_storm(true).ribbons(:poppy)
+  expect ribbons.map(it => it.overtone) == [3, 2, 1, 2, 1, 2, 3]
+  for i in 1..ribbons.size { expect ribbons[i].from == ribbons[i - 1].to() }
+}
+
+expect approaching_storm(true).ribbons(:mint).is_empty()
