@@ -1,0 +1,4 @@
+// The garden that's open.
+import ./samples
+
+pub var garden = samples.first_light()
