@@ -15,4 +15,38 @@
   --sun: #f2c14e;
 }
 
-body { background: var(--dusk); color: var(--ink) }
+html, body, .app { background: var(--dusk); color: var(--ink) }
+
+.app {
+  --background: var(--dusk);
+  --card: var(--bed);
+  --popover: var(--bed);
+  --border: var(--edge);
+  --accent: var(--edge);
+  --muted: var(--edge);
+  --muted-foreground: var(--faint-ink);
+
+  /* The field is twice as wide as it's high, and has to leave room for the chart below it. */
+  max-width: max(1100px, 2 * (100dvh - 340px) + 366px);
+  margin-inline: auto;
+  padding: 0 16px 12px;
+}
+
+.masthead { display: flex; flex-wrap: wrap; align-items: center; gap: 6px; padding-block: 10px }
+h1 { margin-inline-end: auto; font-size: 1.6em; font-weight: 400; letter-spacing: 0 }
+h1 em { color: var(--sun) }
+
+main { display: grid; grid-template-columns: minmax(0, 1fr) 320px; gap: 14px; align-items: start }
+.landscape, aside { display: grid; grid-template-columns: minmax(0, 1fr); gap: 8px }
+
+/* A bed is a box of controls or readings. */
+.bed { padding: 8px 12px 10px; border-radius: var(--radius); background: var(--bed) }
+.bed > header { display: flex; align-items: center; gap: 10px; min-height: 28px }
+.bed > header > * { margin: 0 }
+.bed h2 { font-size: 1.1em; font-weight: 400; letter-spacing: 0; white-space: nowrap }
+.bed .summary { flex: 1; color: var(--faint-ink); font-size: 0.9em }
+
+@media (max-width: 900px) {
+  .app { padding-inline: 8px }
+  main { grid-template-columns: minmax(0, 1fr) }
+}

@@ -1,12 +1,18 @@
 import ./stage { Stage }
+import ./wind_card { WindCard }
 
 view Page() {
   <div class="app dark">
-    <header>
-      <h1>"Solar Farm Drone Garden"</h1>
+    <header class="masthead">
+      <h1>"Solar Farm " <em>"Drone Garden"</em></h1>
     </header>
     <main>
-      <Stage/>
+      <div class="landscape">
+        <Stage/>
+      </div>
+      <aside>
+        <WindCard/>
+      </aside>
     </main>
   </div>
 }

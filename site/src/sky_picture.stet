@@ -1,0 +1,93 @@
+// The clouds and their shadows. Each is drawn once, on a sheet that slides with the wind.
+import ./cloud { Cloud, Kind }
+import ./field
+import ./studio
+import ./weather
+
+// Most of a cloud is painted under the farm, and only a veil over it, since the wiring is at its
+// most interesting in the shade.
+pub view CloudsBelow() {
+  <Sheet>
+    <g transform="translate(12 18)">
+      for i, cloud in studio.garden.clouds key i {
+        <g class="shadow {cloud.kind.name}"><Puffs cloud={cloud}/></g>
+      }
+    </g>
+    for i, cloud in studio.garden.clouds key i {
+      <g class="vapor body {cloud.kind.name}"><Puffs cloud={cloud}/></g>
+    }
+  </Sheet>
+}
+
+pub view CloudsAbove() {
+  <Sheet>
+    for i, cloud in studio.garden.clouds key i {
+      <g class="vapor veil {cloud.kind.name}"><Puffs cloud={cloud}/></g>
+    }
+  </Sheet>
+}
+
+// The sheet is two skies wide and two high, so that it covers the scene however far it has slid.
+view Sheet(children: view()) {
+  live offset = weather.drift.offset()
+  live across = @offset.0 * 50.0 / F64(field.width)
+  live down = @offset.1 * 50.0 / F64(field.height)
+
+  <div class="sky" aria-hidden="true">
+    <svg
+      viewBox="{-field.width} {-field.height} {2 * field.width} {2 * field.height}"
+      style.translate="{@across}% {@down}%"
+    >
+      children()
+    </svg>
+  </div>
+}
+
+view Puffs(cloud: Cloud) {
+  for i, puff in cloud.puffs key i {
+    for x in repeats(puff.center.x, puff.radius, field.width) {
+      for y in repeats(puff.center.y, puff.radius, field.height) {
+        <use
+          href="#puff-{i % puff_shapes}"
+          transform="translate({x} {y}) scale({F64(puff.radius) / 100.0})"
+        />
+      }
+    }
+  }
+}
+
+// The places along one side of the sheet where some of a puff, or of its shadow, might show.
+fn repeats(center: Int, radius: Int, period: Int) -> List<Int> {
+  [-2, -1, 0, 1].map(turn => center + turn * period).filter(at => at.abs() < period + 2 * radius)
+}
+
+const puff_shapes = 3
+const billows = 11
+
+// The shapes and paints that the clouds refer to.
+pub view CloudParts() {
+  for shape in 0..puff_shapes { <PuffShape shape={shape}/> }
+  <radialGradient id="shadow">
+    <stop offset="35%" stop-color="#0a1c33"/>
+    <stop offset="100%" stop-color="#0a1c33" stop-opacity="0"/>
+  </radialGradient>
+  for kind in Kind.all {
+    <radialGradient id="vapor-{kind.name}" class={kind.name} fx="0.38" fy="0.3">
+      <stop class="crown" offset="0%"/>
+      <stop class="flank" offset="62%"/>
+      <stop class="rim" offset="100%"/>
+    </radialGradient>
+  }
+}
+
+// Billows of uneven sizes spiral in from the rim of a circle whose radius is 100.
+view PuffShape(shape: Int) {
+  <g id="puff-{shape}">
+    for billow in 0..billows {
+      size = 32.0 + F64((billow * 7 + shape * 3) % 5 * 3 + billow * 2)
+      reach = (102.0 - size) * min(1.0, F64(billows - 1 - billow) / 2.0)
+      angle = F64(billow) * 2.4 + F64(shape) * 1.3
+      <circle cx={(reach * angle.cos()).round()} cy={(reach * angle.sin()).round()} r={size}/>
+    }
+  </g>
+}

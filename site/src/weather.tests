@@ -1,0 +1,65 @@
+import test_tabs { BrowserTab, css, open_tab, wait }
+
+with test_tabs
+
+// How many of the scene's units the clouds are drawn to the right of where they began, and below.
+fn slide(tab: BrowserTab) -> (Int, Int) {
+  style = tab.attribute(css(".sky svg:has(.veil)"), "style") else panic("the sky has no style")
+  percents = style.replace(";", "").replace("%", "").words().list().filter_map(it => it.to_float())
+  (units(percents[0] * 28.0), units((percents.get(1) else 0.0) * 14.0))
+}
+
+fn units(length: F64) -> Int { length.round().to_int_clamped() }
+
+// Opens the page, and restarts the clock with a wind of 30 units a second.
+fn open_with_heading(heading: Str) -> BrowserTab {
+  tab = open_tab("/")
+  tab.click("Pause")
+  tab.type("Strength", "5")
+  tab.type("Direction", heading)
+  tab.click("Resume")
+  tab
+}
+
+fn moves_by(tab: BrowserTab, time: Duration, across: Int, down: Int) -> Bool {
+  before = slide(tab)
+  wait(time)
+  after = slide(tab)
+  (after.0 - before.0 - across).abs() <= 2 and (after.1 - before.1 - down).abs() <= 2
+}
+
+test "the clouds go where the wind blows" {
+  tab = open_with_heading("180")
+  expect tab.is_visible("Blowing south") and moves_by(tab, 4s, 0, 120)
+  tab.type("Direction", "90")
+  expect tab.is_visible("Blowing east") and moves_by(tab, 2s, 60, 0)
+}
+
+test "the clouds stand still in a calm or a pause, and a change of wind doesn't make them jump" {
+  tab = open_with_heading("90")
+  wait(3s)
+  tab.click("Pause")
+  paused_at = slide(tab)
+  wait(2s)
+  tab.type("Direction", "200")
+  tab.type("Strength", "0")
+  tab.click("Resume")
+  wait(2s)
+  expect tab.is_visible("Calm") and slide(tab) == paused_at
+}
+
+test "the wind goes on in a hidden tab" {
+  tab = open_with_heading("90")
+  tab.hide()
+  expect moves_by(tab, 3s, 90, 0)
+}
+
+test "the vane follows a drag, but not a hover" {
+  tab = open_tab("/")
+  tab.point_at(css(".vane"), 0.0, -30.0)
+  tab.pointer_down()
+  tab.point_at(css(".vane"), -30.0, 30.0)
+  tab.pointer_up()
+  tab.point_at(css(".vane"), 30.0, 0.0)
+  expect tab.value("Direction") == "225" and tab.is_visible("Blowing southwest")
+}

@@ -1,0 +1,86 @@
+// The controls for the wind.
+import icons { Icon }
+import ./studio
+import ./weather
+import ./wind { Heading, Strength, Wind }
+
+const heading_step = 5
+
+pub view WindCard() {
+  live current = studio.garden.wind
+  live strength: Int = @current.strength
+  live heading: Int = @current.heading
+
+  <section class="bed wind" aria-label="Wind">
+    <header>
+      <h2>"Wind"</h2>
+      <p class="summary">
+        if @strength == 0 { "Calm" } else { "Blowing {@current.compass_point()}" }
+      </p>
+      <button class="ghost small" on.click={weather.toggle_pause()}>
+        if weather.is_paused {
+          <Icon name={icons.play}/>"Resume"
+        } else {
+          <Icon name={icons.pause}/>"Pause"
+        }
+      </button>
+    </header>
+    <Vane current={@current}/>
+    <label>
+      <span>"Strength"</span>
+      <input
+        type="range"
+        min="0"
+        max={wind.strongest}
+        value={@strength}
+        on.input={studio.set_wind(Wind { ..@current, strength: Strength.of(value) else return })}
+      />
+    </label>
+    <label>
+      <span>"Direction"</span>
+      <input
+        type="range"
+        min="0"
+        max={360 - heading_step}
+        step={heading_step}
+        aria-valuetext="{@heading} degrees, toward the {@current.compass_point()}"
+        value={@heading}
+        on.input={studio.set_wind(Wind { ..@current, heading: Heading.of(value) else return })}
+      />
+    </label>
+  </section>
+}
+
+// A quicker way for a pointer to do what the Direction slider does.
+view Vane(current: Wind) {
+  var is_held = false
+
+  fn aim(event: PointerEvent) {
+    degrees = (event.x - event.width / 2.0).atan2(event.height / 2.0 - event.y).to_degrees()
+    steps = (degrees / F64(heading_step)).round().to_int() else return
+    studio.set_wind(Wind { ..current, heading: (steps * heading_step).floor_mod(360) })
+  }
+
+  <svg
+    class="vane"
+    viewBox="-50 -50 100 100"
+    aria-hidden="true"
+    on.pointerdown={
+      @is_held = true
+      aim(event)
+    }
+    on.pointermove={if @is_held { aim(event) }}
+    on.pointerup={@is_held = false}
+    on.pointercancel={@is_held = false}
+  >
+    <circle class="dial" r="48"/>
+    for mark in 0..8 {
+      <path class="mark" d="M0 -48v7" transform="rotate({mark * 45})"/>
+    }
+    <path
+      class="needle"
+      d="M0 -38l15 30l-11 -5l5 47l-9 -7l-9 7l5 -47l-11 5z"
+      transform="rotate({current.heading}) scale({0.6 + 0.04 * F64(current.strength)})"
+    />
+  </svg>
+}
