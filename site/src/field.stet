@@ -35,6 +35,21 @@ pub fn Point.plot(self) -> Plot? {
   plot_at((@x - left).floor_div(plot_size), (@y - top).floor_div(plot_size))
 }
 
+pub fn Point.is_near(self, other: Point, distance: Int) -> Bool {
+  (@x - other.x).pow(2) + (@y - other.y).pow(2) <= distance * distance
+}
+
+// Points a few units apart, of which the last is `to`.
+pub fn Point.line_to(self, to: Point) -> List<Point> {
+  steps = max((to.x - @x).abs(), (to.y - @y).abs()) / 4 + 1
+  List.filled_by(steps, step => Point {
+    x: @x + (to.x - @x) * (step + 1) / steps,
+    y: @y + (to.y - @y) * (step + 1) / steps,
+  })
+}
+
+test "a line ends at its goal" (from: Point, to: Point) { expect from.line_to(to).last() == to }
+
 test "a point belongs to the plot around it" (plot: Plot) { expect plot.center().plot() == plot }
 
 expect Point { x: left - 1, y: top }.plot() is none

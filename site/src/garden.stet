@@ -18,6 +18,11 @@ pub fn Garden.add_cloud(edit self, added: Cloud) {
   if @clouds.size < cloud.most_clouds { @clouds = @clouds + [added] }
 }
 
+pub fn Garden.remove_cloud(edit self, removed: Cloud) {
+  position = @clouds.find(removed) else return
+  @clouds = @clouds[..position] + @clouds[position + 1..]
+}
+
 // What one chain is playing.
 pub data Tone { key flower: Flower, root: Root, arrangement: Arrangement }
 

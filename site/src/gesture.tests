@@ -1,0 +1,107 @@
+import ./field { Column, Row }
+
+fn center(column: Column, row: Row) -> Point { Plot { column, row }.center() }
+
+// Presses on the first plot, and drags straight to each of the others.
+fn drag_over(edit garden: Garden, tool: Tool, plots: [(Column, Row)]) {
+  points = plots.map(((column, row)) => center(column, row))
+  var gesture = Gesture(tool, garden, points[0], Drift())
+  for i in 1..points.size { gesture.drag(points[i - 1], points[i], Drift()) }
+  garden = gesture.applied_to(garden)
+}
+
+fn route(garden: Garden, flower: Flower) -> Text {
+  garden.farm.chain(flower).map(it => "{it.plot.column},{it.plot.row}").join(" ")
+}
+
+// Poppy runs along the first four plots of the top row.
+fn four_in_a_row() -> Garden {
+  var garden = Garden { farm: Farm() }
+  drag_over(edit garden, :wire, [(0, 0), (3, 0)])
+  garden
+}
+
+test "a quick drag wires every plot that it crosses, and a diagonal one no others" {
+  var garden = four_in_a_row()
+  drag_over(edit garden, :wire, [(0, 1), (2, 3)])
+  expect route(garden, :poppy) == "0,0 1,0 2,0 3,0"
+  expect route(garden, :marigold) == "0,1 1,2 2,3"
+}
+
+test "a wire carries on from where it's picked up, and leaves the rest loose" {
+  var garden = four_in_a_row()
+  drag_over(edit garden, :wire, [(1, 0), (1, 2)])
+  expect route(garden, :poppy) == "0,0 1,0 1,1 1,2" and garden.farm.panels.size == 6
+}
+
+test "a click on a chain doesn't cut it" {
+  var garden = four_in_a_row()
+  drag_over(edit garden, :wire, [(1, 0), (1, 0)])
+  expect garden == four_in_a_row()
+}
+
+test "a wire takes a panel from another chain, and gives it back if it retreats" {
+  var crossed = four_in_a_row(), retreated = four_in_a_row()
+  drag_over(edit crossed, :wire, [(2, 2), (2, 0)])
+  expect route(crossed, :poppy) == "0,0 1,0 3,0" and route(crossed, :marigold) == "2,2 2,1 2,0"
+  drag_over(edit retreated, :wire, [(2, 2), (2, 0), (2, 1)])
+  expect route(retreated, :poppy) == "0,0 1,0 2,0 3,0" and route(retreated, :marigold) == "2,2 2,1"
+}
+
+test "a wire stops at twelve panels, and there's no ninth chain" {
+  var garden = four_in_a_row()
+  drag_over(edit garden, :wire, [(3, 0), (9, 0), (9, 4)])
+  expect garden.farm.panels.size == 12
+  for column in 0..7 { drag_over(edit garden, :wire, [(column, 4)]) }
+  expect drag_over(edit garden, :wire, [(7, 4)]) fails Refusal.no_spare_flower
+}
+
+test "the first panel decides whether a drag fits bypasses or removes them" {
+  var garden = four_in_a_row()
+  drag_over(edit garden, :bypass, [(1, 0)])
+  drag_over(edit garden, :bypass, [(0, 0), (2, 0)])
+  expect garden.farm.panels.map(it => it.has_bypass) == [true, true, true, false]
+  drag_over(edit garden, :bypass, [(1, 0), (3, 0)])
+  expect garden.farm.panels.map(it => it.has_bypass) == [true, false, false, false]
+}
+
+test "the panel tool moves a panel, or lays loose ones" {
+  var garden = four_in_a_row()
+  drag_over(edit garden, :panel, [(1, 0), (5, 3)])
+  drag_over(edit garden, :panel, [(5, 0), (2, 0)])
+  expect route(garden, :poppy) == "0,0 5,3 2,0 3,0" and garden.farm.panels.size == 6
+}
+
+test "the eraser takes a panel before the cloud above it" {
+  var garden = four_in_a_row()
+  drag_over(edit garden, :cloud(:storm), [(1, 0)])
+  drag_over(edit garden, :cloud(:haze), [(8, 4)])
+  drag_over(edit garden, :erase, [(1, 0)])
+  expect route(garden, :poppy) == "0,0 2,0 3,0" and garden.clouds.size == 2
+  drag_over(edit garden, :erase, [(1, 0)])
+  expect garden.clouds.map(it => it.kind) == [:haze]
+}
+
+test "there's no ninth cloud" {
+  var garden = four_in_a_row()
+  for column in 0..8 { drag_over(edit garden, :cloud(:haze), [(column, 2)]) }
+  expect drag_over(edit garden, :cloud(:haze), [(9, 2)]) fails Refusal.sky_is_full
+}
+
+test "no gesture panics, and only the eraser loses a panel" (
+  strokes: List<(Tool, Point, List<Point>)>,
+) {
+  var garden = four_in_a_row()
+  for (tool, start, points) in strokes {
+    var gesture = Gesture(tool, garden, start, Drift()) catch _ { continue }
+    var last = start
+    for point in points {
+      gesture.drag(last, point, Drift())
+      last = point
+    }
+
+    count_before = garden.farm.panels.size
+    garden = gesture.applied_to(garden)
+    expect tool == :erase or garden.farm.panels.size >= count_before
+  }
+}
