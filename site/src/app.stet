@@ -1,4 +1,5 @@
 import ./stage { Stage }
+import ./toolbar { Hint, Toolbar }
 import ./wind_card { WindCard }
 
 view Page() {
@@ -8,7 +9,9 @@ view Page() {
     </header>
     <main>
       <div class="landscape">
+        <Toolbar/>
         <Stage/>
+        <Hint/>
       </div>
       <aside>
         <WindCard/>

@@ -1,17 +1,44 @@
-// The scene, in layers.
+// The scene, in layers, and the surface that the tools work on.
 import ./farm_picture { FarmPicture, Sheen }
-import ./field
+import ./field { Plot }
+import ./hand
 import ./meadow { Meadow }
 import ./sky_picture { CloudParts, CloudsAbove, CloudsBelow }
+import ./studio
 
 pub view Stage() {
   <div class="stage">
     <Meadow/>
     <CloudsBelow/>
-    <svg id="field" viewBox="0 0 {field.width} {field.height}" role="img" aria-label="The field">
+    <svg
+      id="field"
+      viewBox="0 0 {field.width} {field.height}"
+      role="application"
+      aria-label="The field. The arrows move, Space uses the tool, and holding Space drags."
+      tabindex="0"
+      on.pointerdown={hand.pointer_down(event)}
+      on.pointermove={hand.pointer_move(event)}
+      on.pointerup={hand.pointer_up(event)}
+      on.pointercancel={hand.pointer_cancel(event)}
+      on.keydown={hand.key_down(event)}
+      on.keyup={hand.key_up(event)}
+      on.keydown.escape={hand.cancel()}
+      on.blur={hand.cancel()}
+    >
       <defs><Sheen/><CloudParts/></defs>
       <FarmPicture/>
+      <g class="cursor" transform={farm_picture.place(hand.cursor)}>
+        <rect x="-52" y="-52" width="104" height="104" rx="18"/>
+      </g>
     </svg>
     <CloudsAbove/>
+    <p class="sr-only" aria-live="polite">{describe(hand.cursor)}</p>
   </div>
+}
+
+fn describe(plot: Plot) -> Text {
+  place = "Row {plot.row + 1}, column {plot.column + 1}"
+  panel = studio.garden.farm.panel_at(plot) else return "{place}: empty"
+  owner = if panel.chain is some(flower) { flower.label } else { "loose" }
+  "{place}: {owner} panel{if panel.has_bypass { " with a bypass" } else { "" }}"
 }

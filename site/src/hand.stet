@@ -1,0 +1,103 @@
+// Turns the pointer and the keys into gestures with the chosen tool.
+import ./field { Plot, Point }
+import ./gesture { Gesture, Refusal, Tool }
+import ./studio
+import ./weather
+
+// Only what began a gesture can go on with it, so a second finger does no harm.
+type Holder = pointer(id: Int) | keyboard
+data Grip { holder: Holder, point: Point }
+
+pub var tool = Tool.wire
+var grip: Grip? = none
+var refusal: Refusal? = none
+
+// The plot that the keys are on.
+pub var cursor = Plot { column: 0, row: 0 }
+
+// Why the hand isn't doing what was asked of it.
+pub live objection: Text? = if @refusal is some(refusal) {
+  Text(refusal.message)
+} else {
+  studio.gesture?.limit()
+}
+
+pub fn choose(chosen: Tool) {
+  @tool = chosen
+  @refusal = none
+}
+
+pub fn pointer_down(event: PointerEvent) {
+  if event.button == 0 { press(:pointer(event.id), point_of(event)) }
+}
+
+pub fn pointer_move(event: PointerEvent) { drag(:pointer(event.id), point_of(event)) }
+
+pub fn pointer_up(event: PointerEvent) { release(:pointer(event.id)) }
+
+pub fn pointer_cancel(event: PointerEvent) {
+  if @grip?.holder == Holder.pointer(event.id) { cancel() }
+}
+
+// Space and Enter stand in for the pointer's button, so holding one makes the arrows drag.
+pub fn key_down(event: KeyEvent) {
+  if event.ctrl or event.alt or event.meta { return }
+  match event.key {
+    "ArrowLeft" => move_cursor(-1, 0)
+    "ArrowRight" => move_cursor(1, 0)
+    "ArrowUp" => move_cursor(0, -1)
+    "ArrowDown" => move_cursor(0, 1)
+    " " | "Enter" => if not event.repeat { press(:keyboard, @cursor.center()) }
+    else => return
+  }
+
+  event.prevent_default()
+}
+
+pub fn key_up(event: KeyEvent) {
+  if event.key is " " | "Enter" { release(:keyboard) }
+}
+
+pub fn cancel() {
+  @grip = none
+  studio.cancel_gesture()
+}
+
+fn move_cursor(across: Int, down: Int) {
+  @cursor = field.plot_at(@cursor.column + across, @cursor.row + down) else return
+  drag(:keyboard, @cursor.center())
+}
+
+fn press(holder: Holder, point: Point) {
+  if studio.gesture is not none { return }
+  @refusal = none
+  begun = Gesture(@tool, studio.garden, point, weather.drift) catch refused {
+    @refusal = refused
+    return
+  }
+
+  studio.begin_gesture(begun)
+  @grip = Grip { holder, point }
+}
+
+fn drag(holder: Holder, point: Point) {
+  last = @grip else return
+  if last.holder != holder { return }
+  studio.drag_gesture(last.point, point, weather.drift)
+  @grip = Grip { holder, point }
+}
+
+fn release(holder: Holder) {
+  if @grip?.holder != holder { return }
+  @grip = none
+  studio.finish_gesture()
+}
+
+// A drag may leave the scene, and then it slides along the edge.
+fn point_of(event: PointerEvent) -> Point {
+  scale = F64(field.width) / event.width
+  Point {
+    x: (event.x * scale).round().to_int_clamped(0, field.width - 1),
+    y: (event.y * scale).round().to_int_clamped(0, field.height - 1),
+  }
+}

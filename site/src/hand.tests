@@ -1,0 +1,106 @@
+import test_tabs { BrowserTab, css, open_tab, wait }
+import ./helpers { drag_over, hold_over, point_at_plot, wire_of }
+
+with test_tabs
+
+// The first garden has 26 panels, 17 bypasses and three clouds. Its second row is empty up to the
+// last plot, and the next spare flower is Primrose.
+fn open_paused() -> BrowserTab {
+  tab = open_tab("/")
+  tab.click("Pause")
+  tab
+}
+
+test "a drag wires a chain, which shows before the button is let go" {
+  tab = open_paused()
+  hold_over(tab, [(1, 1), (3, 1)])
+  expect wire_of(tab, "primrose") == "315,240 425,240 535,240"
+  tab.pointer_up()
+  point_at_plot(tab, 5, 1)
+  expect wire_of(tab, "primrose") == "315,240 425,240 535,240"
+}
+
+test "Escape abandons a drag, and gives back the panel that it took" {
+  tab = open_paused()
+  poppy = wire_of(tab, "poppy")
+  hold_over(tab, [(2, 1), (2, 0)])
+  expect wire_of(tab, "poppy") != poppy
+  tab.press("escape")
+  point_at_plot(tab, 3, 0)
+  tab.pointer_up()
+  expect wire_of(tab, "poppy") == poppy and tab.count(css(".panel")) == 26
+}
+
+test "a second finger is ignored, and an interrupted touch leaves nothing" {
+  tab = open_paused()
+  tab.finger_down(css("#field"), 315.0, 240.0)
+  tab.finger_down(css("#field"), 315.0, 460.0, finger: 2)
+  tab.finger_move(css("#field"), 535.0, 460.0, finger: 2)
+  tab.finger_up(finger: 2)
+  tab.finger_move(css("#field"), 425.0, 240.0)
+  expect wire_of(tab, "primrose") == "315,240 425,240" and tab.count(css(".panel")) == 28
+  tab.cancel_touch()
+  expect tab.count(css(".panel")) == 26
+}
+
+test "each of the other tools does what its hint says" {
+  tab = open_paused()
+  tab.click("Bypass")
+  drag_over(tab, [(8, 0), (9, 0)])
+  expect tab.count(css(".bypass")) == 19
+  tab.click("Panel")
+  drag_over(tab, [(9, 1), (7, 1)])
+  drag_over(tab, [(4, 1)])
+  expect wire_of(tab, "cornflower") == "1085,130 1195,130 975,240" and tab.count(css(".loose")) == 1
+  tab.click("Storm")
+  drag_over(tab, [(3, 1), (5, 1)])
+  expect tab.count(css(".veil.storm")) == 2
+  tab.click("Erase")
+  drag_over(tab, [(4, 1)])
+  drag_over(tab, [(4, 1)])
+  expect tab.count(css(".loose")) == 0 and tab.count(css(".veil.storm")) == 1
+}
+
+test "a cloud lands under the pointer, however far the sky has moved" {
+  tab = open_tab("/")
+  wait(10s)
+  tab.click("Pause")
+  sheen = css(`[data-plot="0,3"] .sheen`)
+  expect tab.attribute(sheen, "opacity") == "1"
+  tab.click("Cumulus")
+  drag_over(tab, [(0, 3)])
+  expect tab.attribute(sheen, "opacity") == "0.2"
+}
+
+test "a press that can't work says why, until the next one" {
+  tab = open_paused()
+  tab.point_at(css("#field"), 60.0, 350.0)
+  tab.pointer_down()
+  tab.pointer_up()
+  expect tab.texts(css(".objection")) == ["Panels go on the mown plots. Start on one of those."]
+  hold_over(tab, [(5, 0), (7, 0), (7, 1), (0, 1)])
+  expect tab.texts(css(".objection")) == ["That's as long as a chain gets: 12 panels."]
+  tab.pointer_up()
+  expect tab.count(css(".objection")) == 0
+}
+
+test "the keys can wire a chain, and say where they are" {
+  tab = open_paused()
+  tab.press_in(css("#field"), "down")
+  expect tab.texts(css(".stage .sr-only")) == ["Row 2, column 1: empty"]
+  tab.key_down("space")
+  tab.press("right")
+  tab.key_up("space")
+  tab.press("up")
+  expect wire_of(tab, "primrose") == "205,240 315,240"
+  expect tab.texts(css(".stage .sr-only")) == ["Row 1, column 2: Poppy panel with a bypass"]
+}
+
+test "leaving the field with Space held abandons the drag" {
+  tab = open_paused()
+  tab.press_in(css("#field"), "down")
+  tab.key_down("space")
+  expect tab.count(css(".panel")) == 27
+  tab.press("tab")
+  expect tab.count(css(".panel")) == 26
+}
