@@ -32,10 +32,6 @@ html, body, .app { background: var(--dusk); color: var(--ink) }
   padding: 0 16px 12px;
 }
 
-.masthead { display: flex; flex-wrap: wrap; align-items: center; gap: 6px; padding-block: 10px }
-h1 { margin-inline-end: auto; font-size: 1.6em; font-weight: 400; letter-spacing: 0 }
-h1 em { color: var(--sun) }
-
 main { display: grid; grid-template-columns: minmax(0, 1fr) 320px; gap: 14px; align-items: start }
 .landscape, aside { display: grid; grid-template-columns: minmax(0, 1fr); gap: 8px }
 

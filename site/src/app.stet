@@ -1,12 +1,12 @@
+import widgets/tooltips
+import ./masthead { Masthead }
 import ./stage { Stage }
 import ./toolbar { Hint, Toolbar }
 import ./wind_card { WindCard }
 
 view Page() {
   <div class="app dark">
-    <header class="masthead">
-      <h1>"Solar Farm " <em>"Drone Garden"</em></h1>
-    </header>
+    <Masthead/>
     <main>
       <div class="landscape">
         <Toolbar/>
@@ -17,5 +17,6 @@ view Page() {
         <WindCard/>
       </aside>
     </main>
+    <tooltips.Tooltips/>
   </div>
 }

@@ -63,7 +63,8 @@ test "each of the other tools does what its hint says" {
 
 test "a cloud lands under the pointer, however far the sky has moved" {
   tab = open_tab("/")
-  wait(10s)
+  tab.type("Strength", "10")
+  wait(4s)
   tab.click("Pause")
   sheen = css(`[data-plot="0,3"] .sheen`)
   expect tab.attribute(sheen, "opacity") == "1"

@@ -1,14 +1,30 @@
 // The garden that's open, and the changes that are made to it.
+import storage
+import extra/undo
 import ./field { Point }
+import ./garden { Garden }
 import ./gesture { Gesture }
 import ./samples
 import ./wind { Drift, Wind }
 
-var settled = samples.first_light()
+const most_undo_steps = 200
+
+// Another tab's work mustn't be undone from here, or be overwritten by a stale gesture.
+live saved = storage.slot("garden", samples.first_light(), on.outside_change: forget_changes())
+live settled = @saved.value
+
+var history = undo.History<Garden>.new(max_steps: most_undo_steps)
+
+// A slider sends many changes, so a run of changes to the wind is undone as one.
+var is_setting_wind = false
+
 pub var gesture: Gesture? = none
 
 // This is what's seen and heard, so it includes the gesture that's being made.
 pub live garden = if @gesture is some(gesture) { gesture.applied_to(@settled) } else { @settled }
+
+pub live can_undo = @history.can_undo()
+pub live can_redo = @history.can_redo()
 
 pub fn begin_gesture(begun: Gesture) { @gesture = begun }
 
@@ -16,11 +32,45 @@ pub fn drag_gesture(from: Point, to: Point, drift: Drift) {
   if edit @gesture is some(gesture) { gesture.drag(from, to, drift) }
 }
 
-pub fn finish_gesture() {
-  @settled = @garden
-  @gesture = none
-}
+pub fn finish_gesture() { replace_garden(copy @garden) }
 
 pub fn cancel_gesture() { @gesture = none }
 
-pub fn set_wind(wind: Wind) { @settled.wind = wind }
+// Makes one step that can be undone.
+pub fn replace_garden(next: Garden) {
+  @gesture = none
+  if next == @settled { return }
+  @history.record(@settled)
+  save(next)
+}
+
+pub fn set_wind(wind: Wind) {
+  if wind == @settled.wind { return }
+  if not @is_setting_wind { @history.record(@settled) }
+  save(Garden { ..@settled, wind })
+  @is_setting_wind = true
+}
+
+// In the middle of a gesture, that's what is taken back.
+pub fn undo_change() {
+  if @gesture is not none { return cancel_gesture() }
+  var restored = copy @settled
+  if @history.undo(edit restored) { save(restored) }
+}
+
+pub fn redo_change() {
+  @gesture = none
+  var restored = copy @settled
+  if @history.redo(edit restored) { save(restored) }
+}
+
+fn save(next: Garden) {
+  @is_setting_wind = false
+  @saved.set(next)
+}
+
+fn forget_changes() {
+  @history.clear()
+  @is_setting_wind = false
+  @gesture = none
+}

@@ -1,0 +1,60 @@
+import test_tabs { BrowserTab, css, open_blank_tab, open_tab }
+import ./helpers { drag_over, hold_over, wire_of }
+
+with test_tabs
+
+fn panel_count(tab: BrowserTab) -> Int { tab.count(css(".panel")) }
+
+test "a garden is still there after a reload" {
+  tab = open_tab("/")
+  drag_over(tab, [(1, 1), (2, 1)])
+  tab.type("Strength", "9")
+  tab.reload()
+  expect wire_of(tab, "primrose") == "315,240 425,240" and tab.value("Strength") == "9"
+}
+
+test "a whole drag is one step to undo, and a click that changes nothing is none" {
+  tab = open_tab("/")
+  drag_over(tab, [(1, 1), (4, 1)])
+  drag_over(tab, [(2, 0)])
+  tab.click("Undo")
+  expect panel_count(tab) == 26 and tab.is_disabled("Undo")
+  tab.click("Redo")
+  expect panel_count(tab) == 30 and tab.is_disabled("Redo")
+}
+
+test "a run of changes to the wind is one step, and a change after an undo is another" {
+  tab = open_tab("/")
+  tab.type("Strength", "6")
+  tab.type("Strength", "7")
+  tab.click("Undo")
+  expect tab.value("Strength") == "4" and tab.is_disabled("Undo")
+  tab.type("Strength", "2")
+  expect tab.is_enabled("Undo") and tab.is_disabled("Redo")
+}
+
+test "another tab's change shows here, and can't be undone or overwritten from here" {
+  tab = open_tab("/")
+  other = open_tab("/")
+  drag_over(tab, [(1, 1)])
+  hold_over(tab, [(3, 1), (4, 1)])
+  other.type("Strength", "9")
+  tab.pointer_up()
+  expect tab.value("Strength") == "9" and tab.is_disabled("Undo")
+  expect panel_count(tab) == 27 and panel_count(other) == 27
+}
+
+test "a damaged save gives way to the first garden" {
+  tab = open_blank_tab()
+  tab.store(:local, "garden", `{"farm":{"panels":[{"plot":{"column":99,"row":0}}],"roots":[]}}`)
+  tab.visit("/")
+  expect panel_count(tab) == 26
+}
+
+test "the garden can be changed even if it can't be saved" {
+  tab = open_tab("/")
+  tab.set_storage_full(true)
+  drag_over(tab, [(1, 1)])
+  drag_over(tab, [(3, 1)])
+  expect panel_count(tab) == 28
+}
