@@ -1,5 +1,7 @@
 import widgets/tooltips
+import ./chain_list { ChainList }
 import ./masthead { Masthead }
+import ./now_card { NowCard }
 import ./stage { Stage }
 import ./toolbar { Hint, Toolbar }
 import ./wind_card { WindCard }
@@ -14,6 +16,8 @@ view Page() {
         <Hint/>
       </div>
       <aside>
+        <NowCard/>
+        <ChainList/>
         <WindCard/>
       </aside>
     </main>

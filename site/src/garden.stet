@@ -28,6 +28,8 @@ pub data Tone { key flower: Flower, root: Root, arrangement: Arrangement }
 
 pub fn Tone.overtone(self) -> Size { @arrangement.overtone() }
 
+pub fn Tone.panel_count(self) -> Size { @arrangement.is_active.size }
+
 pub fn Tone.watts(self) -> Int { @arrangement.watts() }
 
 pub fn Tone.is_silent(self) -> Bool { @watts() == 0 }
@@ -42,6 +44,10 @@ pub fn chord_of(tones: [Tone]) -> Chord {
 
 // Separate chains add together.
 pub fn total_watts(tones: [Tone]) -> Int { tones.sum(tone => tone.watts()) }
+
+pub fn watts_in_full_sun(tones: [Tone]) -> Int {
+  tones.sum(tone => tone.panel_count() * circuit.full_sun)
+}
 
 pub fn Garden.light_on(self, plot: Plot, drift: Drift) -> Light {
   cloud.light_through(@clouds, drift.above(plot.center()))

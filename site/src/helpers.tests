@@ -1,4 +1,35 @@
-import test_tabs { BrowserTab, css }
+import json
+import test_tabs { BrowserTab, css, open_blank_tab }
+import ./cloud { Cloud }
+import ./farm { Farm }
+import ./field { Plot, Point }
+import ./garden { Garden }
+import ./wind { Wind }
+
+// Poppy has four panels with bypasses, from x = 535, and plays 4 × C2. Marigold is the next row
+// down, has three without, and plays 3 × F2. Cornflower is out of the way, and plays 2 × A2.
+pub fn three_chains() -> Farm {
+  var farm = Farm()
+  for column in 3..7 { farm.wire(Plot { column, row: 1 }, :poppy) }
+  for column in 3..6 { farm.wire(Plot { column, row: 2 }, :marigold) }
+  for column in 0..2 { farm.wire(Plot { column, row: 4 }, :cornflower) }
+  farm.set_chain_bypasses(:poppy, true)
+  farm
+}
+
+// A storm's puff that's 55 units from both of those rows blacks out a panel in each, from 35 units
+// away, and starts to darken it from 63. This one moves 6 units a second.
+pub fn storm_at(x: field.X) -> Garden {
+  storm = Cloud(:storm, Point { x, y: 295 })
+  Garden { farm: three_chains(), clouds: [storm], wind: Wind { heading: 90, strength: 1 } }
+}
+
+pub fn open_garden(garden: Garden) -> BrowserTab {
+  tab = open_blank_tab()
+  tab.store(:local, "garden", json.encode(garden))
+  tab.visit("/")
+  tab
+}
 
 // The middle of a plot, worked out by hand.
 pub fn point_at_plot(tab: BrowserTab, column: Int, row: Int) {

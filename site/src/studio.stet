@@ -44,6 +44,12 @@ pub fn replace_garden(next: Garden) {
   save(next)
 }
 
+pub fn change(make_change: fn(edit Garden)) {
+  var next = copy @settled
+  make_change(edit next)
+  replace_garden(next)
+}
+
 pub fn set_wind(wind: Wind) {
   if wind == @settled.wind { return }
   if not @is_setting_wind { @history.record(@settled) }
