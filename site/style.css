@@ -27,7 +27,7 @@ html, body, .app { background: var(--dusk); color: var(--ink) }
   --muted-foreground: var(--faint-ink);
 
   /* The field is twice as wide as it's high, and has to leave room for the chart below it. */
-  max-width: max(1100px, 2 * (100dvh - 340px) + 366px);
+  max-width: max(1100px, 2 * (100dvh - 362px) + 366px);
   margin-inline: auto;
   padding: 0 16px 12px;
 }

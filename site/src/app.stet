@@ -3,6 +3,7 @@ import ./chain_list { ChainList }
 import ./masthead { Masthead }
 import ./now_card { NowCard }
 import ./stage { Stage }
+import ./strip_chart { StripChart }
 import ./toolbar { Hint, Toolbar }
 import ./wind_card { WindCard }
 
@@ -14,11 +15,12 @@ view Page() {
         <Toolbar/>
         <Stage/>
         <Hint/>
+        <StripChart/>
       </div>
       <aside>
         <NowCard/>
-        <ChainList/>
         <WindCard/>
+        <ChainList/>
       </aside>
     </main>
     <tooltips.Tooltips/>

@@ -46,6 +46,20 @@ pub fn Forecast.passages(self) -> List<Passage> {
   passages
 }
 
+// Joins neighbors that are different voicings of one chord, and keeps the first voicing.
+pub fn joined_by_name(passages: [Passage]) -> List<Passage> {
+  var joined = List<Passage>()
+  for passage in passages {
+    if joined.last()?.chord.name() == passage.chord.name() {
+      joined[joined.size - 1].to = passage.to
+    } else {
+      joined.push(passage)
+    }
+  }
+
+  joined
+}
+
 // A stretch of time in which a chain sounds one overtone. `watts` has its power at each step.
 pub data Ribbon { flower: Flower, from: Int, hertz: F64, overtone: Int, watts: List<Int> }
 

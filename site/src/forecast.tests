@@ -29,4 +29,11 @@ test "bypasses are forecast as steps, with no break" {
   for i in 1..ribbons.size { expect ribbons[i].from == ribbons[i - 1].to() }
 }
 
+test "two voicings of a chord are two passages, under one name" {
+  passages = approaching_storm(true).passages()
+  expect passages.map(it => it.chord.spelling()).join(" ") == "G3 C3 C2 C3 C2 C3 G3"
+  expect joined_by_name(passages).map(it => (it.chord.name(), it.to))
+    == [("G", 2000), ("C", 8250), ("G", 11_000)]
+}
+
 expect approaching_storm(true).ribbons(:mint).is_empty()

@@ -9,11 +9,11 @@ import ./wind { Wind }
 pub fn first_light() -> Garden {
   var farm = Farm()
   plant(edit farm, :poppy, :c2, row(0, 0, 5), has_bypass: true)
-  plant(edit farm, :marigold, :f2, row(2, 2, 6), has_bypass: true)
-  plant(edit farm, :cornflower, :a2, [at(8, 0), at(9, 0), at(9, 1)])
-  plant(edit farm, :lavender, :g1, row(4, 1, 6), has_bypass: true)
+  plant(edit farm, :marigold, :c3, row(2, 2, 6), has_bypass: true)
+  plant(edit farm, :cornflower, :f1, [at(8, 0), at(9, 0), at(9, 1)])
+  plant(edit farm, :lavender, :f1, row(4, 1, 6), has_bypass: true)
   plant(edit farm, :mint, :f1, [at(0, 2), at(0, 3)])
-  plant(edit farm, :foxglove, :c2, [at(8, 3), at(8, 4), at(9, 4), at(9, 3)])
+  plant(edit farm, :foxglove, :a1, [at(8, 3), at(8, 4), at(9, 4), at(9, 3)])
   clouds: List<Cloud> = [
     stroke(:cumulus, [(20, 120), (70, 90), (125, 110), (170, 135), (95, 165)]),
     stroke(:storm, [(610, 560), (660, 525), (715, 545), (765, 575), (685, 600)]),

@@ -1,0 +1,92 @@
+// Where things go on the strip chart. Across, its unit is a step of the forecast.
+import ./forecast { Forecast, Ribbon }
+import ./garden
+import ./pitch { Note }
+
+pub const pitch_height = 100.0
+pub const power_height = 20.0
+
+// A ribbon is one unit thick for this many watts.
+const watts_per_unit = 100.0
+
+// The range of pitches, in semitones above C2.
+pub data Scale { low: F64, high: F64 }
+
+// The range fits what's coming, and always has C3 and C4. It goes by half octaves, so that it
+// seldom has to move.
+pub fn Scale.new(prediction: Forecast) -> Scale {
+  var low = 12, high = 24
+  for tones in prediction.steps {
+    for tone in tones {
+      if tone.is_silent() { continue }
+      low = min(low, tone.note().semitones)
+      high = max(high, tone.note().semitones)
+    }
+  }
+
+  Scale { low: F64(low.floor_div(6) * 6 - 2), high: F64(high.ceil_div(6) * 6 + 2) }
+}
+
+pub fn Scale.y(self, semitones: F64) -> F64 {
+  (pitch_height * (@high - semitones) / (@high - @low)).round_to(2)
+}
+
+// Each C that's in range.
+pub fn Scale.landmarks(self) -> List<Note> {
+  List
+    .filled_by(6, octave => Note { semitones: octave * 12 })
+    .filter(note => @low + 1.0 < F64(note.semitones) < @high - 1.0)
+}
+
+// The corners of a ribbon, along its top and back along its bottom.
+pub fn Scale.outline(self, ribbon: Ribbon, start: Int) -> Text {
+  middle = @y(pitch.semitones(ribbon.hertz))
+  first = (ribbon.from - start) / forecast.step_milliseconds
+  var top = List<Text>(), bottom = List<Text>()
+  for (step, watts) in corners(ribbon.watts) {
+    half = F64(watts) / watts_per_unit / 2.0
+    top.push("{first + step},{(middle - half).round_to(2)}")
+    bottom.push("{first + step},{(middle + half).round_to(2)}")
+  }
+
+  (top + bottom.reversed()).join(" ")
+}
+
+// A path with an upright line wherever one of a chain's ribbons steps straight to the next.
+pub fn Scale.risers(self, ribbons: [Ribbon], start: Int) -> Text {
+  var path = ""
+  for i in 1..ribbons.size {
+    (before, after) = (ribbons[i - 1], ribbons[i])
+    if before.to() != after.from { continue }
+    x = (after.from - start) / forecast.step_milliseconds
+    path.add("M{x} {@y(pitch.semitones(before.hertz))}V{@y(pitch.semitones(after.hertz))}")
+  }
+
+  path
+}
+
+// The corners of the area under the total power, where the top is full sun.
+pub fn power_outline(prediction: Forecast) -> Text {
+  most = garden.watts_in_full_sun(prediction.steps.first() else return "")
+  if most == 0 { return "" }
+  top = corners(prediction.steps.map(tones => garden.total_watts(tones))).map(((step, watts)) => {
+    "{step},{(power_height * F64(most - watts) / F64(most)).round_to(2)}"
+  })
+
+  "0,{power_height} {top.join(" ")} {prediction.steps.size},{power_height}"
+}
+
+// The points at which a line through these values bends. The last value lasts for one more step.
+fn corners(values: [Int]) -> List<(Int, Int)> {
+  var points = List<(Int, Int)>()
+  for i, value in values {
+    if i == 0 or values[i - 1] != value or (values.get(i + 1) else value) != value {
+      points.push((i, value))
+    }
+  }
+
+  if values.last() is some(last) { points.push((values.size, last)) }
+  points
+}
+
+expect corners([5, 5, 5, 2, 2, 2]) == [(0, 5), (2, 5), (3, 2), (6, 2)]

@@ -1,0 +1,26 @@
+// The forecast for the open garden, kept up to date.
+import ./forecast { Forecast, Passage }
+import ./studio
+import ./weather
+
+// How far ahead it looks, in milliseconds.
+pub const horizon = 45_000
+
+// The forecast is only worked out again this often, unless the garden changes, so it has to reach
+// that much further. In between, `start_drift` comes out exactly the same at every tick.
+const renewal = 3000
+pub const span: Int = horizon + renewal
+
+live start = weather.clock - weather.clock % renewal
+live start_drift = weather.drift.after(studio.garden.wind, @start - weather.clock)
+
+pub live prediction =
+  Forecast(studio.garden, @start_drift, @start, span / forecast.step_milliseconds)
+
+pub live passages = @prediction.passages()
+
+// When the chord next changes, if that's within the horizon.
+pub live next_change: Int? =
+  @passages.first_where(it => weather.clock < it.from < weather.clock + horizon)?.from
+
+pub fn passage_at(time: Int) -> Passage? { @passages.first_where(it => it.from <= time < it.to) }
