@@ -1,4 +1,6 @@
+import widgets/toasts
 import widgets/tooltips
+import ./speaker { BrowserSpeaker, Speaker }
 import ./chain_list { ChainList }
 import ./masthead { Masthead }
 import ./now_card { NowCard }
@@ -6,6 +8,8 @@ import ./stage { Stage }
 import ./strip_chart { StripChart }
 import ./toolbar { Hint, Toolbar }
 import ./wind_card { WindCard }
+
+with Speaker = BrowserSpeaker {}
 
 view Page() {
   <div class="app dark">
@@ -24,5 +28,6 @@ view Page() {
       </aside>
     </main>
     <tooltips.Tooltips/>
+    <toasts.ToastList/>
   </div>
 }

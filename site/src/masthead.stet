@@ -1,5 +1,6 @@
 // The title, and the buttons that act on the whole garden.
 import icons { Icon }
+import ./listening { SoundControls }
 import ./studio
 
 pub view Masthead() {
@@ -23,5 +24,6 @@ pub view Masthead() {
     >
       <Icon name={icons.redo_2}/>
     </button>
+    <SoundControls/>
   </header>
 }

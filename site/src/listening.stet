@@ -1,0 +1,49 @@
+// Turns the sound on and off, and keeps it in step with the garden.
+import icons { Icon }
+import widgets/toasts
+import ./speaker { Speaker }
+import ./studio
+import ./voice
+import ./weather
+
+// The last echo has died away by then.
+const tail = 5s
+
+var is_listening = false
+var volume = 80
+
+live voices = if @is_listening { voice.voices_of(weather.tones, studio.garden.farm) } else { [] }
+
+pub fn toggle() {
+  if @is_listening {
+    @is_listening = false
+  } else if Speaker.wake() {
+    @is_listening = true
+  } else {
+    toasts.show("This browser can't make sound.", kind: :error)
+  }
+}
+
+task keep_in_step {
+  restart on @voices, @volume, @is_listening
+
+  // The ear hears a squared slider as an even one.
+  Speaker.play(@voices, (F64(@volume) / 100.0).powi(2))
+  if not @is_listening {
+    await sleep(tail)
+    Speaker.rest()
+  }
+}
+
+pub view SoundControls() {
+  <div class="sound">
+    <button class.primary={not @is_listening} on.click={toggle()}>
+      if @is_listening {
+        <Icon name={icons.volume_x}/>"Mute"
+      } else {
+        <Icon name={icons.volume_2}/>"Listen"
+      }
+    </button>
+    <input type="range" aria-label="Volume" min="0" max="100" value={edit @volume}/>
+  </div>
+}

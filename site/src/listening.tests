@@ -1,0 +1,78 @@
+import test_tabs { wait }
+import ./garden { Garden }
+import ./helpers { open_garden, storm_at, three_chains }
+import ./voice { Voice }
+
+type FakeSpeaker { has_sound: Bool = true }
+
+FakeSpeaker is Speaker {
+  fn wake(self) -> Bool { @has_sound }
+  fn play(self, _voices: [Voice], _volume: F64) {}
+  fn rest(self) {}
+}
+
+fn heard() -> List<Voice> {
+  last = Speaker.play.calls.last() else return []
+  last.args.voices
+}
+
+fn pitches() -> List<Text> {
+  heard().map(it => "{it.flower.label} {it.hertz.to_fixed(1)}")
+}
+
+test "nothing sounds until Listen, or after Mute" with test_tabs, Speaker = FakeSpeaker {} {
+  tab = open_garden(Garden { farm: three_chains() })
+  wait(1s)
+  expect heard().is_empty() and Speaker.wake.calls.is_empty()
+  tab.click("Listen")
+  expect pitches() == ["Poppy 261.6", "Marigold 261.6", "Cornflower 218.0"]
+  tab.click("Mute")
+  expect heard().is_empty()
+  wait(6s)
+  expect Speaker.rest.calls.size == 1
+}
+
+test "a quick Mute and Listen doesn't put the sound to rest later"
+    with test_tabs, Speaker = FakeSpeaker {} {
+  tab = open_garden(Garden { farm: three_chains() })
+  tab.click("Listen")
+  tab.click("Mute")
+  tab.click("Listen")
+  wait(10s)
+  expect Speaker.rest.calls.is_empty() and heard().size == 3
+}
+
+test "a storm is heard as a step and a hole, even in a hidden tab"
+    with test_tabs, Speaker = FakeSpeaker {} {
+  tab = open_garden(storm_at(460))
+  tab.click("Listen")
+  gain_in_sun = heard()[0].gain
+  tab.hide()
+  wait(8s)
+  expect pitches() == ["Poppy 196.2", "Cornflower 218.0"]
+  expect heard()[0].gain < gain_in_sun
+}
+
+test "a chain is heard from its side, at the chosen volume"
+    with test_tabs, Speaker = FakeSpeaker {} {
+  tab = open_garden(Garden { farm: three_chains() })
+  tab.click("Listen")
+  tab.type("Volume", "50")
+  expect heard().map(it => it.pan.to_fixed(2)) == ["0.00", "-0.08", "-0.63"]
+  expect Speaker.play.calls.last()?.args.volume == 0.25
+}
+
+test "a browser with no sound says so" with test_tabs, Speaker = FakeSpeaker { has_sound: false } {
+  tab = open_garden(Garden { farm: three_chains() })
+  tab.click("Listen")
+  expect tab.is_visible("This browser can't make sound.") and tab.is_visible("Listen")
+}
+
+test "the real synthesizer gets through a step, a hole and a restart" with test_tabs {
+  tab = open_garden(storm_at(485))
+  tab.click("Listen")
+  wait(3s)
+  tab.click("Mute")
+  tab.click("Listen")
+  expect tab.is_visible("Mute")
+}

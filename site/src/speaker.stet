@@ -1,0 +1,41 @@
+// The way out to the listener's ears. It's a port so that a test can hear what's sent.
+import browser
+import ./synth { Synth }
+import ./voice { Voice }
+
+pub port Speaker {
+  // Gives false if this browser can't make sound. It has to be called from a click or a key press.
+  wake() -> Bool
+  play(voices: [Voice], volume: F64)
+  rest()
+}
+
+pub data BrowserSpeaker {}
+
+var running: Synth? = none
+
+pub BrowserSpeaker is Speaker {
+  fn wake(self) -> Bool {
+    if not window.supports("AudioContext") { return false }
+    if speaker.running is none { speaker.running = Synth() }
+    set_awake(true)
+    true
+  }
+
+  fn play(self, voices: [Voice], volume: F64) {
+    if edit speaker.running is some(synth) {
+      synth.set_volume(volume)
+      synth.play(voices)
+    }
+  }
+
+  fn rest(self) { set_awake(false) }
+}
+
+// A context that's resting uses no power.
+action set_awake(is_awake: Bool) {
+  overlap if running
+
+  context = @running?.context else return
+  if is_awake { await context.resume() } else { await context.suspend() }
+}
