@@ -9,7 +9,7 @@
   will-change: translate;
 }
 
-.shadow { fill: url(#shadow); opacity: 0.36 }
+.shadow { fill: url(#shadow); opacity: 0.45 }
 .shadow.haze { opacity: 0.1 }
 .shadow.storm { opacity: 0.55 }
 
@@ -17,8 +17,8 @@
 .vapor.cumulus { fill: url(#vapor-cumulus) }
 .vapor.storm { fill: url(#vapor-storm) }
 .body { opacity: 0.86 }
-.veil { opacity: 0.38 }
-.veil.haze { opacity: 0.2 }
+.veils { opacity: 0.34 }
+.veil.haze { opacity: 0.6 }
 .body.haze { opacity: 0.36 }
 
 .crown { stop-color: #fff }

@@ -4,26 +4,30 @@ import ./field
 import ./studio
 import ./weather
 
+const shadow_drop = 18
+
 // Most of a cloud is painted under the farm, and only a veil over it, since the wiring is at its
 // most interesting in the shade.
 pub view CloudsBelow() {
   <Sheet>
-    <g transform="translate(12 18)">
+    <g transform="translate(12 {shadow_drop})">
       for i, cloud in studio.garden.clouds key i {
-        <g class="shadow {cloud.kind.name}"><Puffs cloud={cloud}/></g>
+        <g class="shadow {cloud.kind.name}"><Puffs cloud={cloud} has_billows={false}/></g>
       }
     </g>
     for i, cloud in studio.garden.clouds key i {
-      <g class="vapor body {cloud.kind.name}"><Puffs cloud={cloud}/></g>
+      <g class="vapor body {cloud.kind.name}"><Puffs cloud={cloud} has_billows={true}/></g>
     }
   </Sheet>
 }
 
 pub view CloudsAbove() {
   <Sheet>
-    for i, cloud in studio.garden.clouds key i {
-      <g class="vapor veil {cloud.kind.name}"><Puffs cloud={cloud}/></g>
-    }
+    <g class="veils">
+      for i, cloud in studio.garden.clouds key i {
+        <g class="vapor veil {cloud.kind.name}"><Puffs cloud={cloud} has_billows={false}/></g>
+      }
+    </g>
   </Sheet>
 }
 
@@ -43,14 +47,19 @@ view Sheet(children: view()) {
   </div>
 }
 
-view Puffs(cloud: Cloud) {
+// Billows are slow to paint, so only the layer that needs them has them.
+view Puffs(cloud: Cloud, has_billows: Bool) {
   for i, puff in cloud.puffs key i {
     for x in repeats(puff.center.x, puff.radius, field.width) {
       for y in repeats(puff.center.y, puff.radius, field.height) {
-        <use
-          href="#puff-{i % puff_shapes}"
-          transform="translate({x} {y}) scale({F64(puff.radius) / 100.0})"
-        />
+        if has_billows {
+          <use
+            href="#puff-{i % puff_shapes}"
+            transform="translate({x} {y}) scale({F64(puff.radius) / 100.0})"
+          />
+        } else {
+          <circle cx={x} cy={y} r={puff.radius}/>
+        }
       }
     }
   }
@@ -58,7 +67,9 @@ view Puffs(cloud: Cloud) {
 
 // The places along one side of the sheet where some of a puff, or of its shadow, might show.
 fn repeats(center: Int, radius: Int, period: Int) -> List<Int> {
-  [-2, -1, 0, 1].map(turn => center + turn * period).filter(at => at.abs() < period + 2 * radius)
+  [-2, -1, 0, 1]
+    .map(turn => center + turn * period)
+    .filter(at => at.abs() < period + radius + shadow_drop)
 }
 
 const puff_shapes = 3
@@ -68,7 +79,7 @@ const billows = 11
 pub view CloudParts() {
   for shape in 0..puff_shapes { <PuffShape shape={shape}/> }
   <radialGradient id="shadow">
-    <stop offset="35%" stop-color="#0a1c33"/>
+    <stop offset="60%" stop-color="#0a1c33"/>
     <stop offset="100%" stop-color="#0a1c33" stop-opacity="0"/>
   </radialGradient>
   for kind in Kind.all {
