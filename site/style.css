@@ -1,6 +1,6 @@
 @import "stet/look";
 
-@palette { color: #f2c14e }
+@palette { color: #f2c14e; gray: neutral }
 
 /* The controls sit in the dusk, so that the sunlit field is the brightest thing on the page. */
 :root {
@@ -23,6 +23,7 @@ html, body, .app { background: var(--dusk); color: var(--ink) }
   --popover: var(--bed);
   --border: var(--edge);
   --accent: var(--edge);
+  --secondary: var(--edge);
   --muted: var(--edge);
   --muted-foreground: var(--faint-ink);
 

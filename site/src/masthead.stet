@@ -1,11 +1,13 @@
 // The title, and the buttons that act on the whole garden.
 import icons { Icon }
+import ./garden_menu { GardenMenu }
 import ./listening { SoundControls }
 import ./studio
 
 pub view Masthead() {
   <header class="masthead">
     <h1>"Solar Farm " <em>"Drone Garden"</em></h1>
+    <GardenMenu/>
     <button
       class="ghost icon"
       aria-label="Undo"

@@ -6,6 +6,24 @@ import ./garden { Garden }
 import ./pitch { Root }
 import ./wind { Wind }
 
+pub table Sample | title: Str         | blurb: Str {
+  first_light    | "First light"      | "A little of everything."
+  three_wirings  | "Hole, step, fade" | "The same storm meets three kinds of wiring."
+  staircase      | "Staircase"        | "One long chain walks down its overtones, and back."
+  slow_tide      | "Slow tide"        | "Bands of haze roll over eight small chains."
+  bare_field     | "Bare field"       | "Nothing yet. Plant your own."
+}
+
+pub fn Sample.garden(self) -> Garden {
+  match self {
+    :first_light => first_light()
+    :three_wirings => three_wirings()
+    :staircase => staircase()
+    :slow_tide => slow_tide()
+    :bare_field => Garden { farm: Farm() }
+  }
+}
+
 pub fn first_light() -> Garden {
   var farm = Farm()
   plant(edit farm, :poppy, :c2, row(0, 0, 5), has_bypass: true)
@@ -22,11 +40,62 @@ pub fn first_light() -> Garden {
   Garden { farm, clouds, wind: Wind { heading: 100, strength: 4 } }
 }
 
+// Each row has six panels. Each has the same storm too, so only the wiring differs.
+fn three_wirings() -> Garden {
+  var farm = Farm()
+  plant(edit farm, :poppy, :c2, row(0, 2, 7))
+  plant(edit farm, :marigold, :f2, row(2, 2, 7), has_bypass: true)
+  plant(edit farm, :cornflower, :f2, row(4, 2, 3))
+  plant(edit farm, :lavender, :f2, row(4, 4, 5))
+  plant(edit farm, :mint, :f2, row(4, 6, 7))
+  clouds: List<Cloud> = [
+    stroke(:storm, [(110, 125), (165, 135), (215, 125)]),
+    stroke(:storm, [(110, 345), (165, 355), (215, 345)]),
+    stroke(:storm, [(110, 565), (165, 575), (215, 565)]),
+  ]
+  Garden { farm, clouds, wind: Wind { heading: 90, strength: 5 } }
+}
+
+fn staircase() -> Garden {
+  var farm = Farm()
+  plant(edit farm, :primrose, :c2, row(2, 1, 8), has_bypass: true)
+  plant(edit farm, :cornflower, :c2, row(0, 4, 5))
+  plant(edit farm, :lavender, :c2, row(4, 3, 5))
+  plant(edit farm, :mint, :c2, [at(6, 4)])
+  front = List.filled_by(10, i => (X((1175 + i * 49) % field.width), Y(338 + i % 3 * 12)))
+  Garden { farm, clouds: [stroke(:storm, front)], wind: Wind { heading: 90, strength: 6 } }
+}
+
+fn slow_tide() -> Garden {
+  var farm = Farm()
+  plant(edit farm, :mint, :d2, [at(0, 3), at(0, 4)])
+  plant(edit farm, :cornflower, :a1, column(1, 1, 4), has_bypass: true)
+  plant(edit farm, :lavender, :f2, column(3, 0, 3), has_bypass: true)
+  plant(edit farm, :foxglove, :c3, column(4, 0, 4), has_bypass: true)
+  plant(edit farm, :poppy, :a2, column(5, 1, 4), has_bypass: true)
+  plant(edit farm, :marigold, :c2, column(6, 0, 3), has_bypass: true)
+  plant(edit farm, :primrose, :g2, column(8, 1, 3))
+  plant(edit farm, :daisy, :d2, [at(9, 0)])
+  clouds: List<Cloud> = [
+    stroke(:haze, List.filled_by(9, i => (X(120 + i * 70), Y(40 + i * 14)))),
+    stroke(:haze, List.filled_by(9, i => (X(720 + i * 70), Y(470 - i * 14)))),
+    stroke(:cumulus, [(420, 620), (475, 590), (530, 615), (585, 640), (500, 660)]),
+    stroke(:cumulus, [(1040, 60), (1095, 35), (1150, 65)]),
+  ]
+  Garden { farm, clouds, wind: Wind { heading: 160, strength: 2 } }
+}
+
 fn at(x: Column, y: Row) -> Plot { Plot { column: x, row: y } }
 
 fn row(number: Row, from: Column, to: Column) -> List<Plot> {
   var plots = List<Plot>()
-  for column in from..=to { plots.push(at(column, number)) }
+  for x in from..=to { plots.push(at(x, number)) }
+  plots
+}
+
+fn column(number: Column, from: Row, to: Row) -> List<Plot> {
+  var plots = List<Plot>()
+  for y in from..=to { plots.push(at(number, y)) }
   plots
 }
 

@@ -17,6 +17,9 @@ pub live tones = studio.garden.tones(@drift)
 
 pub fn toggle_pause() { @is_paused = not @is_paused }
 
+// Puts the clouds back where a garden says that they start.
+pub fn rewind_sky() { @drift = Drift() }
+
 pub fn advance(milliseconds: Lapse) {
   @clock += milliseconds
   @drift = @drift.after(studio.garden.wind, milliseconds)

@@ -1,0 +1,32 @@
+// Ways to start afresh.
+import icons { Icon }
+import widgets/menus { Menu, MenuItem }
+import ./samples { Sample }
+import ./studio
+import ./weather
+
+pub view GardenMenu() {
+  <Menu class="ghost" aria-label="Gardens">
+    view label() {
+      <Icon name={icons.sprout}/>
+      <span class="wide-only">"Gardens"</span>
+    }
+    for sample in Sample.all {
+      <MenuItem aria-label={sample.title} on.click={open(sample)}>
+        <span class="choice">{sample.title}<small>{sample.blurb}</small></span>
+      </MenuItem>
+    }
+    <hr/>
+    <MenuItem
+      disabled={studio.garden.clouds.is_empty()}
+      on.click={studio.change(it => it.clouds = [])}
+    >
+      "Clear the sky"
+    </MenuItem>
+  </Menu>
+}
+
+fn open(sample: Sample) {
+  studio.replace_garden(sample.garden())
+  weather.rewind_sky()
+}
