@@ -38,15 +38,17 @@ pub fn Scale.landmarks(self) -> List<Note> {
     .filter(note => @low + 1.0 < F64(note.semitones) < @high - 1.0)
 }
 
-// The corners of a ribbon, along its top and back along its bottom.
+// The corners of a ribbon, along its top and back along its bottom. Ribbons on one note are
+// stacked, with the middle of the stack at their pitch.
 pub fn Scale.outline(self, ribbon: Ribbon, start: Int) -> Text {
   middle = @y(pitch.semitones(ribbon.hertz))
   first = (ribbon.from - start) / forecast.step_milliseconds
   var top = List<Text>(), bottom = List<Text>()
-  for (step, watts) in corners(ribbon.watts) {
-    half = F64(watts) / watts_per_unit / 2.0
-    top.push("{first + step},{(middle - half).round_to(2)}")
-    bottom.push("{first + step},{(middle + half).round_to(2)}")
+  for (step, share) in corners(ribbon.shares) {
+    above = F64(share.after + share.own - share.before) / watts_per_unit / 2.0
+    below = F64(share.before + share.own - share.after) / watts_per_unit / 2.0
+    top.push("{first + step},{(middle - above).round_to(2)}")
+    bottom.push("{first + step},{(middle + below).round_to(2)}")
   }
 
   (top + bottom.reversed()).join(" ")
@@ -77,8 +79,8 @@ pub fn power_outline(prediction: Forecast) -> Text {
 }
 
 // The points at which a line through these values bends. The last value lasts for one more step.
-fn corners(values: [Int]) -> List<(Int, Int)> {
-  var points = List<(Int, Int)>()
+fn corners<T: Equal + Copy>(values: [T]) -> List<(Int, T)> {
+  var points = List<(Int, T)>()
   for i, value in values {
     if i == 0 or values[i - 1] != value or (values.get(i + 1) else value) != value {
       points.push((i, value))

@@ -60,29 +60,39 @@ pub fn joined_by_name(passages: [Passage]) -> List<Passage> {
   joined
 }
 
-// A stretch of time in which a chain sounds one overtone. `watts` has its power at each step.
-pub data Ribbon { flower: Flower, from: Int, hertz: F64, overtone: Int, watts: List<Int> }
+// A stretch of time in which a chain sounds one overtone. It has a share for each step.
+pub data Ribbon { from: Int, hertz: F64, overtone: Int, shares: List<Share> }
 
-pub fn Ribbon.to(self) -> Int { @from + @watts.size * step_milliseconds }
+// Chains that play one note add up. This is one chain's part of that, and the others' parts on
+// either side of it, in watts.
+pub data Share { before: Int, own: Int, after: Int }
+
+pub fn Ribbon.to(self) -> Int { @from + @shares.size * step_milliseconds }
 
 // A chain's ribbon breaks where its overtone changes, and it has none while it's silent.
 pub fn Forecast.ribbons(self, flower: Flower) -> List<Ribbon> {
   var ribbons = List<Ribbon>()
   for step, tones in @steps {
-    tone = tones.first_where(it => it.flower == flower and not it.is_silent()) else continue
+    position = tones.find_where(it => it.flower == flower and not it.is_silent()) else continue
+    tone = tones[position]
     from = @time_of(step)
+    share = share_of(tones, position)
     if ribbons.last() is some(last) and last.to() == from and last.overtone == tone.overtone() {
-      ribbons[ribbons.size - 1].watts.push(tone.watts())
+      ribbons[ribbons.size - 1].shares.push(share)
     } else {
-      ribbons.push(Ribbon {
-        flower,
-        from,
-        hertz: tone.hertz(),
-        overtone: tone.overtone(),
-        watts: [tone.watts()],
-      })
+      ribbons.push(Ribbon { from, hertz: tone.hertz(), overtone: tone.overtone(), shares: [share] })
     }
   }
 
   ribbons
+}
+
+fn share_of(tones: [Tone], position: Size) -> Share {
+  note = tones[position].note()
+  watts = tones.map(tone => if tone.note() == note { tone.watts() } else { 0 })
+  Share {
+    before: watts[..position].sum(),
+    own: watts[position],
+    after: watts[position + 1..].sum(),
+  }
 }

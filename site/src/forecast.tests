@@ -20,7 +20,7 @@ test "a hole is forecast as silence, and as a break in the ribbon" {
   // The storm reaches each panel before it has left the last.
   expect passages == [(1000, 2250, "G3"), (2250, 8250, ""), (8250, 11_000, "G3")]
   expect forecast.ribbons(:poppy).map(it => (it.from, it.to())) == [(1000, 2250), (8250, 11_000)]
-  expect forecast.ribbons(:poppy)[0].watts == [300, 300, 300, 300, 147]
+  expect forecast.ribbons(:poppy)[0].shares.map(it => it.own) == [300, 300, 300, 300, 147]
 }
 
 test "bypasses are forecast as steps, with no break" {

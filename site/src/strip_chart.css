@@ -38,6 +38,6 @@ li::before { content: ""; width: 3px; height: 22px }
 
 path { vector-effect: non-scaling-stroke }
 .rule { stroke: var(--edge) }
-.ribbons polygon { fill: currentColor; opacity: 0.8 }
+.ribbons polygon { fill: currentColor; opacity: 0.9 }
 .ribbons path { stroke: currentColor; opacity: 0.45 }
 .total { fill: var(--sun); opacity: 0.35 }

@@ -1,7 +1,7 @@
 import test_tabs { BrowserTab, css, wait }
 import ./farm { Farm }
 import ./garden { Garden }
-import ./helpers { open_garden, storm_at }
+import ./helpers { open_garden, storm_at, three_chains }
 import ./wind { Wind }
 
 with test_tabs
@@ -62,6 +62,13 @@ test "a ribbon is drawn at its pitch, and is as thick as its power" {
   expect tab.count(css(".ribbons[data-chain=marigold] polygon")) == 0
   expect outlines(tab, ".total") == "0,20 0,8.89 192,8.89 192,20"
   expect readout(tab) == ["No new chord in the next 45 s"] and tab.is_disabled("Next chord")
+}
+
+// C4 is 12½ units down, and has Poppy's 400 W and Marigold's 300.
+test "chains on one note are stacked" {
+  tab = open_garden(Garden { farm: three_chains() })
+  expect outlines(tab, ".ribbons[data-chain=poppy] polygon") == "0,9 192,9 192,13 0,13"
+  expect outlines(tab, ".ribbons[data-chain=marigold] polygon") == "0,13 192,13 192,16 0,16"
 }
 
 test "a hole in a ribbon is drawn where the time axis says" {
