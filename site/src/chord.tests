@@ -5,7 +5,8 @@ test "a chord is named in any voicing" {
   expect chord([0, 19, 28]).name() == "C major"
   expect chord([4, 21, 24, 33]).name() == "A minor"
   expect chord([5, 24, 28, 31, 33]).name() == "Fmaj9"
-  expect chord([-5, 14]).name() == "G5"
+  expect chord([-5, 14]).name() == "G fifth"
+  expect chord([2, 21, 24, 28]).name() == "D7sus2"
   expect chord([0, 12, 24]).name() == "C"
 }
 
