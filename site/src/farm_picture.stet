@@ -46,7 +46,7 @@ view ChainPanels(tone: Tone) {
 }
 
 view SolarPanel(panel: Panel, is_active: Bool) {
-  live light = studio.garden.light_on(panel.plot, weather.drift)
+  live light = studio.garden.light_on(panel.plot, studio.drift)
 
   <g
     class="panel"

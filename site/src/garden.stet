@@ -2,7 +2,7 @@
 import json { Json }
 import ./chord { Chord }
 import ./circuit { Arrangement, Light, Member }
-import ./cloud { Cloud }
+import ./cloud { Cloud, Puff }
 import ./farm { Farm, Flower }
 import ./field { Plot }
 import ./pitch { Root }
@@ -21,6 +21,16 @@ pub fn Garden.add_cloud(edit self, added: Cloud) {
 pub fn Garden.remove_cloud(edit self, removed: Cloud) {
   position = @clouds.find(removed) else return
   @clouds = @clouds[..position] + @clouds[position + 1..]
+}
+
+// The garden that looks, when the sky is at `to`, as this one does when it's at `from`.
+pub fn Garden.carried(self, from: Drift, to: Drift) -> Garden {
+  clouds = @clouds.map(it => Cloud {
+    kind: it.kind,
+    puffs: it.puffs.map(puff => Puff { ..puff, center: to.above(from.below(puff.center)) }),
+  })
+
+  Garden { ..self, clouds }
 }
 
 // What one chain is playing.

@@ -3,7 +3,6 @@ import icons { Icon }
 import widgets/menus { Menu, MenuItem }
 import ./samples { Sample }
 import ./studio
-import ./weather
 
 pub view GardenMenu() {
   <Menu class="ghost" aria-label="Gardens">
@@ -12,7 +11,7 @@ pub view GardenMenu() {
       <span class="wide-only">"Gardens"</span>
     }
     for sample in Sample.all {
-      <MenuItem aria-label={sample.title} on.click={open(sample)}>
+      <MenuItem aria-label={sample.title} on.click={studio.open(sample.garden())}>
         <span class="choice">{sample.title}<small>{sample.blurb}</small></span>
       </MenuItem>
     }
@@ -24,9 +23,4 @@ pub view GardenMenu() {
       "Clear the sky"
     </MenuItem>
   </Menu>
-}
-
-fn open(sample: Sample) {
-  studio.replace_garden(sample.garden())
-  weather.rewind_sky()
 }

@@ -2,7 +2,6 @@
 import ./field { Plot, Point }
 import ./gesture { Gesture, Refusal, Tool }
 import ./studio
-import ./weather
 
 // Only what began a gesture can go on with it, so a second finger does no harm.
 type Holder = pointer(id: Int) | keyboard
@@ -71,7 +70,7 @@ fn move_cursor(across: Int, down: Int) {
 fn press(holder: Holder, point: Point) {
   if studio.gesture is not none { return }
   @refusal = none
-  begun = Gesture(@tool, studio.garden, point, weather.drift) catch refused {
+  begun = Gesture(@tool, studio.garden, point, studio.drift) catch refused {
     @refusal = refused
     return
   }
@@ -83,7 +82,7 @@ fn press(holder: Holder, point: Point) {
 fn drag(holder: Holder, point: Point) {
   last = @grip else return
   if last.holder != holder { return }
-  studio.drag_gesture(last.point, point, weather.drift)
+  studio.drag_gesture(last.point, point)
   @grip = Grip { holder, point }
 }
 

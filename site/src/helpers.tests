@@ -4,7 +4,8 @@ import ./cloud { Cloud }
 import ./farm { Farm }
 import ./field { Plot, Point }
 import ./garden { Garden }
-import ./wind { Wind }
+import ./studio { Saved }
+import ./wind { Drift, Wind }
 
 // Poppy has four panels with bypasses, from x = 535, and plays 4 × C2. Marigold is the next row
 // down, has three without, and plays 3 × F2. Cornflower is out of the way, and plays 2 × A2.
@@ -26,7 +27,7 @@ pub fn storm_at(x: field.X) -> Garden {
 
 pub fn open_garden(garden: Garden) -> BrowserTab {
   tab = open_blank_tab()
-  tab.store(:local, "garden", json.encode(garden))
+  tab.store(:local, "garden", json.encode(Saved { garden, drift: Drift() }))
   tab.visit("/")
   tab
 }

@@ -12,7 +12,7 @@ const renewal = 3000
 pub const span: Int = horizon + renewal
 
 live start = weather.clock - weather.clock % renewal
-live start_drift = weather.drift.after(studio.garden.wind, @start - weather.clock)
+live start_drift = studio.drift.after(studio.garden.wind, @start - weather.clock)
 
 pub live prediction =
   Forecast(studio.garden, @start_drift, @start, span / forecast.step_milliseconds)

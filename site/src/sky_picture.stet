@@ -2,7 +2,6 @@
 import ./cloud { Cloud, Kind }
 import ./field
 import ./studio
-import ./weather
 
 const shadow_drop = 18
 
@@ -33,7 +32,7 @@ pub view CloudsAbove() {
 
 // The sheet is two skies wide and two high, so that it covers the scene however far it has slid.
 view Sheet(children: view()) {
-  live offset = weather.drift.offset()
+  live offset = studio.drift.offset()
   live across = @offset.0 * 50.0 / F64(field.width)
   live down = @offset.1 * 50.0 / F64(field.height)
 

@@ -1,17 +1,30 @@
 // The garden that's open, and the changes that are made to it.
+import json { Json }
 import storage
 import extra/undo
 import ./field { Point }
 import ./garden { Garden }
 import ./gesture { Gesture }
 import ./samples
-import ./wind { Drift, Wind }
+import ./wind { Drift, Lapse, Wind }
 
 const most_undo_steps = 200
 
+// The drift is the one at the last change, so clouds that were placed in a calm stay placed.
+pub data Saved { garden: Garden, drift: Drift }
+pub Saved is Json
+
 // Another tab's work mustn't be undone from here, or be overwritten by a stale gesture.
-live saved = storage.slot("garden", samples.first_light(), on.outside_change: forget_changes())
-live settled = @saved.value
+live saved = storage.slot(
+  "garden",
+  Saved { garden: samples.first_light(), drift: Drift() },
+  on.outside_change: forget_changes(),
+)
+
+live settled = @saved.value.garden
+
+// How far the wind has carried the clouds.
+pub var drift = @saved.value.drift
 
 var history = undo.History<Garden>.new(max_steps: most_undo_steps)
 
@@ -26,10 +39,12 @@ pub live garden = if @gesture is some(gesture) { gesture.applied_to(@settled) } 
 pub live can_undo = @history.can_undo()
 pub live can_redo = @history.can_redo()
 
+pub fn move_sky(milliseconds: Lapse) { @drift = @drift.after(@settled.wind, milliseconds) }
+
 pub fn begin_gesture(begun: Gesture) { @gesture = begun }
 
-pub fn drag_gesture(from: Point, to: Point, drift: Drift) {
-  if edit @gesture is some(gesture) { gesture.drag(from, to, drift) }
+pub fn drag_gesture(from: Point, to: Point) {
+  if edit @gesture is some(gesture) { gesture.drag(from, to, @drift) }
 }
 
 pub fn finish_gesture() { replace_garden(copy @garden) }
@@ -37,12 +52,15 @@ pub fn finish_gesture() { replace_garden(copy @garden) }
 pub fn cancel_gesture() { @gesture = none }
 
 // Makes one step that can be undone.
-pub fn replace_garden(next: Garden) {
+fn replace_garden(next: Garden) {
   @gesture = none
   if next == @settled { return }
   @history.record(@settled)
   save(next)
 }
+
+// Its clouds start where it has them, however far this sky has moved.
+pub fn open(opened: Garden) { replace_garden(opened.carried(Drift(), @drift)) }
 
 pub fn change(make_change: fn(edit Garden)) {
   var next = copy @settled
@@ -72,7 +90,7 @@ pub fn redo_change() {
 
 fn save(next: Garden) {
   @is_setting_wind = false
-  @saved.set(next)
+  @saved.set(Saved { garden: next, drift: @drift })
 }
 
 fn forget_changes() {

@@ -1,5 +1,5 @@
-import test_tabs { BrowserTab, css, open_blank_tab, open_tab }
-import ./helpers { drag_over, hold_over, wire_of }
+import test_tabs { BrowserTab, css, open_blank_tab, open_tab, wait }
+import ./helpers { drag_over, hold_over, open_garden, storm_at, wire_of }
 
 with test_tabs
 
@@ -11,6 +11,18 @@ test "a garden is still there after a reload" {
   tab.type("Strength", "9")
   tab.reload()
   expect wire_of(tab, "primrose") == "315,240 425,240" and tab.value("Strength") == "9"
+}
+
+test "a becalmed cloud stays put through a reload, and through a visit to a sample" {
+  tab = open_garden(storm_at(460))
+  wait(10s)
+  tab.type("Strength", "0")
+  tab.reload()
+  expect tab.texts(css(".now .power")) == ["500 W of 900"]
+  tab.click("Gardens")
+  tab.click("Staircase")
+  tab.click("Undo")
+  expect tab.texts(css(".now .power")) == ["500 W of 900"]
 }
 
 test "a whole drag is one step to undo, and a click that changes nothing is none" {
@@ -46,7 +58,8 @@ test "another tab's change shows here, and can't be undone or overwritten from h
 
 test "a damaged save gives way to the first garden" {
   tab = open_blank_tab()
-  tab.store(:local, "garden", `{"farm":{"panels":[{"plot":{"column":99,"row":0}}],"roots":[]}}`)
+  off_the_field = `{"panels":[{"plot":{"column":99,"row":0}}],"roots":[]}`
+  tab.store(:local, "garden", `{"drift":{"x":0,"y":0},"garden":{"farm":` + off_the_field + "}}")
   tab.visit("/")
   expect panel_count(tab) == 26
 }

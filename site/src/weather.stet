@@ -1,6 +1,6 @@
 // The passing of time, and what the garden is playing now.
 import ./studio
-import ./wind { Drift, Lapse }
+import ./wind { Lapse }
 
 // The clouds move under a pixel in this time, so faster updates would only drain a battery.
 const tick = 40ms
@@ -10,19 +10,15 @@ const longest_tick = 2s
 
 // The milliseconds that the garden has played for.
 pub var clock = 0
-pub var drift = Drift()
 pub var is_paused = Window.matches_media("(prefers-reduced-motion: reduce)")
 
-pub live tones = studio.garden.tones(@drift)
+pub live tones = studio.garden.tones(studio.drift)
 
 pub fn toggle_pause() { @is_paused = not @is_paused }
 
-// Puts the clouds back where a garden says that they start.
-pub fn rewind_sky() { @drift = Drift() }
-
 pub fn advance(milliseconds: Lapse) {
   @clock += milliseconds
-  @drift = @drift.after(studio.garden.wind, milliseconds)
+  studio.move_sky(milliseconds)
 }
 
 // This goes by a timer, since a hidden tab gets no frames, and that's where ambient music is

@@ -38,6 +38,8 @@ fn whole(speed: F64) -> Int { speed.round().to_int_clamped(-fineness, fineness) 
 pub type Drift { x: Int, y: Int }
   claim 0 <= @x < field.width * fineness and 0 <= @y < field.height * fineness
 
+pub Drift is Json
+
 pub fn Drift.new() -> Drift { Drift { x: 0, y: 0 } }
 
 // Up to an hour, in milliseconds. A negative one looks back.
@@ -58,6 +60,16 @@ pub fn Drift.above(self, ground: Point) -> Point {
   Point {
     x: (ground.x - @x / fineness).floor_mod(field.width),
     y: (ground.y - @y / fineness).floor_mod(field.height),
+  }
+}
+
+// The point of the ground that's now under this point of the sky.
+pub fn Drift.below(self, sky: Point) -> Point {
+  claim @above(result) == sky
+
+  Point {
+    x: (sky.x + @x / fineness).floor_mod(field.width),
+    y: (sky.y + @y / fineness).floor_mod(field.height),
   }
 }
 
