@@ -1,5 +1,6 @@
 import widgets/toasts
 import widgets/tooltips
+import ./sharing { SharedGardenOffer }
 import ./speaker { BrowserSpeaker, Speaker }
 import ./chain_list { ChainList }
 import ./masthead { Masthead }
@@ -27,6 +28,7 @@ view Page() {
         <ChainList/>
       </aside>
     </main>
+    <SharedGardenOffer/>
     <tooltips.Tooltips/>
     <toasts.ToastList/>
   </div>

@@ -1,4 +1,5 @@
 // Clouds, and the light that gets through them.
+import bytes { Bytes }
 import json { Json }
 import ./circuit { Light, full_sun }
 import ./field { Point }
@@ -20,6 +21,7 @@ pub table Kind | label: Str | thickness: Percent | core: Percent | radius: Int {
 }
 
 pub Kind is Json
+pub Kind is Bytes
 
 pub type Radius = Int where 1 <= it <= 200
 pub data Puff { center: Point, radius: Radius }
@@ -27,6 +29,7 @@ pub data Puff { center: Point, radius: Radius }
 pub type Puffs = List<Puff> where 1 <= it.size <= most_puffs
 pub data Cloud { kind: Kind, puffs: Puffs }
 pub Cloud is Json
+pub Cloud is Bytes
 
 pub fn Cloud.new(kind: Kind, start: Point) -> Cloud {
   Cloud { kind, puffs: [new_puff(kind, start, 0)] }

@@ -1,4 +1,5 @@
 // The panels, and how they're wired into chains.
+import bytes { Bytes }
 import json { Json }
 import ./field { Plot }
 import ./pitch { Root }
@@ -18,6 +19,7 @@ pub table Flower | label: Str   | color: Literal | first_root: Root {
 }
 
 pub Flower is Json
+pub Flower is Bytes
 
 // A panel has room to name only one chain. A loose one names none, and gives no power.
 pub data Panel { plot: Plot, has_bypass: Bool = false, chain: Flower? = none }
@@ -31,6 +33,7 @@ pub type Farm { pub readonly panels: List<Panel>, roots: Map<Flower, Root> }
   claim every flower in Flower.all { length_of(@panels, flower) <= longest_chain }
 
 pub Farm is Json
+pub Farm is Bytes
 
 fn length_of(panels: [Panel], flower: Flower) -> Size {
   panels.count(panel => panel.chain == flower)

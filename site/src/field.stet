@@ -1,4 +1,5 @@
 // The lie of the land. The scene is a meadow seen from above, with a grid of plots in its middle.
+import bytes { Bytes }
 import json { Json }
 
 pub const width = 1400
@@ -14,6 +15,7 @@ pub type X = Int where 0 <= it < width
 pub type Y = Int where 0 <= it < height
 pub data Point { x: X, y: Y }
 pub Point is Json
+pub Point is Bytes
 
 pub type Column = Int where 0 <= it < columns
 pub type Row = Int where 0 <= it < rows
@@ -21,6 +23,7 @@ pub type Row = Int where 0 <= it < rows
 // A place for one panel.
 pub data Plot { column: Column, row: Row }
 pub Plot is Json
+pub Plot is Bytes
 
 pub fn plot_at(column: Int, row: Int) -> Plot? {
   Plot { column: try Column.of(column), row: try Row.of(row) }

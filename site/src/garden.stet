@@ -1,4 +1,5 @@
 // Everything that a listener makes, and what it gives at a moment.
+import bytes { Bytes }
 import json { Json }
 import ./chord { Chord }
 import ./circuit { Arrangement, Light, Member }
@@ -12,6 +13,7 @@ pub type Clouds = List<Cloud> where it.size <= cloud.most_clouds
 
 pub data Garden { farm: Farm, clouds: Clouds = [], wind: Wind = Wind {} }
 pub Garden is Json
+pub Garden is Bytes
 
 // Nothing happens if the sky is full.
 pub fn Garden.add_cloud(edit self, added: Cloud) {

@@ -2,12 +2,14 @@
 import icons { Icon }
 import ./garden_menu { GardenMenu }
 import ./listening { SoundControls }
+import ./sharing { ShareButton }
 import ./studio
 
 pub view Masthead() {
   <header class="masthead">
     <h1>"Solar Farm " <em>"Drone Garden"</em></h1>
     <GardenMenu/>
+    <ShareButton/>
     <button
       class="ghost icon"
       aria-label="Undo"

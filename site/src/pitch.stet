@@ -1,4 +1,5 @@
 // The pitches that chains play, and what to call them.
+import bytes { Bytes }
 import json { Json }
 
 const low_c_hertz = 65.406
@@ -19,6 +20,7 @@ pub table Root | label: Str | ratio: F64 {
 }
 
 pub Root is Json
+pub Root is Bytes
 
 pub fn Root.hertz(self, overtone: Int) -> F64 { low_c_hertz * @ratio * F64(overtone) }
 

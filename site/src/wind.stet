@@ -1,5 +1,6 @@
 // The wind, and how far it has carried the clouds. The sky wraps around, so a cloud that leaves by
 // one edge of the scene comes back by the other.
+import bytes { Bytes }
 import json { Json }
 import ./field { Point }
 
@@ -19,6 +20,7 @@ pub type Heading = Int where 0 <= it < 360
 
 pub data Wind { heading: Heading = 90, strength: Strength = 4 }
 pub Wind is Json
+pub Wind is Bytes
 
 const compass_points: List<Text> = [
   "north", "northeast", "east", "southeast", "south", "southwest", "west", "northwest",
