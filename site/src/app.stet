@@ -3,6 +3,7 @@ import widgets/tooltips
 import ./sharing { SharedGardenOffer }
 import ./speaker { BrowserSpeaker, Speaker }
 import ./chain_list { ChainList }
+import ./commands
 import ./masthead { Masthead }
 import ./now_card { NowCard }
 import ./stage { Stage }
@@ -13,7 +14,7 @@ import ./wind_card { WindCard }
 with Speaker = BrowserSpeaker {}
 
 view Page() {
-  <div class="app dark">
+  <div class="app dark" on.keydown={commands.key_down(event)}>
     <Masthead/>
     <main>
       <div class="landscape">

@@ -1,6 +1,7 @@
 // The title, and the buttons that act on the whole garden.
 import icons { Icon }
 import ./garden_menu { GardenMenu }
+import ./help { Help }
 import ./listening { SoundControls }
 import ./sharing { ShareButton }
 import ./studio
@@ -28,6 +29,7 @@ pub view Masthead() {
     >
       <Icon name={icons.redo_2}/>
     </button>
+    <Help/>
     <SoundControls/>
   </header>
 }

@@ -1,0 +1,29 @@
+import test_tabs { css, open_tab }
+
+with test_tabs
+
+test "the digits choose tools, and the letters work the sound and the clock" {
+  tab = open_tab("/")
+  tab.press("6")
+  expect tab.texts(css(".tools [aria-pressed=true]")) == ["Storm"]
+  tab.press("p")
+  tab.press("m")
+  expect tab.is_visible("Resume") and tab.is_visible("Mute")
+}
+
+test "Undo in the middle of a drag takes back just that drag" {
+  tab = open_tab("/")
+  tab.press_in(css("#field"), "down")
+  tab.press("space")
+  tab.press("right")
+  tab.key_down("space")
+  expect tab.count(css(".panel")) == 28
+  tab.press("ctrl+z")
+  tab.press("right")
+  tab.key_up("space")
+  expect tab.count(css(".panel")) == 27
+  tab.press("ctrl+z")
+  expect tab.count(css(".panel")) == 26
+  tab.press("ctrl+shift+z")
+  expect tab.count(css(".panel")) == 27
+}

@@ -1,0 +1,73 @@
+// How the toy works.
+import icons { Icon }
+import widgets/dialog
+import widgets/shortcuts
+import ./circuit { Light, Member }
+import ./commands
+
+pub view Help() {
+  var is_open = false
+
+  <button
+    class="ghost icon"
+    aria-label="How it works"
+    data-tip="How it works"
+    on.click={@is_open = true}
+  >
+    <Icon name={icons.circle_question_mark}/>
+  </button>
+  if @is_open {
+    <dialog.Dialog class="help" aria-labelledby="help-title" on.close={@is_open = false}>
+      <header>
+        <h2 id="help-title">"How it works"</h2>
+        <button class="ghost icon" aria-label="Close" on.click={@is_open = false}>
+          <Icon name={icons.x}/>
+        </button>
+      </header>
+      <p>
+        "Each chain of panels hums one tone. Its pitch is the chain's root times the number of "
+        "active panels, and it's louder with more power. Here's one storm on four panels, wired "
+        "three ways."
+      </p>
+      <div class="lessons">
+        <Lesson title="A hole" chains={[[100, 0, 100, 100]]} has_bypass={false}>
+          "A chain is limited by its darkest panel, so one shadow stops it all."
+        </Lesson>
+        <Lesson title="A step" chains={[[100, 0, 100, 100]]} has_bypass={true}>
+          "With bypasses, a panel drops out whenever that gives more power. The tone goes down an overtone."
+        </Lesson>
+        <Lesson title="A fade" chains={[[100, 0], [100, 100]]} has_bypass={false}>
+          "Separate chains add together. Give them one note, and shade only thins it."
+        </Lesson>
+      </div>
+      <p>
+        "The forecast shows the next 45 seconds. Each ribbon is a chain, as high as its pitch and "
+        "as thick as its power. Clouds that leave the field come round again."
+      </p>
+      <h3>"Keys"</h3>
+      <p>
+        "On the field, the arrows move and Space uses the tool. Hold Space to drag. Escape abandons a drag."
+      </p>
+      <shortcuts.Sheet class="keys" commands={commands.all}/>
+    </dialog.Dialog>
+  }
+}
+
+// The figures come from the real model, so they can't drift from it.
+view Lesson(title: Str, chains: List<List<Light>>, has_bypass: Bool, children: view()) {
+  live watts = chains.sum(lights => {
+    circuit.best_arrangement(lights.map(light => Member { light, has_bypass })).watts()
+  })
+
+  <section class="lesson">
+    <h3>"{title} "<small>"{@watts} W of 400"</small></h3>
+    <div class="sketch" class.with-bypasses={has_bypass} aria-hidden="true">
+      for i, lights in chains key i {
+        <div class="string">
+          for j, light in lights key j { <span class.shaded={light == 0}></span> }
+        </div>
+      }
+    </div>
+    <p>children()</p>
+  </section>
+}

@@ -1,0 +1,10 @@
+import test_tabs { css, open_tab, role }
+
+test "the help compares the three wirings, and Escape closes it" with test_tabs {
+  tab = open_tab("/")
+  tab.click("How it works")
+  lessons = tab.texts(css(".lesson h3"))
+  expect lessons == ["A hole 0 W of 400", "A step 300 W of 400", "A fade 200 W of 400"]
+  tab.press("escape")
+  expect tab.count(role(:dialog)) == 0
+}
