@@ -28,7 +28,8 @@ html, body, .app { background: var(--dusk); color: var(--ink) }
   --muted-foreground: var(--faint-ink);
 
   /* The field is twice as wide as it's high, and has to leave room for the chart below it. */
-  max-width: max(1100px, 2 * (100dvh - 362px) + 366px);
+  max-width: max(980px, 2 * (100dvh - 362px) + 366px);
+  min-height: 100dvh;
   margin-inline: auto;
   padding: 0 16px 12px;
 }
@@ -36,14 +37,16 @@ html, body, .app { background: var(--dusk); color: var(--ink) }
 main { display: grid; grid-template-columns: minmax(0, 1fr) 320px; gap: 14px; align-items: start }
 .landscape, aside { display: grid; grid-template-columns: minmax(0, 1fr); gap: 8px }
 
+h1, h2, h3 { font-family: var(--font-heading) }
+
 /* A bed is a box of controls or readings. */
 .bed { padding: 8px 12px 10px; border-radius: var(--radius); background: var(--bed) }
 .bed > header { display: flex; align-items: center; gap: 10px; min-height: 28px }
 .bed > header > * { margin: 0 }
-.bed h2 { font-size: 1.1em; font-weight: 400; letter-spacing: 0; white-space: nowrap }
+.bed h2 { font-size: 1.22em; font-weight: 400; letter-spacing: 0; white-space: nowrap }
 .bed .summary { flex: 1; color: var(--faint-ink); font-size: 0.9em }
 
 @media (max-width: 900px) {
   .app { padding-inline: 8px }
-  main { grid-template-columns: minmax(0, 1fr) }
+  main { grid-template-columns: minmax(0, 1fr); gap: 8px }
 }

@@ -9,6 +9,7 @@ import ./studio
 pub view Masthead() {
   <header class="masthead">
     <h1>"Solar Farm " <em>"Drone Garden"</em></h1>
+    <p class="tagline">"Wire the panels, draw some clouds, and listen."</p>
     <GardenMenu/>
     <ShareButton/>
     <button

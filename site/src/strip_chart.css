@@ -9,6 +9,10 @@
 
 /* The three lanes are for the chords' names, the chains' tones and the total power. */
 .paper, .legend { display: grid; grid-template: 22px 122px 20px / minmax(0, 1fr) }
+@media (max-height: 700px) {
+  .paper, .legend { grid-template-rows: 22px 92px 16px }
+}
+
 .paper { will-change: translate }
 .paper svg { width: 100%; height: 100% }
 
