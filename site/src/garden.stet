@@ -37,6 +37,7 @@ pub fn Garden.carried(self, from: Drift, to: Drift) -> Garden {
 
 // What one chain is playing.
 pub data Tone { key flower: Flower, root: Root, arrangement: Arrangement }
+  where arrangement.is_active.size <= farm.longest_chain
 
 pub fn Tone.overtone(self) -> Size { @arrangement.overtone() }
 
@@ -55,7 +56,12 @@ pub fn chord_of(tones: [Tone]) -> Chord {
 }
 
 // Separate chains add together.
-pub fn total_watts(tones: [Tone]) -> Int { tones.sum(tone => tone.watts()) }
+pub fn total_watts(tones: [Tone]) -> Int {
+  require tones.size <= Flower.all.size
+  claim never panics
+
+  tones.sum(tone => tone.watts())
+}
 
 pub fn watts_in_full_sun(tones: [Tone]) -> Int {
   tones.sum(tone => tone.panel_count() * circuit.full_sun)
@@ -67,6 +73,16 @@ pub fn Garden.light_on(self, plot: Plot, drift: Drift) -> Light {
 
 // There's a tone for each chain, even one that's in the dark.
 pub fn Garden.tones(self, drift: Drift) -> List<Tone> {
+  claim every panel in @farm.panels {
+    if panel.chain is some(flower) {
+      any tone in result { tone.flower == flower }
+    }
+  }
+
+  claim every tone in result {
+    tone.arrangement == circuit.best_arrangement(@members(tone.flower, drift))
+  }
+
   @farm.flowers().map(flower => @tone_of(flower, drift))
 }
 
