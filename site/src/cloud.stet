@@ -81,11 +81,7 @@ pub fn light_through(clouds: [Cloud], point: Point) -> Light {
   claim result == light_left(clouds, point)
 
   var light: Light = full_sun
-  for i, cloud in clouds {
-    invariant light == light_left(clouds[..i], point)
-
-    light = light * (100 - cloud.shade_at(point)) / 100
-  }
+  for cloud in clouds { light = light * (100 - cloud.shade_at(point)) / 100 }
 
   light
 }

@@ -130,6 +130,7 @@ pub proof fn a_new_cloud_never_adds_power(
   require identical(after.farm, before.farm) and after.clouds == before.clouds + [added]
   claim total_watts(after.tones(drift)) <= total_watts(before.tones(drift))
 
+  // The new cloud brightens no panel, so the rule above applies.
   prove every panel in before.farm.panels {
     after.light_on(panel.plot, drift) <= before.light_on(panel.plot, drift)
   } by {
