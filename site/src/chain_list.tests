@@ -44,6 +44,17 @@ test "a haze dims a chain without changing its note" {
   expect chains(tab)[2] == "Cornflower A3 120 W · dimmed"
 }
 
+test "the meter shows each chain's share of full sun" {
+  var garden = storm_at(535)
+  garden.add_cloud(Cloud(:haze, Point { x: 205, y: 570 }))
+  tab = open_garden(garden)
+  whole = tab.bounding_box(css(".meter")).width
+  for (position, watts) in [(1, 300.0), (3, 120.0)] {
+    part = tab.bounding_box(css(".meter span:nth-child({position})"))
+    expect part.width.is_near(whole * watts / 900.0, 0.5)
+  }
+}
+
 test "the readings follow the clouds" {
   tab = open_garden(storm_at(460))
   expect now_playing(tab)[1] == "900 W of 900"

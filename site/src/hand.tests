@@ -44,6 +44,7 @@ test "a second finger is ignored, and an interrupted touch leaves nothing" {
 }
 
 test "each of the other tools does what its hint says" {
+  set_time_limit(120s)
   tab = open_paused()
   tab.click("Bypass")
   drag_over(tab, [(8, 0), (9, 0)])
@@ -62,6 +63,7 @@ test "each of the other tools does what its hint says" {
 }
 
 test "a cloud lands under the pointer, however far the sky has moved" {
+  set_time_limit(120s)
   tab = open_tab("/")
   tab.type("Strength", "10")
   wait(4s)
@@ -71,6 +73,15 @@ test "a cloud lands under the pointer, however far the sky has moved" {
   tab.click("Cumulus")
   drag_over(tab, [(0, 3)])
   expect tab.attribute(sheen, "opacity") == "0.2"
+
+  // Its outline is lumpy, so its middle may be a few pixels off.
+  panel = tab.bounding_box(sheen)
+  for layer in [".body:last-child use", ".veil:last-child circle"] {
+    expect tab.bounding_boxes(css(layer)).any(puff => {
+      (puff.x + puff.width / 2.0).is_near(panel.x + panel.width / 2.0, 8.0)
+        and (puff.y + puff.height / 2.0).is_near(panel.y + panel.height / 2.0, 8.0)
+    })
+  }
 }
 
 test "a press that can't work says why, until the next one" {

@@ -82,6 +82,26 @@ test "a hole in a ribbon is drawn where the time axis says" {
   expect seconds.is_near(0.5, 0.15)
 }
 
+// Marigold is first seen dark at 7.5 s, and lit again at 8.75 s. The present is a line 2 pixels
+// wide.
+test "a chord's name is drawn over the time that it lasts" {
+  tab = open_before_storm()
+  tab.click("Next chord")
+  window = tab.bounding_box(css(".forecast .window"))
+  second = (window.width - 2.0) / 45.0
+  label = tab.bounding_boxes(css(".forecast li"))[1]
+  expect tab.texts(css(".forecast li"))[1] == "G·A"
+  expect (label.x - window.x - 2.0).is_near(0.5 * second, 0.5)
+  expect label.width.is_near(1.25 * second, 0.5)
+}
+
+test "a step has an upright line, and a hole has none" {
+  tab = open_before_storm()
+  steps = tab.attribute(css(".ribbons[data-chain=poppy] path"), "d") else ""
+  expect steps.starts_with("M28 ")
+  expect tab.attribute(css(".ribbons[data-chain=marigold] path"), "d") == ""
+}
+
 test "the forecast follows a change of wiring or of wind" {
   tab = open_before_storm()
   tab.click("Bypasses on all of Poppy")

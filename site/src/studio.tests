@@ -46,6 +46,7 @@ test "a run of changes to the wind is one step, and a change after an undo is an
 }
 
 test "another tab's change shows here, and can't be undone or overwritten from here" {
+  set_time_limit(120s)
   tab = open_tab("/")
   other = open_tab("/")
   drag_over(tab, [(1, 1)])

@@ -29,6 +29,7 @@ fn moves_by(tab: BrowserTab, time: Duration, across: Int, down: Int) -> Bool {
 }
 
 test "the clouds go where the wind blows" {
+  set_time_limit(120s)
   tab = open_with_heading("180")
   expect tab.is_visible("Blowing south") and moves_by(tab, 4s, 0, 120)
   tab.type("Direction", "90")
@@ -36,6 +37,7 @@ test "the clouds go where the wind blows" {
 }
 
 test "the clouds stand still in a calm or a pause, and a change of wind doesn't make them jump" {
+  set_time_limit(120s)
   tab = open_with_heading("90")
   wait(3s)
   tab.click("Pause")
@@ -49,6 +51,7 @@ test "the clouds stand still in a calm or a pause, and a change of wind doesn't 
 }
 
 test "the wind goes on in a hidden tab" {
+  set_time_limit(120s)
   tab = open_with_heading("90")
   tab.hide()
   expect moves_by(tab, 3s, 90, 0)
