@@ -32,8 +32,8 @@ pub fn key_down(event: KeyEvent) {
   chosen = @listener.press(event, @all) else return
   match chosen {
     :choose(tool) => hand.choose(tool)
-    :toggle_sound => listening.toggle()
-    :toggle_pause => weather.toggle_pause()
+    :toggle_sound => if not event.repeat { listening.toggle() }
+    :toggle_pause => if not event.repeat { weather.toggle_pause() }
     :undo => studio.undo_change()
     :redo => studio.redo_change()
   }

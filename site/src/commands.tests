@@ -11,6 +11,13 @@ test "the digits choose tools, and the letters work the sound and the clock" {
   expect tab.is_visible("Resume") and tab.is_visible("Mute")
 }
 
+test "a held key doesn't flick the clock on and off" {
+  tab = open_tab("/")
+  tab.key_down("p")
+  tab.key_repeat("p")
+  expect tab.is_visible("Resume")
+}
+
 test "Undo in the middle of a drag takes back just that drag" {
   tab = open_tab("/")
   tab.press_in(css("#field"), "down")
