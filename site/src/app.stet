@@ -1,11 +1,11 @@
 import widgets/toasts
 import widgets/tooltips
-import ./sharing { SharedGardenOffer }
-import ./speaker { BrowserSpeaker, Speaker }
 import ./chain_list { ChainList }
 import ./commands
 import ./masthead { Masthead }
 import ./now_card { NowCard }
+import ./sharing { SharedGardenOffer }
+import ./speaker { BrowserSpeaker, Speaker }
 import ./stage { Stage }
 import ./strip_chart { StripChart }
 import ./toolbar { Hint, Toolbar }

@@ -8,6 +8,14 @@ li > svg { flex: none; width: 40px; margin-inline: -3px 3px }
 .state { color: var(--faint-ink); font-size: 0.83em; font-variant-numeric: tabular-nums }
 .nothing { margin: 6px 0; color: var(--faint-ink) }
 
-select { flex: none; width: 58px; min-height: 0; height: 28px; padding: 0 0 0 8px; font-size: 0.93em }
+select {
+  flex: none;
+  width: 58px;
+  min-height: 0;
+  height: 28px;
+  padding: 0 0 0 8px;
+  font-size: 0.93em;
+}
+
 button { color: var(--faint-ink) }
 button[aria-pressed="true"] { background: var(--edge); color: var(--sun) }

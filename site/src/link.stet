@@ -1,4 +1,4 @@
-// A garden as the few hundred characters that a link can carry.
+// A garden as text that is short enough for a link.
 import bytes
 import codec
 import ./garden { Garden }

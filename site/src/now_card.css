@@ -1,7 +1,13 @@
 .now { display: grid; grid-template-columns: minmax(0, 1fr) auto; gap: 0 8px; align-items: center }
 p { margin: 0; white-space: nowrap }
 
-.chord { height: 42px; overflow: hidden; font: 30px / 42px var(--font-heading); text-overflow: ellipsis }
+.chord {
+  height: 42px;
+  overflow: hidden;
+  font: 30px / 42px var(--font-heading);
+  text-overflow: ellipsis;
+}
+
 .chord.long { font-size: 19px }
 
 .power, .notes { color: var(--faint-ink); font-size: 0.9em; font-variant-numeric: tabular-nums }

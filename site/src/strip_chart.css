@@ -1,10 +1,25 @@
 .forecast { padding-block: 6px 4px }
-.summary { overflow: hidden; white-space: pre; text-overflow: ellipsis; font-variant-numeric: tabular-nums }
+
+.summary {
+  overflow: hidden;
+  white-space: pre;
+  text-overflow: ellipsis;
+  font-variant-numeric: tabular-nums;
+}
+
 .summary b { margin-inline-end: 0.4em; color: var(--ink); font-weight: 600 }
 .summary em { margin-inline-start: 0.6em }
 
 .chart { display: grid; grid-template-columns: 24px minmax(0, 1fr); margin-top: 3px }
-.window { position: relative; overflow: hidden; border-left: 2px solid var(--sun); background: var(--dusk); cursor: pointer }
+
+.window {
+  position: relative;
+  overflow: hidden;
+  border-left: 2px solid var(--sun);
+  background: var(--dusk);
+  cursor: pointer;
+}
+
 .needle { position: absolute; inset-block: 0; border-left: 1px solid var(--ink) }
 
 /* The three lanes are for the chords' names, the chains' tones and the total power. */

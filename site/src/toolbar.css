@@ -1,4 +1,11 @@
-.tools { display: flex; gap: 2px; padding: 3px; border-radius: var(--radius); background: var(--bed) }
+.tools {
+  display: flex;
+  gap: 2px;
+  padding: 3px;
+  border-radius: var(--radius);
+  background: var(--bed);
+}
+
 .tools button { flex: 1; min-width: 0; padding-inline: 0 }
 .tools button[aria-pressed="true"] { background: var(--sun); color: var(--dusk) }
 
@@ -11,5 +18,11 @@
 }
 
 @media (max-width: 640px) {
-  .tools button { flex-direction: column; gap: 2px; height: auto; padding-block: 6px; font-size: 11px }
+  .tools button {
+    flex-direction: column;
+    gap: 2px;
+    height: auto;
+    padding-block: 6px;
+    font-size: 11px;
+  }
 }
