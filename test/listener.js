@@ -1,0 +1,88 @@
+// Runs in the page before its own code, and gives sound.py a pair of ears and a hand.
+//
+// The page gets an AudioContext that renders to memory. Its nodes are the browser's own, but its
+// clock moves only while the test listens, so a slow machine hears the same samples as a fast one.
+{
+  // An analyser holds at most this many samples, so at this rate it holds just one second.
+  const rate = 32768
+  const longestTestInSeconds = 200
+
+  let audio = null
+
+  window.AudioContext = class {
+    constructor() {
+      if (audio) throw new Error("the page made a second AudioContext")
+      const context = new OfflineAudioContext(2, longestTestInSeconds * rate, rate)
+      const speakers = new GainNode(context, { channelCount: 2, channelCountMode: "explicit" })
+      const sides = speakers.connect(new ChannelSplitterNode(context, { numberOfOutputs: 2 }))
+      const ears = [0, 1].map(side => sides.connect(new AnalyserNode(context, { fftSize: rate }), side))
+      speakers.connect(context.destination)
+
+      const { resume, suspend } = OfflineAudioContext.prototype
+      audio = {
+        isAwake: false,
+        async nextSecond() {
+          const heard = ears.map(() => new Float32Array(rate))
+          if (!this.isAwake) return heard
+
+          const reached = suspend.call(context, context.currentTime + 1)
+          if (context.currentTime === 0) context.startRendering()
+          else resume.call(context)
+          await reached
+          ears.forEach((ear, side) => ear.getFloatTimeDomainData(heard[side]))
+          return heard
+        },
+      }
+
+      return Object.defineProperties(context, {
+        destination: { value: speakers },
+        resume: { value: async () => { audio.isAwake = true } },
+        suspend: { value: async () => { audio.isAwake = false } },
+      })
+    }
+  }
+
+  async function until(find, what) {
+    const deadline = performance.now() + 60_000
+    while (!find()) {
+      if (performance.now() > deadline) throw new Error(`gave up waiting for ${what}`)
+      await new Promise(resolve => setTimeout(resolve, 20))
+    }
+    return find()
+  }
+
+  const control = name => until(
+    () => [...document.querySelectorAll("button:enabled, input, select")]
+      .find(it => (it.ariaLabel ?? it.textContent).trim() === name),
+    name,
+  )
+
+  const nextFrame = () => new Promise(resolve => requestAnimationFrame(() => setTimeout(resolve)))
+
+  window.listener = {
+    async click(name) {
+      (await control(name)).click()
+      await nextFrame()
+    },
+
+    async set(name, value) {
+      const field = await control(name)
+      field.value = value
+      for (const type of ["input", "change"]) field.dispatchEvent(new Event(type, { bubbles: true }))
+      await nextFrame()
+    },
+
+    async read(selector) {
+      return (await until(() => document.querySelector(selector), selector)).textContent
+    },
+
+    async waitForRest() { await until(() => !audio.isAwake, "the sound to be put to rest") },
+
+    // Lets some seconds pass, and gives each ear's samples from the last of them.
+    async hear(seconds) {
+      let heard = [new Float32Array(rate), new Float32Array(rate)]
+      for (let second = 0; audio && second < seconds; second++) heard = await audio.nextSecond()
+      return heard.map(samples => Array.from(samples))
+    },
+  }
+}
