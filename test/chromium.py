@@ -18,7 +18,7 @@ class Chromium:
     """Talks the DevTools protocol over a pair of pipes. Chromium quits when they're closed."""
 
     def __init__(self, site):
-        program = os.environ.get("CHROME") or os.environ.get("CHROME_PATH") or shutil.which("chromium")
+        program = os.getenv("CHROME") or os.getenv("CHROME_PATH") or shutil.which("chromium")
         if not program:
             raise RuntimeError("Chromium isn't on the PATH, or named by CHROME or CHROME_PATH")
 

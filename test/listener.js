@@ -15,7 +15,8 @@
       const context = new OfflineAudioContext(2, longestTestInSeconds * rate, rate)
       const speakers = new GainNode(context, { channelCount: 2, channelCountMode: "explicit" })
       const sides = speakers.connect(new ChannelSplitterNode(context, { numberOfOutputs: 2 }))
-      const ears = [0, 1].map(side => sides.connect(new AnalyserNode(context, { fftSize: rate }), side))
+      const ears = [0, 1].map(() => new AnalyserNode(context, { fftSize: rate }))
+      ears.forEach((ear, side) => sides.connect(ear, side))
       speakers.connect(context.destination)
 
       const { resume, suspend } = OfflineAudioContext.prototype
@@ -39,6 +40,15 @@
         resume: { value: async () => { audio.isAwake = true } },
         suspend: { value: async () => { audio.isAwake = false } },
       })
+    }
+  }
+
+  const oscillators = new Set()
+  window.OscillatorNode = class extends OscillatorNode {
+    start(time) {
+      super.start(time)
+      oscillators.add(this)
+      this.addEventListener("ended", () => oscillators.delete(this))
     }
   }
 
@@ -68,7 +78,19 @@
     async set(name, value) {
       const field = await control(name)
       field.value = value
-      for (const type of ["input", "change"]) field.dispatchEvent(new Event(type, { bubbles: true }))
+      field.dispatchEvent(new Event("input", { bubbles: true }))
+      field.dispatchEvent(new Event("change", { bubbles: true }))
+      await nextFrame()
+    },
+
+    // Drags from the keyboard's plot, which starts at the top left.
+    async dragRight(plots) {
+      const field = document.querySelector("#field")
+      const send = (type, key) =>
+        field.dispatchEvent(new KeyboardEvent(type, { key, bubbles: true }))
+      send("keydown", " ")
+      for (let plot = 0; plot < plots; plot++) send("keydown", "ArrowRight")
+      send("keyup", " ")
       await nextFrame()
     },
 
@@ -77,6 +99,8 @@
     },
 
     async waitForRest() { await until(() => !audio.isAwake, "the sound to be put to rest") },
+
+    async waitForOscillatorsToEnd() { await until(() => oscillators.size === 0, "a hum to end") },
 
     // Lets some seconds pass, and gives each ear's samples from the last of them.
     async hear(seconds) {
