@@ -141,3 +141,9 @@ pub proof fn shade_never_helps_a_chain(shaded: [Member], sunny: [Member]) {
 
   no_combination_gives_more(sunny, best_arrangement(shaded).is_active)
 }
+
+pub proof fn full_sun_bypasses_nothing(members: [Member]) {
+  require every member in members { member.light == full_sun }
+  claim best_arrangement(members).overtone() == members.size
+  claim best_arrangement(members).watts() == 100 * members.size
+}

@@ -37,7 +37,7 @@ test "a tie keeps the panels in" {
 expect overtone_and_watts([]) == (0, 0)
 
 // Tries every combination of bypasses, and returns the most watts and then the most panels.
-fn best_by_trying_all(members: [Member]) -> (Int, Int) {
+pub fn best_by_trying_all(members: [Member]) -> (Int, Int) {
   var best = (0, 0)
   for combination in 0..(1 << members.size) {
     var lights = List<Int>(), is_allowed = true

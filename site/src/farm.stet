@@ -57,6 +57,11 @@ pub proof fn no_panel_is_in_two_chains(farm: Farm, flower: Flower, other: Flower
   }
 }
 
+pub proof fn each_wired_panel_is_counted_once(panels: [Panel]) {
+  claim Flower.all.sum(flower => panels.count(panel => panel.chain == flower))
+    == panels.count(panel => panel.chain is not none)
+}
+
 // The flowers that have a chain.
 pub fn Farm.flowers(self) -> List<Flower> {
   Flower.all.filter(flower => length_of(@panels, flower) > 0)
@@ -68,7 +73,12 @@ pub fn Farm.spare_flower(self) -> Flower? {
 
 pub fn Farm.root(self, flower: Flower) -> Root { @roots.get(flower) else flower.first_root }
 
-pub fn Farm.tune(edit self, flower: Flower, root: Root) { @roots[flower] = root }
+pub fn Farm.tune(edit self, flower: Flower, root: Root) {
+  claim @root(flower) == root and @panels == old @panels
+  claim every other: Flower { other == flower or @root(other) == (old self).root(other) }
+
+  @roots[flower] = root
+}
 
 // Puts a loose panel on a plot, unless there's a panel there.
 pub fn Farm.lay(edit self, plot: Plot) {

@@ -59,6 +59,9 @@ pub fn chord_of(tones: [Tone]) -> Chord {
 pub fn total_watts(tones: [Tone]) -> Int {
   require tones.size <= Flower.all.size
   claim never panics
+  claim result == tones.sum(tone => {
+    tone.arrangement.is_active.count(active => active) * tone.arrangement.current
+  })
 
   tones.sum(tone => tone.watts())
 }
@@ -71,7 +74,7 @@ pub fn Garden.light_on(self, plot: Plot, drift: Drift) -> Light {
   cloud.light_through(@clouds, drift.above(plot.center()))
 }
 
-// There's a tone for each chain, even one that's in the dark.
+// There's one tone for each chain, even one that's in the dark, and there are no others.
 pub fn Garden.tones(self, drift: Drift) -> List<Tone> {
   claim every panel in @farm.panels {
     if panel.chain is some(flower) {
@@ -80,8 +83,18 @@ pub fn Garden.tones(self, drift: Drift) -> List<Tone> {
   }
 
   claim every tone in result {
-    tone.arrangement == circuit.best_arrangement(@members(tone.flower, drift))
+    any panel in @farm.panels { panel.chain == tone.flower }
   }
+
+  claim every later in 0..result.size {
+    every earlier in 0..later { result[earlier].flower != result[later].flower }
+  }
+
+  claim every tone in result {
+    tone.arrangement == circuit.best_arrangement(own_members(self, tone.flower, drift))
+  }
+
+  claim every tone in result { tone.root == @farm.root(tone.flower) }
 
   @farm.flowers().map(flower => @tone_of(flower, drift))
 }
@@ -92,9 +105,61 @@ fn Garden.tone_of(self, flower: Flower, drift: Drift) -> Tone {
 }
 
 fn Garden.members(self, flower: Flower, drift: Drift) -> List<Member> {
+  claim result == own_members(self, flower, drift)
+
   @farm.chain(flower).map(panel => {
     Member { light: @light_on(panel.plot, drift), has_bypass: panel.has_bypass }
   })
+}
+
+// What follows are the rules that the code above is held to. None of it runs.
+
+// A chain's members are the panels that name it, in order. Each has its own bypass, and the light
+// that gets through the sky above its own middle.
+pub spec fn own_members(garden: Garden, flower: Flower, drift: Drift) -> [Member] {
+  garden.farm.panels.filter(panel => panel.chain == flower).map(panel => Member {
+    light: cloud.light_through(garden.clouds, drift.above(panel.plot.center())),
+    has_bypass: panel.has_bypass,
+  })
+}
+
+spec fn chain_watts(garden: Garden, flower: Flower, drift: Drift) -> Int {
+  circuit.best_arrangement(own_members(garden, flower, drift)).watts()
+}
+
+// A flower that has no chain adds nothing.
+pub proof fn total_power_is_the_sum_of_the_chains(garden: Garden, drift: Drift) {
+  claim total_watts(garden.tones(drift))
+    == Flower.all.sum(flower => chain_watts(garden, flower, drift))
+
+  prove every flower in Flower.all {
+    garden.tone_of(flower, drift).watts() == chain_watts(garden, flower, drift)
+  }
+
+  prove every flower in Flower.all {
+    garden.farm.flowers().has(flower) or chain_watts(garden, flower, drift) == 0
+  }
+
+  prove total_watts(garden.tones(drift))
+    == garden.farm.flowers().sum(flower => garden.tone_of(flower, drift).watts())
+  prove total_watts(garden.tones(drift))
+    == garden.farm.flowers().sum(flower => chain_watts(garden, flower, drift))
+}
+
+// So no panel is counted twice or left out, and a loose one gives nothing.
+pub proof fn a_clear_sky_gives_each_wired_panel_its_full_power(garden: Garden, drift: Drift) {
+  require garden.clouds.is_empty()
+  claim total_watts(garden.tones(drift))
+    == 100 * garden.farm.panels.count(panel => panel.chain is not none)
+
+  total_power_is_the_sum_of_the_chains(garden, drift)
+  prove every flower in Flower.all {
+    chain_watts(garden, flower, drift) == 100 * garden.farm.panels.count(it => it.chain == flower)
+  } by {
+    circuit.full_sun_bypasses_nothing(own_members(garden, flower, drift))
+  }
+
+  farm.each_wired_panel_is_counted_once(garden.farm.panels)
 }
 
 // This covers any two skies over one farm, whether a cloud has moved, grown or been added.

@@ -1,3 +1,6 @@
+import ./cloud { Kind }
+import ./field { Point }
+
 fn at(column: field.Column) -> Plot { Plot { column, row: 2 } }
 
 // Four panels in a row, with a small storm over the second.
@@ -35,4 +38,61 @@ test "a loose panel gives nothing" {
   var farm = Farm()
   farm.lay(at(0))
   expect Garden { farm }.tones(Drift()).is_empty()
+}
+
+// This is small enough that chains and clouds often meet.
+type Across = Int where 0 <= it < 4
+type Down = Int where 0 <= it < 3
+data Planting { across: Across, down: Down, chain: Flower?, has_bypass: Bool }
+data Shadow { across: Across, down: Down, kind: Kind }
+
+// The README's figures, for a plot that's right under each of its clouds.
+fn model_light(shadows: [Shadow], planting: Planting) -> Light {
+  var light: Light = 100
+  for shadow in shadows {
+    if (shadow.across, shadow.down) != (planting.across, planting.down) { continue }
+    light = match shadow.kind {
+      :haze => light * 3 / 5
+      :cumulus => light / 5
+      :storm => 0
+    }
+  }
+
+  light
+}
+
+test "a garden agrees with a plain list of panels and shadows" (
+  plantings: List<Planting>,
+  drawn: List<Shadow>,
+) {
+  var farm = Farm(), model = List<Planting>()
+  for planting in plantings {
+    plot = Plot { column: planting.across, row: planting.down }
+    farm.remove(plot)
+    if planting.chain is some(flower) { farm.wire(plot, flower) } else { farm.lay(plot) }
+    farm.set_bypass(plot, planting.has_bypass)
+    model.retain(it => (it.across, it.down) != (planting.across, planting.down))
+    model.push(planting)
+  }
+
+  // Each cloud is narrower than a plot, and starts 120 units upwind of its own.
+  shadows = drawn[..min(drawn.size, 8)]
+  var garden = Garden { farm }
+  for shadow in shadows {
+    center = Point { x: 85 + 110 * shadow.across, y: 130 + 110 * shadow.down }
+    garden.add_cloud(Cloud { kind: shadow.kind, puffs: [Puff { center, radius: 10 }] })
+  }
+
+  var expected = List<(Flower, Int, Int)>()
+  for flower in Flower.all {
+    members = model
+      .filter(it => it.chain == flower)
+      .map(it => Member { light: model_light(shadows, it), has_bypass: it.has_bypass })
+    (watts, overtone) = circuit.best_by_trying_all(members)
+    if not members.is_empty() { expected.push((flower, watts, overtone)) }
+  }
+
+  tones = garden.tones(Drift().after(Wind { heading: 90, strength: 10 }, 2000))
+  expect tones.map(tone => (tone.flower, tone.watts(), Int(tone.overtone()))) == expected
+  expect total_watts(tones) == expected.sum(it => it.1)
 }
