@@ -2,6 +2,7 @@ import widgets/toasts
 import widgets/tooltips
 import ./chain_list { ChainList }
 import ./commands
+import ./listening
 import ./masthead { Masthead }
 import ./now_card { NowCard }
 import ./sharing { SharedGardenOffer }
@@ -10,6 +11,9 @@ import ./stage { Stage }
 import ./strip_chart { StripChart }
 import ./toolbar { Hint, Toolbar }
 import ./wind_card { WindCard }
+
+// That task has the claim about what the speaker is sent.
+claim never uses Speaker.play except [listening.keep_in_step]
 
 with Speaker = BrowserSpeaker {}
 

@@ -91,7 +91,7 @@ pub fn Garden.tones(self, drift: Drift) -> List<Tone> {
   }
 
   claim every tone in result {
-    tone.arrangement == circuit.best_arrangement(own_members(self, tone.flower, drift))
+    tone.arrangement == circuit.best_arrangement(@own_members(tone.flower, drift))
   }
 
   claim every tone in result { tone.root == @farm.root(tone.flower) }
@@ -105,7 +105,7 @@ fn Garden.tone_of(self, flower: Flower, drift: Drift) -> Tone {
 }
 
 fn Garden.members(self, flower: Flower, drift: Drift) -> List<Member> {
-  claim result == own_members(self, flower, drift)
+  claim result == @own_members(flower, drift)
 
   @farm.chain(flower).map(panel => {
     Member { light: @light_on(panel.plot, drift), has_bypass: panel.has_bypass }
@@ -116,34 +116,34 @@ fn Garden.members(self, flower: Flower, drift: Drift) -> List<Member> {
 
 // A chain's members are the panels that name it, in order. Each has its own bypass, and the light
 // that gets through the sky above its own middle.
-pub spec fn own_members(garden: Garden, flower: Flower, drift: Drift) -> [Member] {
-  garden.farm.panels.filter(panel => panel.chain == flower).map(panel => Member {
-    light: cloud.light_through(garden.clouds, drift.above(panel.plot.center())),
+pub spec fn Garden.own_members(self, flower: Flower, drift: Drift) -> [Member] {
+  @farm.panels.filter(panel => panel.chain == flower).map(panel => Member {
+    light: cloud.light_through(@clouds, drift.above(panel.plot.center())),
     has_bypass: panel.has_bypass,
   })
 }
 
-spec fn chain_watts(garden: Garden, flower: Flower, drift: Drift) -> Int {
-  circuit.best_arrangement(own_members(garden, flower, drift)).watts()
+pub spec fn Garden.chain_watts(self, flower: Flower, drift: Drift) -> Int {
+  circuit.best_arrangement(@own_members(flower, drift)).watts()
 }
 
 // A flower that has no chain adds nothing.
 pub proof fn total_power_is_the_sum_of_the_chains(garden: Garden, drift: Drift) {
   claim total_watts(garden.tones(drift))
-    == Flower.all.sum(flower => chain_watts(garden, flower, drift))
+    == Flower.all.sum(flower => garden.chain_watts(flower, drift))
 
   prove every flower in Flower.all {
-    garden.tone_of(flower, drift).watts() == chain_watts(garden, flower, drift)
+    garden.tone_of(flower, drift).watts() == garden.chain_watts(flower, drift)
   }
 
   prove every flower in Flower.all {
-    garden.farm.flowers().has(flower) or chain_watts(garden, flower, drift) == 0
+    garden.farm.flowers().has(flower) or garden.chain_watts(flower, drift) == 0
   }
 
   prove total_watts(garden.tones(drift))
     == garden.farm.flowers().sum(flower => garden.tone_of(flower, drift).watts())
   prove total_watts(garden.tones(drift))
-    == garden.farm.flowers().sum(flower => chain_watts(garden, flower, drift))
+    == garden.farm.flowers().sum(flower => garden.chain_watts(flower, drift))
 }
 
 // So no panel is counted twice or left out, and a loose one gives nothing.
@@ -154,9 +154,9 @@ pub proof fn a_clear_sky_gives_each_wired_panel_its_full_power(garden: Garden, d
 
   total_power_is_the_sum_of_the_chains(garden, drift)
   prove every flower in Flower.all {
-    chain_watts(garden, flower, drift) == 100 * garden.farm.panels.count(it => it.chain == flower)
+    garden.chain_watts(flower, drift) == 100 * garden.farm.panels.count(it => it.chain == flower)
   } by {
-    circuit.full_sun_bypasses_nothing(own_members(garden, flower, drift))
+    circuit.full_sun_bypasses_nothing(garden.own_members(flower, drift))
   }
 
   farm.each_wired_panel_is_counted_once(garden.farm.panels)

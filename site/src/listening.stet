@@ -27,6 +27,12 @@ pub fn toggle() {
 task keep_in_step {
   restart on @voices, @volume, @is_listening
 
+  // What's sent is the garden that's open, under the sky as it is now, or nothing while it's muted.
+  claim before Speaker.play(sent, _) {
+    tones = studio.garden.tones(studio.drift)
+    identical(sent, if @is_listening { voice.voices_of(tones, studio.garden.farm) } else { [] })
+  }
+
   // The ear hears a squared slider as an even one.
   Speaker.play(@voices, (F64(@volume) / 100.0).powi(2))
   if not @is_listening {

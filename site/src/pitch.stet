@@ -24,6 +24,20 @@ pub Root is Bytes
 
 pub fn Root.hertz(self, overtone: Int) -> F64 { low_c_hertz * @ratio * F64(overtone) }
 
+pub proof fn an_overtone_is_a_multiple_of_its_root(root: Root, overtone: Int) {
+  require 1 <= overtone <= 12
+  claim root.hertz(overtone) == root.hertz(1) * F64(overtone) by {
+    cases root
+    cases overtone
+  }
+
+  claim 40.0 < root.hertz(overtone) < 1600.0
+
+  prove 0.66 <= root.ratio <= 2.0 by { cases root }
+  prove 43.0 <= root.hertz(1) <= 131.0 by { cases root }
+  prove 1.0 <= F64(overtone) <= 12.0
+}
+
 // How far a pitch is above C2, in semitones. It may fall between two keys of a piano.
 pub fn semitones(hertz: F64) -> F64 { 12.0 * (hertz / low_c_hertz).log2() }
 
