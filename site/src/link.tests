@@ -11,3 +11,7 @@ test "a link that's been cut short is refused" {
   code = encode(samples.first_light())
   for length in 0..code.size { expect decode(code.first_bytes(length)) is none }
 }
+
+test "any garden comes out of its link the same" (garden: Garden) {
+  expect decode(encode(garden)) == garden
+}
