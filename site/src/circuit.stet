@@ -24,6 +24,7 @@ pub fn Arrangement.watts(self) -> Int { @overtone() * @current }
 // at least as bright adds power for free, so each member stands for just one candidate.
 pub fn best_arrangement(members: [Member]) -> Arrangement {
   claim is_possible(members, result.is_active)
+  claim members.is_empty() or result.overtone() >= 1
   claim result.current == darkest(members, result.is_active)
   claim result.watts() == watts_with(members, result.is_active)
 
@@ -146,4 +147,41 @@ pub proof fn full_sun_bypasses_nothing(members: [Member]) {
   require every member in members { member.light == full_sun }
   claim best_arrangement(members).overtone() == members.size
   claim best_arrangement(members).watts() == 100 * members.size
+}
+
+pub proof fn a_tie_keeps_the_most_panels(members: [Member], is_active: [Bool]) {
+  require is_possible(members, is_active)
+  require watts_with(members, is_active) == best_arrangement(members).watts()
+  claim is_active.count(active => active) <= best_arrangement(members).overtone()
+
+  spec current = darkest(members, is_active)
+  spec best = best_current(members)
+  active_panels_are_bright(members, is_active, current)
+  prove best_arrangement(members).watts() == watts_at(members, best)
+  prove best_arrangement(members).overtone() == members.count(member => member.light >= best)
+  if members.first_where(member => member.light == current) is some(weakest) {
+    prove can_carry(members, weakest.light)
+    prove watts_with(members, is_active) <= watts_at(members, weakest.light)
+    prove best <= current
+    prove members.count(member => member.light >= current)
+      <= members.count(member => member.light >= best)
+  } else {
+    prove is_active.count(active => active) == 0
+  }
+}
+
+// With a bypass on every panel, one panel in the light is enough to keep a chain sounding.
+pub proof fn bypasses_prevent_a_hole(members: [Member], lit: Size) {
+  require every member in members { member.has_bypass }
+  require lit < members.size and members[lit].light > 0
+  claim best_arrangement(members).watts() > 0
+
+  prove can_carry(members, members[lit].light)
+  prove watts_at(members, members[lit].light) > 0
+  prove best_arrangement(members).watts() == watts_at(members, best_current(members))
+}
+
+pub proof fn a_panel_with_no_bypass_limits_its_chain(members: [Member], at: Size) {
+  require at < members.size and not members[at].has_bypass
+  claim best_arrangement(members).watts() <= members.size * members[at].light
 }
