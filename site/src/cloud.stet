@@ -39,6 +39,9 @@ pub fn Cloud.is_full(self) -> Bool { @puffs.size == most_puffs }
 
 // Follows a stroke that has reached this point.
 pub fn Cloud.draw_to(edit self, point: Point) {
+  // A cloud only grows.
+  claim every place: Point { @shade_at(place) >= (old self).shade_at(place) }
+
   last = @puffs[@puffs.size - 1]
   if @is_full() or squared_distance(last.center, point) < puff_spacing * puff_spacing { return }
   @puffs = @puffs + [new_puff(@kind, point, @puffs.size)]
@@ -53,12 +56,20 @@ fn new_puff(kind: Kind, center: Point, index: Size) -> Puff {
 
 // A cloud is as dark as its thickest puff at that point, so going over a stroke adds nothing.
 pub fn Cloud.shade_at(self, point: Point) -> Percent {
+  claim result <= @kind.thickness
+  claim every puff in @puffs { puff.shade_at(point, @kind) <= result }
+  claim any puff in @puffs { puff.shade_at(point, @kind) == result }
+
   var shade: Percent = 0
   for puff in @puffs { shade = max(shade, puff.shade_at(point, @kind)) }
   shade
 }
 
 fn Puff.shade_at(self, point: Point, kind: Kind) -> Percent {
+  claim result <= kind.thickness
+  claim if point == @center { result == kind.thickness }
+  claim if squared_distance(@center, point) >= @radius * @radius { result == 0 }
+
   distance = squared_distance(@center, point)
   rim = @radius * @radius
   if distance >= rim { return 0 }
@@ -96,4 +107,28 @@ spec fn light_left(clouds: [Cloud], point: Point) -> Int {
 pub proof fn a_cloud_never_brightens(clouds: [Cloud], more: [Cloud], added: Cloud, point: Point) {
   require more == clouds + [added]
   claim light_through(more, point) <= light_through(clouds, point)
+}
+
+pub proof fn a_thicker_cloud_never_brightens(thick: [Cloud], thin: [Cloud], point: Point) {
+  require thick.size == thin.size
+  require every i in 0..thin.size { thick[i].shade_at(point) >= thin[i].shade_at(point) }
+  claim light_through(thick, point) <= light_through(thin, point)
+
+  if thin.is_empty() { return }
+  last = thin.size - 1
+  a_thicker_cloud_never_brightens(thick[..last], thin[..last], point)
+}
+
+pub proof fn losing_a_cloud_never_darkens(
+  clouds: [Cloud],
+  fewer: [Cloud],
+  lost: Size,
+  point: Point,
+) {
+  require lost < clouds.size and fewer == clouds[..lost] + clouds[lost + 1..]
+  claim light_through(clouds, point) <= light_through(fewer, point)
+
+  last = clouds.size - 1
+  if lost == last { return }
+  losing_a_cloud_never_darkens(clouds[..last], fewer[..last - 1], lost, point)
 }

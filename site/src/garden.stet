@@ -5,7 +5,7 @@ import ./chord { Chord }
 import ./circuit { Arrangement, Light, Member }
 import ./cloud { Cloud, Puff }
 import ./farm { Farm, Flower }
-import ./field { Plot }
+import ./field { Plot, Point }
 import ./pitch { Root }
 import ./wind { Drift, Wind }
 
@@ -17,12 +17,34 @@ pub Garden is Bytes
 
 // Nothing happens if the sky is full.
 pub fn Garden.add_cloud(edit self, added: Cloud) {
-  if @clouds.size < cloud.most_clouds { @clouds = @clouds + [added] }
+  claim @clouds == if old @clouds.size < 8 { old @clouds + [added] } else { old @clouds }
+  claim identical(@farm, old @farm) and @wind == old @wind
+  claim every drift: Drift {
+    total_watts(@tones(drift)) <= total_watts((old self).tones(drift))
+  }
+
+  if @clouds.size == cloud.most_clouds { return }
+  @clouds = @clouds + [added]
+  prove every drift: Drift {
+    total_watts(@tones(drift)) <= total_watts((old self).tones(drift))
+  } by {
+    a_new_cloud_never_adds_power(old self, self, added, drift)
+  }
 }
 
 pub fn Garden.remove_cloud(edit self, removed: Cloud) {
+  claim identical(@farm, old @farm) and @wind == old @wind
+  claim every drift: Drift {
+    total_watts(@tones(drift)) >= total_watts((old self).tones(drift))
+  }
+
   position = @clouds.find(removed) else return
   @clouds = @clouds[..position] + @clouds[position + 1..]
+  prove every drift: Drift {
+    total_watts(@tones(drift)) >= total_watts((old self).tones(drift))
+  } by {
+    losing_a_cloud_never_costs_power(old self, self, position, drift)
+  }
 }
 
 // The garden that looks, when the sky is at `to`, as this one does when it's at `from`.
@@ -208,4 +230,47 @@ pub proof fn a_new_cloud_never_adds_power(
   }
 
   shade_never_increases_total_power(after, drift, before, drift)
+}
+
+// A stroke that goes on makes its cloud thicker, and nowhere thinner (Cloud.draw_to).
+pub proof fn thicker_clouds_never_add_power(thick: Garden, thin: Garden, drift: Drift) {
+  require identical(thick.farm, thin.farm) and thick.clouds.size == thin.clouds.size
+  require every i in 0..thin.clouds.size {
+    every point: Point {
+      thick.clouds[i].shade_at(point) >= thin.clouds[i].shade_at(point)
+    }
+  }
+
+  claim total_watts(thick.tones(drift)) <= total_watts(thin.tones(drift))
+
+  prove every panel in thin.farm.panels {
+    thick.light_on(panel.plot, drift) <= thin.light_on(panel.plot, drift)
+  } by {
+    cloud.a_thicker_cloud_never_brightens(
+      thick.clouds,
+      thin.clouds,
+      drift.above(panel.plot.center()),
+    )
+  }
+
+  shade_never_increases_total_power(thick, drift, thin, drift)
+}
+
+proof fn losing_a_cloud_never_costs_power(before: Garden, after: Garden, lost: Size, drift: Drift) {
+  require identical(after.farm, before.farm) and lost < before.clouds.size
+  require after.clouds == before.clouds[..lost] + before.clouds[lost + 1..]
+  claim total_watts(after.tones(drift)) >= total_watts(before.tones(drift))
+
+  prove every panel in before.farm.panels {
+    before.light_on(panel.plot, drift) <= after.light_on(panel.plot, drift)
+  } by {
+    cloud.losing_a_cloud_never_darkens(
+      before.clouds,
+      after.clouds,
+      lost,
+      drift.above(panel.plot.center()),
+    )
+  }
+
+  shade_never_increases_total_power(before, drift, after, drift)
 }

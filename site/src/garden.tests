@@ -1,5 +1,4 @@
 import ./cloud { Kind }
-import ./field { Point }
 
 fn at(column: field.Column) -> Plot { Plot { column, row: 2 } }
 
