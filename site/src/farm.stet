@@ -82,23 +82,41 @@ pub fn Farm.tune(edit self, flower: Flower, root: Root) {
 
 // Puts a loose panel on a plot, unless there's a panel there.
 pub fn Farm.lay(edit self, plot: Plot) {
+  claim @panels
+    == if old @panels.any(it => it.plot == plot) {
+      old @panels
+    } else {
+      old @panels + [Panel { plot }]
+    }
+
   if @position_of(plot) is none { @panels.push(Panel { plot }) }
 }
 
 // If the panel was in a chain, the wire closes up around the gap.
 pub fn Farm.remove(edit self, plot: Plot) {
   claim every panel in @panels { panel.plot != plot }
+  claim @panels == old @panels.filter(it => it.plot != plot)
 
   if @position_of(plot) is some(position) { _ = @panels.remove(position) }
 }
 
 // The panel keeps its bypass and its place in its chain. It stays put if the other plot is taken.
 pub fn Farm.move(edit self, from: Plot, to: Plot) {
+  spec is_free = every panel in old @panels { panel.plot != to }
+  claim @panels == old @panels.map(it => if is_free and it.plot == from {
+    Panel { ..it, plot: to }
+  } else {
+    it
+  })
+
   position = @position_of(from) else return
   if @position_of(to) is none { @panels[position].plot = to }
 }
 
 pub fn Farm.set_bypass(edit self, plot: Plot, has_bypass: Bool) {
+  claim @panels
+    == old @panels.map(it => if it.plot == plot { Panel { ..it, has_bypass } } else { it })
+
   position = @position_of(plot) else return
   @panels[position].has_bypass = has_bypass
 }
@@ -110,6 +128,15 @@ pub fn Farm.wire(edit self, plot: Plot, flower: Flower) {
     any panel in @panels { panel.plot == plot and panel.chain == flower }
   }
 
+  spec had_bypass = any panel in old @panels { panel.plot == plot and panel.has_bypass }
+  claim @panels
+    == if length_of(old @panels, flower) < longest_chain {
+      old @panels.filter(it => it.plot != plot)
+        + [Panel { plot, has_bypass: had_bypass, chain: flower }]
+    } else {
+      old @panels
+    }
+
   if length_of(@panels, flower) == longest_chain { return }
   has_bypass = @panel_at(plot)?.has_bypass else false
   @remove(plot)
@@ -118,16 +145,37 @@ pub fn Farm.wire(edit self, plot: Plot, flower: Flower) {
 
 // Leaves a panel standing loose.
 pub fn Farm.unwire(edit self, plot: Plot) {
+  claim @panels
+    == old @panels.map(it => if it.plot == plot { Panel { ..it, chain: none } } else { it })
+
   position = @position_of(plot) else return
   @panels[position].chain = none
 }
 
 pub fn Farm.unwire_chain(edit self, flower: Flower) {
-  for panel in @chain(flower) { @unwire(panel.plot) }
+  claim @panels
+    == old @panels.map(it => if it.chain == flower { Panel { ..it, chain: none } } else { it })
+
+  wired = @chain(flower)
+  for done, panel in wired {
+    invariant @panels
+      == old @panels.map(it => if wired[..done].has(it) { Panel { ..it, chain: none } } else { it })
+
+    @unwire(panel.plot)
+  }
 }
 
 pub fn Farm.set_chain_bypasses(edit self, flower: Flower, has_bypass: Bool) {
-  for panel in @chain(flower) { @set_bypass(panel.plot, has_bypass) }
+  claim @panels
+    == old @panels.map(it => if it.chain == flower { Panel { ..it, has_bypass } } else { it })
+
+  wired = @chain(flower)
+  for done, panel in wired {
+    invariant @panels
+      == old @panels.map(it => if wired[..done].has(it) { Panel { ..it, has_bypass } } else { it })
+
+    @set_bypass(panel.plot, has_bypass)
+  }
 }
 
 fn Farm.position_of(self, plot: Plot) -> Size? { @panels.find_where(it => it.plot == plot) }

@@ -99,6 +99,16 @@ fn Wiring.reach(edit self, plot: Plot) {
 }
 
 pub fn Gesture.applied_to(self, take garden: Garden) -> Garden {
+  // The tools for the sky leave the farm alone, and the other way round.
+  claim if self is :drawing(_) | :erasing_cloud(_) {
+    identical(result.farm, old garden.farm)
+  } else {
+    result.clouds == old garden.clouds
+  }
+
+  claim result.wind == old garden.wind
+  claim every flower: Flower { result.farm.root(flower) == (old garden).farm.root(flower) }
+
   match self {
     :wiring(wiring) => if wiring.has_changed {
       garden.farm.unwire_chain(wiring.flower)
