@@ -32,8 +32,54 @@ fn Forecast.time_of(self, step: Int) -> Int { @start + step * step_milliseconds 
 pub data Passage { key from: Int, to: Int, chord: Chord }
 
 pub fn Forecast.passages(self) -> List<Passage> {
+  // They run from the first step to the last with no gap or overlap, and each has a new chord.
+  claim if @steps.is_empty() {
+    result.is_empty()
+  } else {
+    not result.is_empty()
+      and result[0].from == @start
+      and result[result.size - 1].to == @time_of(@steps.size)
+  }
+
+  claim every passage in result { passage.from < passage.to }
+  claim every i in 1..result.size {
+    result[i].from == result[i - 1].to and result[i].chord != result[i - 1].chord
+  }
+
+  claim every passage in result {
+    every step, tones in @steps {
+      if passage.from <= @start + step * step_milliseconds < passage.to {
+        passage.chord == garden.chord_of(tones)
+      }
+    }
+  }
+
   var passages = List<Passage>()
   for step, tones in @steps {
+    invariant if step == 0 {
+      passages.is_empty()
+    } else {
+      not passages.is_empty()
+        and passages[0].from == @start
+        and passages[passages.size - 1].to == @start + step * step_milliseconds
+    }
+
+    invariant every passage in passages {
+      passage.from < passage.to <= @start + step * step_milliseconds
+    }
+
+    invariant every i in 1..passages.size {
+      passages[i].from == passages[i - 1].to and passages[i].chord != passages[i - 1].chord
+    }
+
+    invariant every passage in passages {
+      every done in 0..step {
+        if passage.from <= @start + done * step_milliseconds < passage.to {
+          passage.chord == garden.chord_of(@steps[done])
+        }
+      }
+    }
+
     chord = garden.chord_of(tones)
     to = @time_of(step + 1)
     if passages.last()?.chord == chord {

@@ -1,6 +1,7 @@
 import ./cloud { Cloud }
 import ./farm { Farm }
 import ./field { Plot, Point }
+import ./samples { Sample }
 import ./wind { Wind }
 
 // Three panels are at x = 535, 645 and 755. A storm starts at x = 400 and moves 60 units a second.
@@ -37,3 +38,26 @@ test "two voicings of a chord are two passages, under one name" {
 }
 
 expect approaching_storm(true).ribbons(:mint).is_empty()
+
+test "each step of each chain is on one ribbon, at its pitch and power, unless it's silent" (
+  sample: Sample,
+  wind: Wind,
+  drift: Drift,
+) {
+  forecast = Forecast(Garden { ..sample.garden(), wind }, drift, 1000, 40)
+  for flower in Flower.all {
+    var drawn = List<(Int, Int, F64, Int)>(), played = List<(Int, Int, F64, Int)>()
+    for ribbon in forecast.ribbons(flower) {
+      for i, share in ribbon.shares {
+        drawn.push((ribbon.from + 250 * i, ribbon.overtone, ribbon.hertz, share.own))
+      }
+    }
+
+    for i, tones in forecast.steps {
+      tone = tones.first_where(it => it.flower == flower and it.watts() > 0) else continue
+      played.push((1000 + 250 * i, tone.overtone(), tone.hertz(), tone.watts()))
+    }
+
+    expect drawn == played
+  }
+}

@@ -49,6 +49,9 @@ pub fn Garden.remove_cloud(edit self, removed: Cloud) {
 
 // The garden that looks, when the sky is at `to`, as this one does when it's at `from`.
 pub fn Garden.carried(self, from: Drift, to: Drift) -> Garden {
+  claim identical(result.farm, @farm) and result.wind == @wind
+  tested claim every plot: Plot { result.light_on(plot, to) == @light_on(plot, from) }
+
   clouds = @clouds.map(it => Cloud {
     kind: it.kind,
     puffs: it.puffs.map(puff => Puff { ..puff, center: to.above(from.below(puff.center)) }),

@@ -24,3 +24,10 @@ pub live next_change: Int? =
   @passages.first_where(it => weather.clock < it.from < weather.clock + horizon)?.from
 
 pub fn passage_at(time: Int) -> Passage? { @passages.first_where(it => it.from <= time < it.to) }
+
+// The chart's next step, and its last within the horizon, are what will play when their times come.
+tested claim every ahead in [forecast.step_milliseconds, horizon] {
+  step = (weather.clock + ahead - @prediction.start) / forecast.step_milliseconds
+  lapse = @prediction.start + step * forecast.step_milliseconds - weather.clock
+  @prediction.steps[step] == studio.garden.tones(studio.drift.after(studio.garden.wind, lapse))
+}
