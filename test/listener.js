@@ -52,10 +52,14 @@
     }
   }
 
+  // The page's own clock also moves only when the test says so.
+  let now = 0
+  performance.now = () => now
+
   async function until(find, what) {
-    const deadline = performance.now() + 60_000
+    const deadline = Date.now() + 60_000
     while (!find()) {
-      if (performance.now() > deadline) throw new Error(`gave up waiting for ${what}`)
+      if (Date.now() > deadline) throw new Error(`gave up waiting for ${what}`)
       await new Promise(resolve => setTimeout(resolve, 20))
     }
     return find()
@@ -92,6 +96,14 @@
       for (let plot = 0; plot < plots; plot++) send("keydown", "ArrowRight")
       send("keyup", " ")
       await nextFrame()
+    },
+
+    // Holds the page's timers up for this long, and then waits for the sky to move.
+    async stall(milliseconds) {
+      const place = () => document.querySelector(".sky svg").style.cssText
+      const before = place()
+      now += milliseconds
+      await until(() => place() !== before, "the sky to move")
     },
 
     async read(selector) {

@@ -213,6 +213,17 @@ class SoundTest(unittest.TestCase):
         self.assert_silence()
         self.tab.run("listener.waitForOscillatorsToEnd")
 
+    def test_a_storm_comes_on_time_when_timers_are_slowed_as_in_a_hidden_tab(self):
+        # It goes 60 units a second, and is over the first panel from about 6.6 seconds to 7.9.
+        self.open(chain("poppy", 2, range(3, 7), has_bypass=True), [SMALL_STORM])
+        self.click("Listen")
+        self.click("Resume")
+        for _ in range(6):
+            self.tab.run("listener.stall", 1000)
+        self.assert_notes(4 * C2)
+        self.tab.run("listener.stall", 1000)
+        self.assert_notes(3 * C2)
+
     def test_a_moved_panel_takes_its_sound_along(self):
         self.open(chain("daisy", 0, [0]))
         self.click("Listen")

@@ -24,3 +24,44 @@ test "a chord is spelled from the bottom, with each note once" {
 }
 
 expect chord([]).name() == "Silence"
+
+// The notes go up from C2, an octave apart.
+fn name_of(letters: Str) -> Text {
+  scale = "C Db D Eb E F Gb G Ab A Bb B".words().list()
+  var semitones = List<Int>()
+  for octave, letter in letters.words().list() {
+    semitones.push(12 * octave + (scale.find(letter) else panic("that isn't a note")))
+  }
+
+  chord(semitones).name()
+}
+
+// Every quality, as a musician would spell it.
+test name_of {
+  "C"             => "C"
+  "C G"           => "C fifth"
+  "C E G"         => "C major"
+  "C Eb G"        => "C minor"
+  "C Eb Gb"       => "Cdim"
+  "C D G"         => "Csus2"
+  "C F G"         => "Csus4"
+  "C E G B"       => "Cmaj7"
+  "C Eb G Bb"     => "Cm7"
+  "C E G Bb"      => "C7"
+  "C E G A"       => "C6"
+  "C Eb G A"      => "Cm6"
+  "C E G D"       => "Cadd9"
+  "C Eb G D"      => "Cm(add9)"
+  "C E F G"       => "Cadd4"
+  "C F G Bb"      => "C7sus4"
+  "C D G B"       => "Cmaj7sus2"
+  "C D G Bb"      => "C7sus2"
+  "C G B"         => "Cmaj7(no3)"
+  "C Eb G D F"    => "Cm(add9,11)"
+  "C E G B D"     => "Cmaj9"
+  "C Eb G Bb D"   => "Cm9"
+  "C E G Bb D"    => "C9"
+  "C E G A D"     => "C6/9"
+  "C Eb G Bb D F" => "Cm11"
+  "C E G B D A"   => "Cmaj13"
+}

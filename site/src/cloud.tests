@@ -7,6 +7,17 @@ test "a cloud is thickest at its core, and thins out to its rim" {
   expect light_through([Cloud(:haze, at(500))], at(500)) == 60
 }
 
+// A haze's core ends at 26 units and its rim at 130, so at 80 it stops 40% × (130² − 80²) /
+// (130² − 26²) of the light. A cumulus's are at 50.6 and 92.
+test "a haze and a cumulus each have their own core and rim" {
+  haze = [Cloud(:haze, at(500))]
+  expect [526, 527, 580, 628, 630].map(x => Int(light_through(haze, at(x))))
+    == [60, 61, 75, 99, 100]
+  cumulus = [Cloud(:cumulus, at(500))]
+  expect [550, 551, 570, 591, 592].map(x => Int(light_through(cumulus, at(x))))
+    == [20, 21, 52, 98, 100]
+}
+
 test "two clouds are darker than one" {
   expect light_through([Cloud(:haze, at(500)), Cloud(:haze, at(500))], at(500)) == 36
 }

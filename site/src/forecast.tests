@@ -1,6 +1,7 @@
 import ./cloud { Cloud }
 import ./farm { Farm }
 import ./field { Plot, Point }
+import ./pitch { Root }
 import ./samples { Sample }
 import ./wind { Wind }
 
@@ -60,4 +61,21 @@ test "each step of each chain is on one ribbon, at its pitch and power, unless i
 
     expect drawn == played
   }
+}
+
+test "each of three chains on one note has its own place in the stack" {
+  var farm = Farm()
+  for row, (flower, root, length) in [
+    (Flower.poppy, Root.c2, 4),
+    (Flower.marigold, Root.f2, 3),
+    (Flower.daisy, Root.c3, 2),
+  ] {
+    for column in 0..length { farm.wire(Plot { column, row }, flower) }
+    farm.tune(flower, root)
+  }
+
+  forecast = Forecast(Garden { farm }, Drift(), 0, 1)
+  shares = farm.flowers().map(flower => forecast.ribbons(flower)[0].shares[0])
+  expect shares.map(it => (it.before, it.own, it.after))
+    == [(0, 400, 500), (400, 300, 200), (700, 200, 0)]
 }

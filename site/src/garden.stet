@@ -77,6 +77,12 @@ pub fn Tone.hertz(self) -> F64 { @root.hertz(@overtone()) }
 pub fn Tone.note(self) -> pitch.Note { pitch.nearest_note(@hertz()) }
 
 pub fn chord_of(tones: [Tone]) -> Chord {
+  // It has the note of each chain that has power, however little, and no others.
+  claim every tone in tones { tone.watts() == 0 or result.notes.has(tone.note()) }
+  claim every note in result.notes {
+    any tone in tones { tone.watts() != 0 and tone.note() == note }
+  }
+
   Chord(tones.filter(tone => not tone.is_silent()).map(tone => tone.note()))
 }
 

@@ -82,6 +82,13 @@ test "the eraser takes a panel before the cloud above it" {
   expect garden.clouds.map(it => it.kind) == [:haze]
 }
 
+test "the eraser takes the newest of the clouds that it's on" {
+  var garden = four_in_a_row()
+  for kind in [Kind.storm, :haze, :cumulus] { drag_over(edit garden, :cloud(kind), [(5, 3)]) }
+  drag_over(edit garden, :erase, [(5, 3)])
+  expect garden.clouds.map(it => it.kind) == [:storm, :haze]
+}
+
 test "there's no ninth cloud" {
   var garden = four_in_a_row()
   for column in 0..8 { drag_over(edit garden, :cloud(:haze), [(column, 2)]) }

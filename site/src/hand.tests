@@ -108,6 +108,12 @@ test "the keys can wire a chain, and say where they are" {
   expect tab.texts(css(".stage .sr-only")) == ["Row 1, column 2: Poppy panel with a bypass"]
 }
 
+test "each arrow moves its own way, and stops at the edge" {
+  tab = open_paused()
+  for key in ["left", "up", "down", "right", "right", "left"] { tab.press_in(css("#field"), key) }
+  expect tab.texts(css(".stage .sr-only")) == ["Row 2, column 2: empty"]
+}
+
 test "leaving the field with Space held abandons the drag" {
   tab = open_paused()
   tab.press_in(css("#field"), "down")

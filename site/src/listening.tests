@@ -53,6 +53,15 @@ test "a storm is heard as a step and a hole, even in a hidden tab"
   expect heard()[0].gain < gain_in_sun
 }
 
+test "a step is heard even when no chain starts or stops" with test_tabs, Speaker = FakeSpeaker {} {
+  var garden = storm_at(460)
+  garden.farm.set_chain_bypasses(:marigold, true)
+  tab = open_garden(garden)
+  tab.click("Listen")
+  wait(8s)
+  expect pitches() == ["Poppy 196.2", "Marigold 174.4", "Cornflower 218.0"]
+}
+
 test "a chain is heard from its side, at the chosen volume"
     with test_tabs, Speaker = FakeSpeaker {} {
   tab = open_garden(Garden { farm: three_chains() })

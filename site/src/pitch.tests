@@ -13,3 +13,18 @@ test "overtones of different roots meet exactly" {
 }
 
 expect nearest_note(440.0).name() == "A4"
+
+test "the roots are in whole ratios to C" {
+  (root, overtone, overtone_of_c) = each(
+    (Root.f1, 3, 2),
+    (Root.g1, 4, 3),
+    (Root.a1, 6, 5),
+    (Root.d2, 8, 9),
+    (Root.e2, 4, 5),
+    (Root.f2, 3, 4),
+    (Root.g2, 2, 3),
+    (Root.a2, 3, 5),
+    (Root.c3, 1, 2),
+  )
+  expect root.hertz(overtone).is_near(Root.c2.hertz(overtone_of_c), 0.000001)
+}
