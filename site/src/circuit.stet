@@ -154,6 +154,7 @@ pub proof fn a_tie_keeps_the_most_panels(members: [Member], is_active: [Bool]) {
   require watts_with(members, is_active) == best_arrangement(members).watts()
   claim is_active.count(active => active) <= best_arrangement(members).overtone()
 
+  // A tie goes to the lower current, which at least as many panels are bright enough for.
   spec current = darkest(members, is_active)
   spec best = best_current(members)
   active_panels_are_bright(members, is_active, current)
@@ -175,10 +176,6 @@ pub proof fn bypasses_prevent_a_hole(members: [Member], lit: Size) {
   require every member in members { member.has_bypass }
   require lit < members.size and members[lit].light > 0
   claim best_arrangement(members).watts() > 0
-
-  prove can_carry(members, members[lit].light)
-  prove watts_at(members, members[lit].light) > 0
-  prove best_arrangement(members).watts() == watts_at(members, best_current(members))
 }
 
 pub proof fn a_panel_with_no_bypass_limits_its_chain(members: [Member], at: Size) {

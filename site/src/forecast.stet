@@ -56,30 +56,6 @@ pub fn Forecast.passages(self) -> List<Passage> {
 
   var passages = List<Passage>()
   for step, tones in @steps {
-    invariant if step == 0 {
-      passages.is_empty()
-    } else {
-      not passages.is_empty()
-        and passages[0].from == @start
-        and passages[passages.size - 1].to == @start + step * step_milliseconds
-    }
-
-    invariant every passage in passages {
-      passage.from < passage.to <= @start + step * step_milliseconds
-    }
-
-    invariant every i in 1..passages.size {
-      passages[i].from == passages[i - 1].to and passages[i].chord != passages[i - 1].chord
-    }
-
-    invariant every passage in passages {
-      every done in 0..step {
-        if passage.from <= @start + done * step_milliseconds < passage.to {
-          passage.chord == garden.chord_of(@steps[done])
-        }
-      }
-    }
-
     chord = garden.chord_of(tones)
     to = @time_of(step + 1)
     if passages.last()?.chord == chord {

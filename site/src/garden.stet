@@ -207,14 +207,18 @@ pub proof fn shade_never_increases_total_power(
 
   claim total_watts(shaded.tones(shaded_drift)) <= total_watts(sunny.tones(sunny_drift))
 
-  prove every flower in sunny.farm.flowers() {
-    shaded.tone_of(flower, shaded_drift).watts() <= sunny.tone_of(flower, sunny_drift).watts()
+  // No chain gains, so their sum doesn't.
+  prove every flower in Flower.all {
+    shaded.chain_watts(flower, shaded_drift) <= sunny.chain_watts(flower, sunny_drift)
   } by {
     circuit.shade_never_helps_a_chain(
-      shaded.members(flower, shaded_drift),
-      sunny.members(flower, sunny_drift),
+      shaded.own_members(flower, shaded_drift),
+      sunny.own_members(flower, sunny_drift),
     )
   }
+
+  total_power_is_the_sum_of_the_chains(shaded, shaded_drift)
+  total_power_is_the_sum_of_the_chains(sunny, sunny_drift)
 }
 
 pub proof fn a_new_cloud_never_adds_power(
@@ -230,6 +234,7 @@ pub proof fn a_new_cloud_never_adds_power(
   prove every panel in before.farm.panels {
     after.light_on(panel.plot, drift) <= before.light_on(panel.plot, drift)
   } by {
+    // That's so at every point of the sky, and so at the one above this panel.
     cloud.a_cloud_never_brightens(
       before.clouds,
       after.clouds,

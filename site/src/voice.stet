@@ -70,7 +70,6 @@ pub proof fn a_chain_is_heard_just_when_it_has_power(garden: Garden, drift: Drif
     prove tone.watts() == garden.chain_watts(flower, drift)
     prove if tone.watts() != 0 { garden.tones(drift).filter(it => it.watts() != 0).has(tone) }
   } else {
-    prove every panel in garden.farm.panels { panel.chain != flower }
     prove garden.own_members(flower, drift).is_empty()
   }
 }
