@@ -2,10 +2,11 @@
 
 A web page for slow ambient music. You wire solar panels into chains that hum, draw clouds, and set the wind. The wiring decides whether a shadow is a gentle fade, a step down the overtones or a sudden hole. The page synthesizes all of its sound.
 
-    stet run --watch    # serves it at http://127.0.0.1:8080
-    stet test           # runs the tests, some of them in Chromium
-    stet prove          # proves the claims
-    stet release        # writes the site to site/dist, to serve at the top of a site
+    stet run --watch     # serves it at http://127.0.0.1:8080
+    stet test            # runs the tests, some of them in Chromium
+    stet test --scripts  # also listens to the built page, which needs Python 3.10 or later
+    stet prove           # proves the claims
+    stet release         # writes the site to site/dist, to serve at the top of a site
 
 It's written in Stet, whose pages are experimental. It has only been tried in Chromium.
 
@@ -21,7 +22,7 @@ Press **Listen**. Under **Gardens**, "Hole, step, fade" shows the whole idea in 
 
 ## The model
 
-A chain's power, in watts, is its number of active panels times the percentage of sunlight on the darkest of them. Its pitch is its root times that number of panels. The roots are tuned in whole ratios to C, and a note is named after the nearest key of a piano.
+A chain's power, in watts, is its number of active panels times the percentage of sunlight on the darkest of them. Its pitch is its root times that number of panels. The roots are tuned in whole ratios to C, and a note is named after the nearest key of a piano. The synthesizer plays each chain up to 0.4 Hz off its pitch, with a faint twin just above, so that it shimmers.
 
 Where the brief is silent:
 
@@ -35,25 +36,33 @@ Where the brief is silent:
 
 ## The rules, and how they're checked
 
-These are proved, for every input:
+### Proved
 
-- **Each panel belongs to at most one chain.** No plot has two panels, and no chain has more than 12. A garden from storage or a link is checked for this as it's read. (farm.stet)
-- **A chain chooses the bypass combination that gives the most power.** Its choice leaves out only panels that have bypasses, its power is what the model gives for that choice, and no other combination gives more. (circuit.stet) Every chain has a tone that's chosen in this way. (garden.stet)
-- **A chain's overtone number is its count of active panels.** That's its definition, and it's the count that the proved power is made from. Turning it into a pitch is only tested.
-- **Shade never increases total power.** If no panel has more light than before, the total power is no higher. Adding a cloud gives no panel more light, and so never adds power. (garden.stet, cloud.stet)
-- **The forecast's steps are the tones that the garden has once the wind has blown for that long,** and the sky ends up in the same place whether that time passes in one step or two (for times of up to an hour). (forecast.stet, wind.stet) Keeping the forecast up to date, and drawing it, are only tested.
+These hold for every input. Most speak only of calls that return, and it isn't proved that the page never panics.
 
-These are only tested:
+- **Each panel belongs to at most one chain.** No plot has two panels, and no chain has more than 12. Laying, moving, removing, wiring or bypassing a panel changes that panel and no other, and the same goes for a whole chain's controls. (farm.stet) The cloud tools leave the farm alone, and the other tools leave the clouds alone. (gesture.stet) Which plots a drag picks is only tested.
+- **A chain chooses the bypass combination that gives the most power.** Its choice leaves out only panels that have bypasses, and its power is what the model gives for that choice. No other combination gives more, or gives as much with more panels. A panel with no bypass limits its chain, and a chain with a bypass on every panel has power while any of them is lit. (circuit.stet)
+- **Each chain has exactly one tone, and separate chains add together.** The tone is chosen in that way from the chain's own panels, each with its own bypass and light. The total is the chains' sum, and under a clear sky that's 100 W for each wired panel. The chord has the notes of just the chains that have power. (garden.stet) Where a panel and the sky above it are, and which note is nearest to a pitch, are only tested.
+- **A chain's overtone number is its count of active panels.** Each chain that has power has exactly one voice, and no other chain has one. Its pitch is its root's times that count, and lies between 40 and 1,600 Hz. (voice.stet, pitch.stet) Whenever the page sends the speaker anything, it's those voices for the open garden and the present sky, or none while it's muted. (listening.stet, app.stet) That last proof assumes Stet's experimental model of a page. The roots' own pitches, that the speaker is told of every change, and the sound that it then makes are only tested.
+- **Shade never increases total power.** If no panel has more light than before, the total power is no higher. Adding a cloud or drawing it further never adds power, and erasing one never costs any. (garden.stet, cloud.stet) A cloud stops its kind's share of the light at the middle of a puff, never more than that, and none beyond its rim. The shares themselves, the distance to a puff, and how a cloud thins out are only tested.
+- **The forecast's steps are the tones that the garden has once the wind has blown for that long,** and the sky ends up in the same place whether that time passes in one step or two (for times of up to an hour). The forecast's chords cover its steps with no gap or overlap, and each is the chord of every step in it. (forecast.stet, wind.stet) The wind's speed and direction, keeping the forecast up to date, and drawing it are only tested.
 
-- How much light a cloud stops at each point, that each chain is given its own panels' light, and that the total is the chains' sum.
-- How ties are broken, against a model that tries every combination.
-- The names of notes and chords, the tools, Undo, saving and links.
+### Checked as the page runs
+
+A garden from storage or a link is refused if it has two panels on a plot, a chain of more than 12, more than 8 clouds, or a plot, a puff or a wind that's out of range. forgery.tests writes 13 gardens that each break one rule, as links and as saved JSON, beside one that's at every limit and is accepted.
+
+### Only tested
+
+- **The sound.** test/sound.py runs the built page in Chromium, and measures the samples that it gives the speakers. It hears the pitches of chains and chords, a step, a sudden hole, a fade, Mute, the volume and the two sides, and that a full field doesn't clip. The page's audio is rendered to memory there, so no test covers a real sound device, or a browser's rule that sound needs a click. Nobody has judged the timbre by ear.
+- The way from panels and clouds to tones, against a plain model that tries every combination of bypasses.
+- That the forecast is up to date, which the page tests check at its near and far ends after each event, and that its ribbons have each chain's pitch and power.
+- That a garden comes out of its link the same, and that sharing or opening one keeps the light on every plot.
+- The names of notes and chords, the tools, Undo and saving.
 - What the page shows. Page tests compare its figures, wires, flowers and chart with answers that were worked out by hand.
-- What's sent to the synthesizer. No test hears the sound itself, though one runs the real synthesizer. Its output's spectrum was checked once in Chromium against the notes shown.
 
 ## The code
 
-It's all in site/src.
+The page is all in site/src, and test/ has the script that listens to it.
 
 | | |
 |-|-|
