@@ -50,7 +50,11 @@ pub fn Garden.remove_cloud(edit self, removed: Cloud) {
 // The garden that looks, when the sky is at `to`, as this one does when it's at `from`.
 pub fn Garden.carried(self, from: Drift, to: Drift) -> Garden {
   claim identical(result.farm, @farm) and result.wind == @wind
-  tested claim every plot: Plot { result.light_on(plot, to) == @light_on(plot, from) }
+  tested claim every column in 0..field.columns {
+    every row in 0..field.rows {
+      result.light_on(Plot { column, row }, to) == @light_on(Plot { column, row }, from)
+    }
+  }
 
   clouds = @clouds.map(it => Cloud {
     kind: it.kind,
