@@ -25,6 +25,28 @@ test "a becalmed cloud stays put through a reload, and through a visit to a samp
   expect tab.texts(css(".now .power")) == ["500 W of 900"]
 }
 
+test "Undo brings a becalmed cloud back from where a sample's wind has blown the sky" {
+  tab = open_garden(storm_at(535))
+  tab.type("Strength", "0")
+  tab.click("Gardens")
+  tab.click("Staircase")
+  wait(1500ms)
+  tab.click("Undo")
+  expect tab.texts(css(".now .power")) == ["500 W of 900"]
+}
+
+test "a cloud that's becalmed in one tab isn't moved by a change of root in another" {
+  tab = open_garden(storm_at(475))
+  other = open_tab("/")
+  other.click("Pause")
+  tab.type("Strength", "10")
+  wait(1s)
+  tab.type("Strength", "0")
+  other.type("Root of Poppy", "G2")
+  tab.reload()
+  expect tab.texts(css(".now .power")) == ["500 W of 900"]
+}
+
 test "a whole drag is one step to undo, and a click that changes nothing is none" {
   tab = open_tab("/")
   drag_over(tab, [(1, 1), (4, 1)])
