@@ -25,8 +25,8 @@ pub fn storm_at(x: field.X) -> Garden {
   Garden { farm: three_chains(), clouds: [storm], wind: Wind { heading: 90, strength: 1 } }
 }
 
-pub fn open_garden(garden: Garden) -> BrowserTab {
-  tab = open_blank_tab()
+pub fn open_garden(garden: Garden, browser: Str = "tab") -> BrowserTab {
+  tab = open_blank_tab(browser: browser)
   tab.store(:local, "garden", json.encode(Saved { garden, drift: Drift() }))
   tab.visit("/")
   tab

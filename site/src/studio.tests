@@ -1,5 +1,9 @@
 import test_tabs { BrowserTab, css, open_blank_tab, open_tab, wait }
+import ./garden { Garden }
 import ./helpers { drag_over, hold_over, open_garden, storm_at, wire_of }
+import ./link
+import ./samples { Sample }
+import ./wind { Strength }
 
 with test_tabs
 
@@ -93,4 +97,58 @@ test "the garden can be changed even if it can't be saved" {
   drag_over(tab, [(1, 1)])
   drag_over(tab, [(3, 1)])
   expect panel_count(tab) == 28
+}
+
+type Quarter = Int where 0 <= it < 4
+type Move = open(Sample) | turn_wind(Quarter) | set_strength(Strength) | use_tool | undo | redo
+type Moves = List<Move> where 1 <= it.size <= 5
+
+// The wind has time to move the clouds afterward.
+fn make_move(tab: BrowserTab, move: Move) {
+  match move {
+    :open(sample) => {
+      tab.click("Gardens")
+      tab.click(sample.title)
+    }
+    :turn_wind(quarter) => tab.type("Direction", "{quarter * 90}")
+    :set_strength(strength) => tab.type("Strength", "{strength}")
+    :use_tool => tab.press_in(css("#field"), "space")
+    :undo => tab.press("ctrl+z")
+    :redo => tab.press("ctrl+shift+z")
+  }
+
+  wait(400ms)
+}
+
+// A link has the clouds where they are now.
+fn as_it_stands(tab: BrowserTab) -> Garden {
+  tab.click("Share")
+  (_, code) = (tab.copied() else "").cut('#')
+  link.decode(code else "") else panic("Share didn't copy a garden")
+}
+
+test "once any changes are undone, the garden is just like one that nobody touched" (moves: Moves) {
+  set_time_limit(300s)
+  tab = open_garden(storm_at(535))
+  untouched = open_garden(storm_at(535), browser: "untouched")
+  for move in moves { make_move(tab, move) }
+  while tab.is_enabled("Undo") { tab.click("Undo") }
+  expect as_it_stands(tab) == as_it_stands(untouched)
+}
+
+test "after any change in either of two tabs, both have the same garden and sky" (
+  moves: Moves,
+  does_older_begin: Bool,
+) {
+  set_time_limit(300s)
+  older = open_garden(storm_at(535))
+  wait(400ms)
+  newer = open_tab("/")
+  for i, move in moves {
+    before = older.stored(:local, "garden")
+    make_move(if (i % 2 == 0) == does_older_begin { older } else { newer }, move)
+    if older.stored(:local, "garden") != before {
+      expect as_it_stands(older) == as_it_stands(newer)
+    }
+  }
 }
