@@ -32,6 +32,7 @@ Where the brief is silent:
 - Wiring a panel takes it from any other chain, whose wire closes around the gap.
 - The forecast looks at every quarter of a second, so it can miss a chord that's shorter than that.
 - The wind goes on in a hidden tab. It starts paused for someone who has asked for reduced motion.
+- Undo and Redo put a garden's clouds where its own wind would have taken them. A change in one tab gives every other tab that garden and that sky.
 - Opening a sample or a link replaces the saved garden. Undo brings it back until the page is left, and a link asks first.
 
 ## The rules, and how they're checked
@@ -45,7 +46,7 @@ These hold for every input. Most speak only of calls that return, and it isn't p
 - **Each chain has exactly one tone, and separate chains add together.** The tone is chosen in that way from the chain's own panels, each with its own bypass and light. The total is the chains' sum, and under a clear sky that's 100 W for each wired panel. The chord has the notes of just the chains that have power. (garden.stet) Where a panel and the sky above it are, and which note is nearest to a pitch, are only tested.
 - **A chain's overtone number is its count of active panels.** Each chain that has power has exactly one voice, and no other chain has one. Its pitch is its root's times that count, and lies between 40 and 1,600 Hz. (voice.stet, pitch.stet) Whenever the page sends the speaker anything, it's those voices for the open garden and the present sky, or none while it's muted. (listening.stet, app.stet) That last proof assumes Stet's experimental model of a page. The roots' own pitches, that the speaker is told of every change, and the sound that it then makes are only tested.
 - **Shade never increases total power.** If no panel has more light than before, the total power is no higher. Adding a cloud or drawing it further never adds power, and erasing one never costs any. (garden.stet, cloud.stet) A cloud stops its kind's share of the light at the middle of a puff, never more than that, and none beyond its rim. The shares themselves, the distance to a puff, and how a cloud thins out are only tested.
-- **The forecast's steps are the tones that the garden has once the wind has blown for that long,** and the sky ends up in the same place whether that time passes in one step or two (for times of up to an hour). The forecast's chords cover its steps with no gap or overlap, and each is the chord of every step in it. (forecast.stet, wind.stet) The wind's speed and direction, keeping the forecast up to date, and drawing it are only tested.
+- **The forecast's steps are the tones that the garden has once the wind has blown for that long,** and the sky ends up in the same place whether that time passes in one step or two. The forecast's chords cover its steps with no gap or overlap, and each is the chord of every step in it. (forecast.stet, wind.stet) The wind's speed and direction, keeping the forecast up to date, and drawing it are only tested.
 
 ### Checked as the page runs
 

@@ -6,6 +6,7 @@ import ./field { Point }
 import ./garden { Garden }
 import ./gesture { Gesture }
 import ./samples
+import ./weather
 import ./wind { Drift, Lapse, Wind }
 
 const most_undo_steps = 200
@@ -14,11 +15,13 @@ const most_undo_steps = 200
 pub data Saved { garden: Garden, drift: Drift }
 pub Saved is Json
 
-// Another tab's work mustn't be undone from here, or be overwritten by a stale gesture.
+// A garden that Undo or Redo can go back to, and where its sky was at the clock time `left_at`.
+data Version { garden: Garden, drift: Drift, left_at: Int }
+
 live saved = storage.slot(
   "garden",
   Saved { garden: samples.first_light(), drift: Drift() },
-  on.outside_change: forget_changes(),
+  on.outside_change: follow_other_tab(),
 )
 
 live settled = @saved.value.garden
@@ -26,7 +29,7 @@ live settled = @saved.value.garden
 // How far the wind has carried the clouds.
 pub var drift = @saved.value.drift
 
-var history = undo.History<Garden>.new(max_steps: most_undo_steps)
+var history = undo.History<Version>.new(max_steps: most_undo_steps)
 
 // A slider sends many changes, so a run of changes to the wind is undone as one.
 var is_setting_wind = false
@@ -48,53 +51,65 @@ pub fn drag_gesture(from: Point, to: Point) {
   if edit @gesture is some(gesture) { gesture.drag(from, to, @drift) }
 }
 
-pub fn finish_gesture() { replace_garden(copy @garden) }
+pub fn finish_gesture() { replace_garden(copy @garden, @drift) }
 
 pub fn cancel_gesture() { @gesture = none }
 
 // Makes one step that can be undone.
-fn replace_garden(next: Garden) {
+fn replace_garden(next: Garden, next_drift: Drift) {
   @gesture = none
-  if next == @settled { return }
-  @history.record(@settled)
-  save(next)
+  if next == @settled and next_drift == @drift { return }
+  @history.record(present())
+  save(next, next_drift)
 }
 
 // Its clouds start where it has them, however far this sky has moved.
-pub fn open(opened: Garden) { replace_garden(opened.carried(Drift(), @drift)) }
+pub fn open(opened: Garden) { replace_garden(opened, Drift()) }
 
 pub fn change(make_change: fn(edit Garden)) {
   var next = copy @settled
   make_change(edit next)
-  replace_garden(next)
+  replace_garden(next, @drift)
 }
 
 pub fn set_wind(wind: Wind) {
   if wind == @settled.wind { return }
-  if not @is_setting_wind { @history.record(@settled) }
-  save(Garden { ..@settled, wind })
+  if not @is_setting_wind { @history.record(present()) }
+  save(Garden { ..@settled, wind }, @drift)
   @is_setting_wind = true
 }
 
 // In the middle of a gesture, that's what is taken back.
 pub fn undo_change() {
   if @gesture is not none { return cancel_gesture() }
-  var restored = copy @settled
-  if @history.undo(edit restored) { save(restored) }
+  var version = present()
+  if @history.undo(edit version) { go_back_to(version) }
 }
 
 pub fn redo_change() {
   @gesture = none
-  var restored = copy @settled
-  if @history.redo(edit restored) { save(restored) }
+  var version = present()
+  if @history.redo(edit version) { go_back_to(version) }
 }
 
-fn save(next: Garden) {
+fn present() -> Version {
+  Version { garden: @settled, drift: @drift, left_at: weather.clock }
+}
+
+// Its clouds are where its own wind would have taken them by now, whatever wind has blown since.
+fn go_back_to(version: Version) {
+  save(version.garden, version.drift.after(version.garden.wind, weather.clock - version.left_at))
+}
+
+fn save(next: Garden, next_drift: Drift) {
   @is_setting_wind = false
-  @saved.set(Saved { garden: next, drift: @drift })
+  @drift = next_drift
+  @saved.set(Saved { garden: next, drift: next_drift })
 }
 
-fn forget_changes() {
+// Another tab's work mustn't be undone from here, or be overwritten by a stale gesture or sky.
+fn follow_other_tab() {
+  @drift = @saved.value.drift
   @history.clear()
   @is_setting_wind = false
   @gesture = none

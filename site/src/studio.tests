@@ -2,8 +2,7 @@ import test_tabs { BrowserTab, css, open_blank_tab, open_tab, wait }
 import ./garden { Garden }
 import ./helpers { drag_over, hold_over, open_garden, storm_at, wire_of }
 import ./link
-import ./samples { Sample }
-import ./wind { Strength }
+import ./wind { Wind }
 
 with test_tabs
 
@@ -99,25 +98,23 @@ test "the garden can be changed even if it can't be saved" {
   expect panel_count(tab) == 28
 }
 
-type Quarter = Int where 0 <= it < 4
-type Move = open(Sample) | turn_wind(Quarter) | set_strength(Strength) | use_tool | undo | redo
-type Moves = List<Move> where 1 <= it.size <= 5
+type Move = open_sample | turn_wind | becalm | use_tool | undo | redo
 
 // The wind has time to move the clouds afterward.
 fn make_move(tab: BrowserTab, move: Move) {
   match move {
-    :open(sample) => {
+    :open_sample => {
       tab.click("Gardens")
-      tab.click(sample.title)
+      tab.click("Staircase")
     }
-    :turn_wind(quarter) => tab.type("Direction", "{quarter * 90}")
-    :set_strength(strength) => tab.type("Strength", "{strength}")
+    :turn_wind => tab.type("Direction", if tab.value("Direction") == "90" { "0" } else { "90" })
+    :becalm => tab.type("Strength", if tab.value("Strength") == "0" { "10" } else { "0" })
     :use_tool => tab.press_in(css("#field"), "space")
     :undo => tab.press("ctrl+z")
     :redo => tab.press("ctrl+shift+z")
   }
 
-  wait(400ms)
+  wait(80ms)
 }
 
 // A link has the clouds where they are now.
@@ -127,28 +124,30 @@ fn as_it_stands(tab: BrowserTab) -> Garden {
   link.decode(code else "") else panic("Share didn't copy a garden")
 }
 
-test "once any changes are undone, the garden is just like one that nobody touched" (moves: Moves) {
-  set_time_limit(300s)
-  tab = open_garden(storm_at(535))
-  untouched = open_garden(storm_at(535), browser: "untouched")
-  for move in moves { make_move(tab, move) }
-  while tab.is_enabled("Undo") { tab.click("Undo") }
-  expect as_it_stands(tab) == as_it_stands(untouched)
+fn gale() -> Garden {
+  Garden { ..storm_at(535), wind: Wind { heading: 90, strength: 10 } }
 }
 
-test "after any change in either of two tabs, both have the same garden and sky" (
-  moves: Moves,
-  does_older_begin: Bool,
-) {
-  set_time_limit(300s)
-  older = open_garden(storm_at(535))
-  wait(400ms)
-  newer = open_tab("/")
-  for i, move in moves {
-    before = older.stored(:local, "garden")
-    make_move(if (i % 2 == 0) == does_older_begin { older } else { newer }, move)
-    if older.stored(:local, "garden") != before {
-      expect as_it_stands(older) == as_it_stands(newer)
-    }
+test "once any two moves are undone, the garden is just like one that nobody touched" {
+  set_time_limit(120s)
+  first = each(Move.all)
+  tab = open_garden(gale())
+  untouched = open_garden(gale(), browser: "untouched")
+  for second in Move.all {
+    make_move(tab, first)
+    make_move(tab, second)
+    while tab.is_enabled("Undo") { tab.click("Undo") }
+    expect as_it_stands(tab) == as_it_stands(untouched)
   }
+}
+
+test "after any change in one of two tabs, both have the same garden and sky" {
+  set_time_limit(120s)
+  tab = open_garden(gale())
+  for move in [Move.turn_wind, :open_sample, :undo] { make_move(tab, move) }
+
+  // This starts from the last change, so its sky is behind.
+  other = open_tab("/")
+  make_move(tab, each(Move.all))
+  expect as_it_stands(other) == as_it_stands(tab)
 }

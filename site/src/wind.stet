@@ -44,8 +44,11 @@ pub Drift is Json
 
 pub fn Drift.new() -> Drift { Drift { x: 0, y: 0 } }
 
-// Up to an hour, in milliseconds. A negative one looks back.
-pub type Lapse = Int where -3_600_000 <= it <= 3_600_000
+// In milliseconds. This is some thirty years, so it's longer than any page is open.
+const longest_lapse = 1_000_000_000_000
+
+// A negative one looks back.
+pub type Lapse = Int where -longest_lapse <= it <= longest_lapse
 
 pub fn Drift.after(self, wind: Wind, milliseconds: Lapse) -> Drift {
   claim never panics
@@ -79,7 +82,7 @@ pub fn Drift.below(self, sky: Point) -> Point {
 pub fn Drift.offset(self) -> (F64, F64) { (F64(@x) / F64(fineness), F64(@y) / F64(fineness)) }
 
 pub proof fn steps_add_up(drift: Drift, wind: Wind, first: Lapse, second: Lapse) {
-  require -3_600_000 <= first + second <= 3_600_000
+  require -longest_lapse <= first + second <= longest_lapse
   claim drift.after(wind, first).after(wind, second) == drift.after(wind, first + second)
 }
 
