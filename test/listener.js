@@ -56,6 +56,12 @@
   let now = 0
   performance.now = () => now
 
+  // While this is a list, the page's timers go into it when they're due, and don't run.
+  let heldTimers = null
+  const { setTimeout } = window
+  window.setTimeout = (run, delay) =>
+    setTimeout(() => heldTimers ? heldTimers.push(run) : run(), delay)
+
   async function until(find, what) {
     const deadline = Date.now() + 60_000
     while (!find()) {
@@ -104,6 +110,22 @@
       const before = place()
       now += milliseconds
       await until(() => place() !== before, "the sky to move")
+    },
+
+    // Lets some seconds pass as they do in a hidden tab, whose timers run only once in each period.
+    // Gives the peak of each second's sound.
+    async hearHidden(seconds, period) {
+      const peaks = []
+      heldTimers ??= []
+      for (let second = 1; second <= seconds; second++) {
+        now += 1000
+        const [left] = await audio.nextSecond()
+        peaks.push(Math.max(...left))
+        await until(() => heldTimers.length > 0, "a timer to be due")
+        if (second % period === 0) heldTimers.splice(0).forEach(run => run())
+        await nextFrame()
+      }
+      return peaks
     },
 
     async read(selector) {

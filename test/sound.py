@@ -224,6 +224,15 @@ class SoundTest(unittest.TestCase):
         self.tab.run("listener.stall", 1000)
         self.assert_notes(3 * C2)
 
+    def test_a_hole_ends_in_a_hidden_tab_whose_timers_run_once_a_minute(self):
+        self.open(chain("poppy", 2, range(3, 7)), [SMALL_STORM])
+        self.click("Listen")
+        self.click("Next chord")
+        self.assert_silence()
+        self.click("Resume")
+        self.tab.run("listener.hearHidden", 10, 60)
+        self.assert_notes(4 * C2)
+
     def test_a_moved_panel_takes_its_sound_along(self):
         self.open(chain("daisy", 0, [0]))
         self.click("Listen")
