@@ -233,6 +233,19 @@ class SoundTest(unittest.TestCase):
         self.tab.run("listener.hearHidden", 10, 60)
         self.assert_notes(4 * C2)
 
+    def test_the_music_keeps_time_however_seldom_the_timers_run(self):
+        # The storm touches the panel from 3.9 s to 10.6, and blacks it out from 4.7 to 9.9.
+        # It comes round every 23⅓. The seconds that are left out have its edges and the echoes.
+        lit = [*range(4), *range(12, 27), *range(36, 50)]
+        dark = [8, 9, 32, 33]
+        for period in [1, 3, 20, 60]:
+            with self.subTest(period=period):
+                self.open(chain("daisy", 2, [3]), [cloud("storm", 100, 350, radius=200)])
+                self.click("Listen")
+                self.click("Resume")
+                peaks = self.tab.run("listener.hearHidden", 50, period)
+                self.assertEqual([it for it in lit + dark if peaks[it] > max(peaks) / 20], lit)
+
     def test_a_moved_panel_takes_its_sound_along(self):
         self.open(chain("daisy", 0, [0]))
         self.click("Listen")
