@@ -31,7 +31,7 @@ Where the brief is silent:
 - There are 50 plots, and at most 8 chains of 12 panels, and 8 clouds.
 - Wiring a panel takes it from any other chain, whose wire closes around the gap.
 - The forecast looks at every quarter of a second, so it can miss a chord that's shorter than that.
-- The wind goes on in a hidden tab. It starts paused for someone who has asked for reduced motion.
+- The music keeps time in a hidden tab. If that tab is muted, the browser may slow its wind. The wind starts paused for someone who has asked for reduced motion.
 - Undo and Redo put a garden's clouds where its own wind would have taken them. A change in one tab gives every other tab that garden and that sky.
 - Opening a sample or a link replaces the saved garden. Undo brings it back until the page is left, and a link asks first.
 
@@ -54,7 +54,7 @@ A garden from storage or a link is refused if it has two panels on a plot, a cha
 
 ### Only tested
 
-- **The sound.** test/sound.py runs the built page in Chromium, and measures the samples that it gives the speakers. It hears the pitches of chains and chords, a step, a sudden hole, a fade, Mute, the volume and the two sides, and that a full field doesn't clip. The page's audio is rendered to memory there, so no test covers a real sound device, or a browser's rule that sound needs a click. Nobody has judged the timbre by ear.
+- **The sound.** test/sound.py runs the built page in Chromium, and measures the samples that it gives the speakers. It hears the pitches of chains and chords, a step, a sudden hole, a fade, Mute, the volume and the two sides, that a full field doesn't clip, and that the music keeps time while timers are held up. The page's audio is rendered to memory there, so no test covers a real sound device, or a browser's rule that sound needs a click. Nobody has judged the timbre by ear.
 - The way from panels and clouds to tones, against a plain model that tries every combination of bypasses.
 - That the forecast is up to date, which the page tests check at its near and far ends after each event, and that its ribbons have each chain's pitch and power.
 - That a garden comes out of its link the same, and that sharing or opening one keeps the light on every plot.

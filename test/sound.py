@@ -237,7 +237,7 @@ class SoundTest(unittest.TestCase):
         # The storm touches the panel from 3.9 s to 10.6, and blacks it out from 4.7 to 9.9.
         # It comes round every 23⅓. The seconds that are left out have its edges and the echoes.
         lit = [*range(4), *range(12, 27), *range(36, 50)]
-        dark = [8, 9, 32, 33]
+        dark = [7, 8, 31, 32]
         for period in [1, 3, 20, 60]:
             with self.subTest(period=period):
                 self.open(chain("daisy", 2, [3]), [cloud("storm", 100, 350, radius=200)])

@@ -41,6 +41,14 @@ task keep_in_step {
   }
 }
 
+// Once a hidden tab has been silent for a while, as it is in a long hole, its timers may run only
+// once a minute. So the speaker moves the weather on too.
+task keep_time {
+  run while @is_listening and not weather.is_paused
+
+  while await Speaker.wait(200ms) is :done { weather.catch_up() }
+}
+
 pub view SoundControls() {
   <div class="sound">
     <button class.primary={not @is_listening} on.click={toggle()}>

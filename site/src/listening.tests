@@ -9,6 +9,9 @@ FakeSpeaker is Speaker {
   fn wake(self) -> Bool { @has_sound }
   fn play(self, _voices: [Voice], _volume: F64) {}
   fn rest(self) {}
+
+  // It has no clock of its own. test/sound.py tries the real one's.
+  fn wait(self, _time: Duration) -> Speaker.wait { :canceled }
 }
 
 fn heard() -> List<Voice> {

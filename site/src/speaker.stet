@@ -8,6 +8,9 @@ pub port Speaker {
   wake() -> Bool
   play(voices: [Voice], volume: F64)
   rest()
+
+  // Waits until it has played for this long. Unlike a timer, that isn't held up in a hidden tab.
+  wait(time: Duration) within forever -> done
 }
 
 pub data BrowserSpeaker {}
@@ -23,13 +26,18 @@ pub BrowserSpeaker is Speaker {
   }
 
   fn play(self, voices: [Voice], volume: F64) {
-    if edit speaker.running is some(synth) {
-      synth.set_volume(volume)
-      synth.play(voices)
+    if edit speaker.running is some(playing) {
+      playing.set_volume(volume)
+      playing.play(voices)
     }
   }
 
   fn rest(self) { set_awake(false) }
+
+  fn wait(self, time: Duration) -> Speaker.wait {
+    await synth.wait_by(speaker.running?.context else panic("the speaker wasn't woken"), time)
+    :done
+  }
 }
 
 // A context that's resting uses no power.

@@ -67,6 +67,15 @@ pub fn Synth.set_volume(self, gain: F64) {
   @output.gain.set_target_at_time(gain, @context.current_time, follow)
 }
 
+// Waits by playing a silence, and so by the audio's clock.
+pub fn wait_by(context: AudioContext, time: Duration) {
+  silence = ConstantSourceNode(context, offset: 0.0)
+  silence.connect(context.destination)
+  silence.start()
+  silence.stop(context.current_time + F64(time.ms()) / 1000.0)
+  _ = await silence.next_ended()
+}
+
 // Sounds these voices, and no others, until the next call.
 pub fn Synth.play(edit self, voices: [Voice]) {
   now = @context.current_time

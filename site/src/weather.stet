@@ -12,13 +12,25 @@ const longest_tick = 2s
 pub var clock = 0
 pub var is_paused = Window.matches_media("(prefers-reduced-motion: reduce)")
 
+// The clock has been advanced up to this moment.
+var counted_to = Clock.monotonic()
+
 pub live tones = studio.garden.tones(studio.drift)
 
-pub fn toggle_pause() { @is_paused = not @is_paused }
+pub fn toggle_pause() {
+  @is_paused = not @is_paused
+  @counted_to = Clock.monotonic()
+}
 
 pub fn advance(milliseconds: Lapse) {
   @clock += milliseconds
   studio.move_sky(milliseconds)
+}
+
+pub fn catch_up() {
+  elapsed = (Clock.monotonic() - @counted_to).ms()
+  @counted_to = @counted_to + Duration.from_ms(elapsed)
+  if not @is_paused { advance(min(elapsed, longest_tick.ms())) }
 }
 
 // This goes by a timer, since a hidden tab gets no frames, and that's where ambient music is
@@ -26,11 +38,8 @@ pub fn advance(milliseconds: Lapse) {
 task blow {
   run while not @is_paused
 
-  var last = Clock.monotonic()
   loop {
     await sleep(tick)
-    elapsed = (Clock.monotonic() - last).ms()
-    last = last + Duration.from_ms(elapsed)
-    advance(min(elapsed, longest_tick.ms()))
+    catch_up()
   }
 }
