@@ -54,7 +54,7 @@ A garden from storage or a link is refused if it has two panels on a plot, a cha
 
 ### Only tested
 
-- **The sound.** test/sound.py runs the built page in Chromium, and measures the samples that it gives the speakers. It hears the pitches of chains and chords, a step, a sudden hole, a fade, Mute, the volume and the two sides, that a full field doesn't clip, and that the music keeps time while timers are held up. The page's audio is rendered to memory there, so no test covers a real sound device, or a browser's rule that sound needs a click. Nobody has judged the timbre by ear.
+- **The sound.** test/sound.py runs the built page in Chromium, and measures the samples that it gives the speakers. It hears the pitches of chains and chords, a step, a sudden hole, a fade, Mute, the volume and the two sides, and that a full field doesn't clip. test/hidden_tab.py hears the music keep time while the timers are held up. The page's audio is rendered to memory there, so no test covers a real sound device, or a browser's rule that sound needs a click. Nobody has judged the timbre by ear.
 - The way from panels and clouds to tones, against a plain model that tries every combination of bypasses.
 - That the forecast is up to date, which the page tests check at its near and far ends after each event, and that its ribbons have each chain's pitch and power.
 - That a garden comes out of its link the same, and that sharing or opening one keeps the light on every plot.
@@ -63,7 +63,7 @@ A garden from storage or a link is refused if it has two panels on a plot, a cha
 
 ## The code
 
-The page is all in site/src, and test/ has the script that listens to it.
+The page is all in site/src, and test/ has the scripts that listen to it.
 
 | | |
 |-|-|

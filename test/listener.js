@@ -140,7 +140,10 @@
     async hear(seconds) {
       let heard = [new Float32Array(rate), new Float32Array(rate)]
       for (let second = 0; audio && second < seconds; second++) heard = await audio.nextSecond()
-      return heard.map(samples => Array.from(samples))
+
+      // Base64 leaves the browser much sooner than a list of numbers does.
+      return heard.map(({ buffer }) =>
+        btoa(Array.from(new Uint8Array(buffer), byte => String.fromCharCode(byte)).join("")))
     },
   }
 }
