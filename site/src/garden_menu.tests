@@ -13,6 +13,14 @@ test "a sample starts from its beginning, and Undo brings back one's own garden"
   expect tab.count(css(".panel")) == 9 and tab.value("Strength") == "1"
 }
 
+test "choosing a sample and leaving the page doesn't lose one's own garden" {
+  tab = open_garden(storm_at(100))
+  tab.click("Gardens")
+  tab.click("Bare field")
+  tab.reload()
+  expect tab.count(css(".panel")) == 9
+}
+
 test "clearing the sky leaves the panels in full sun" {
   tab = open_garden(storm_at(535))
   expect tab.texts(css(".now .power")) == ["500 W of 900"]
