@@ -9,11 +9,15 @@ import ./sharing { SharedGardenOffer }
 import ./speaker { BrowserSpeaker, Speaker }
 import ./stage { Stage }
 import ./strip_chart { StripChart }
+import ./studio
 import ./toolbar { Hint, Toolbar }
 import ./wind_card { WindCard }
 
 // That task has the claim about what the speaker is sent.
 claim never uses Speaker.play except [listening.keep_in_step]
+
+// Only the code that asks first can put another garden in the place of the listener's.
+claim never uses studio.open except [sharing.open_link, sharing.SharedGardenOffer]
 
 with Speaker = BrowserSpeaker {}
 
