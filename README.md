@@ -33,7 +33,7 @@ Where the brief is silent:
 - The forecast looks at every quarter of a second, so it can miss a chord that's shorter than that.
 - The music keeps time in a hidden tab. If that tab is muted, the browser may slow its wind. The wind starts paused for someone who has asked for reduced motion.
 - Undo and Redo put a garden's clouds where its own wind would have taken them. A change in one tab gives every other tab that garden and that sky.
-- Opening a sample or a link replaces the saved garden. Undo brings it back until the page is left, and a link asks first.
+- Opening a sample or a link replaces the saved garden. The page asks first, unless that garden is an unchanged sample. Undo goes back 200 steps, and forgets them when the page is left or another tab makes a change.
 
 ## The rules, and how they're checked
 
@@ -76,4 +76,4 @@ It uses Stet's look, icons, dialog, menus, toasts, tooltips, shortcuts and extra
 
 - extra/data_table, since the chains are a short list of controls, with no columns to sort or filter.
 - extra/gestures and extra/zoomable, since the field is always in full view, and a drag on it draws.
-- `dialog.confirm` for a shared link, since it declined by itself when the link was opened in a tab that already had the page. That question is an `AlertDialog`.
+- `dialog.confirm` for opening a garden, since it declined by itself when a link was opened in a tab that already had the page. That question is an `AlertDialog`.

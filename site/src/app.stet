@@ -5,7 +5,7 @@ import ./commands
 import ./listening
 import ./masthead { Masthead }
 import ./now_card { NowCard }
-import ./sharing { SharedGardenOffer }
+import ./opening { OpeningQuestion }
 import ./speaker { BrowserSpeaker, Speaker }
 import ./stage { Stage }
 import ./strip_chart { StripChart }
@@ -17,7 +17,7 @@ import ./wind_card { WindCard }
 claim never uses Speaker.play except [listening.keep_in_step]
 
 // Only the code that asks first can put another garden in the place of the listener's.
-claim never uses studio.open except [sharing.open_link, sharing.SharedGardenOffer]
+claim never uses studio.open except [opening.offer, opening.OpeningQuestion]
 
 with Speaker = BrowserSpeaker {}
 
@@ -37,7 +37,7 @@ view Page() {
         <ChainList/>
       </aside>
     </main>
-    <SharedGardenOffer/>
+    <OpeningQuestion/>
     <tooltips.Tooltips/>
     <toasts.ToastList/>
   </div>

@@ -1,6 +1,7 @@
 // Ways to start afresh.
 import icons { Icon }
 import widgets/menus { Menu, MenuItem }
+import ./opening
 import ./samples { Sample }
 import ./studio
 
@@ -11,7 +12,10 @@ pub view GardenMenu() {
       <span class="wide-only">"Gardens"</span>
     }
     for sample in Sample.all {
-      <MenuItem aria-label={sample.title} on.click={studio.open(sample.garden())}>
+      <MenuItem
+        aria-label={sample.title}
+        on.click={opening.offer(sample.garden(), "“{sample.title}”")}
+      >
         <span class="choice">{sample.title}<small>{sample.blurb}</small></span>
       </MenuItem>
     }

@@ -8,6 +8,7 @@ test "a sample starts from its beginning, and Undo brings back one's own garden"
   wait(20s)
   tab.click("Gardens")
   tab.click("Hole, step, fade")
+  tab.click("Open it")
   expect tab.texts(css(".chains .state"))[0] == "600 W · full sun" and tab.value("Strength") == "5"
   tab.click("Undo")
   expect tab.count(css(".panel")) == 9 and tab.value("Strength") == "1"

@@ -1,4 +1,4 @@
-import test_tabs { BrowserTab }
+import test_tabs { BrowserTab, css, open_tab }
 import ./cloud { Cloud }
 import ./field { Plot, Point }
 import ./garden { Garden }
@@ -48,4 +48,14 @@ test "no garden takes the place of any work of one's own without a yes" {
     tab.click("Keep mine")
     expect tab.stored(:local, "garden") == own
   }
+}
+
+test "a sample that hasn't been changed gives way with no question, even after a reload" {
+  tab = open_tab("/")
+  way = each(Way.all)
+  ask_for(tab, :staircase, way)
+  tab.reload()
+  expect tab.count(css(".panel")) == 14
+  ask_for(tab, :three_wirings, way)
+  expect tab.count(css(".panel")) == 18
 }

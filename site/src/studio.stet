@@ -39,7 +39,6 @@ pub var gesture: Gesture? = none
 // This is what's seen and heard, so it includes the gesture that's being made.
 pub live garden = if @gesture is some(gesture) { gesture.applied_to(@settled) } else { @settled }
 
-pub live has_saved_garden = @saved.found is not none
 pub live can_undo = @history.can_undo()
 pub live can_redo = @history.can_redo()
 

@@ -24,6 +24,7 @@ test "a becalmed cloud stays put through a reload, and through a visit to a samp
   expect tab.texts(css(".now .power")) == ["500 W of 900"]
   tab.click("Gardens")
   tab.click("Staircase")
+  tab.click("Open it")
   tab.click("Undo")
   expect tab.texts(css(".now .power")) == ["500 W of 900"]
 }
@@ -33,6 +34,7 @@ test "Undo brings a becalmed cloud back from where a sample's wind has blown the
   tab.type("Strength", "0")
   tab.click("Gardens")
   tab.click("Staircase")
+  tab.click("Open it")
   wait(1500ms)
   tab.click("Undo")
   expect tab.texts(css(".now .power")) == ["500 W of 900"]
@@ -106,6 +108,7 @@ fn make_move(tab: BrowserTab, move: Move) {
     :open_sample => {
       tab.click("Gardens")
       tab.click("Staircase")
+      if tab.is_visible("Open it") { tab.click("Open it") }
     }
     :turn_wind => tab.type("Direction", if tab.value("Direction") == "90" { "0" } else { "90" })
     :becalm => tab.type("Strength", if tab.value("Strength") == "0" { "10" } else { "0" })
