@@ -82,6 +82,13 @@ test "the eraser takes a panel before the cloud above it" {
   expect garden.clouds.map(it => it.kind) == [:haze]
 }
 
+test "the eraser takes a cloud that's pressed between two panels" {
+  var garden = four_in_a_row()
+  between = Point { x: 370, y: 130 }
+  garden.add_cloud(Cloud(:storm, between))
+  expect Gesture(:erase, garden, between, Drift()).applied_to(garden) == four_in_a_row()
+}
+
 test "the eraser takes the newest of the clouds that it's on" {
   var garden = four_in_a_row()
   for kind in [Kind.storm, :haze, :cumulus] { drag_over(edit garden, :cloud(kind), [(5, 3)]) }
