@@ -89,6 +89,27 @@ test "the eraser takes a cloud that's pressed between two panels" {
   expect Gesture(:erase, garden, between, Drift()).applied_to(garden) == four_in_a_row()
 }
 
+// A panel is drawn 78 units wide and 58 high, with its frame.
+test "wherever the eraser is pressed on a cloud, it takes just the thing that's drawn there" {
+  clear = four_in_a_row()
+  drift = Drift().after(wind.Wind { heading: 135 }, 9000)
+  for x in 140..=380 {
+    for y in 65..=195 {
+      point = Point { x, y }
+      var cloudy = copy clear
+      cloudy.add_cloud(Cloud(:haze, drift.above(point)))
+      under = [205, 315].find_where(middle => (x - middle).abs() <= 39 and (y - 130).abs() <= 29)
+      var expected = copy cloudy
+      match under {
+        some(column) => expected.farm.remove(Plot { column, row: 0 })
+        none => expected.clouds = []
+      }
+
+      expect Gesture(:erase, cloudy, point, drift).applied_to(cloudy) == expected
+    }
+  }
+}
+
 test "the eraser takes the newest of the clouds that it's on" {
   var garden = four_in_a_row()
   for kind in [Kind.storm, :haze, :cumulus] { drag_over(edit garden, :cloud(kind), [(5, 3)]) }
