@@ -38,6 +38,11 @@ pub fn Point.plot(self) -> Plot? {
   plot_at((@x - left).floor_div(plot_size), (@y - top).floor_div(plot_size))
 }
 
+// Whether this point is on the panel that a plot would have, as farm_picture.stet draws it.
+pub fn Point.is_on_panel_at(self, plot: Plot) -> Bool {
+  (@x - plot.center().x).abs() <= 39 and (@y - plot.center().y).abs() <= 29
+}
+
 pub fn Point.is_near(self, other: Point, distance: Int) -> Bool {
   (@x - other.x).pow(2) + (@y - other.y).pow(2) <= distance * distance
 }

@@ -47,8 +47,13 @@ pub fn Gesture.new(tool: Tool, garden: Garden, point: Point, drift: Drift) -> Ge
       :drawing(Cloud(kind, drift.above(point)))
     }
     :erase => {
-      if panel is some(pressed) { return :erasing_panels([pressed.plot]) }
       overhead = garden.clouds.find_last_where(it => it.shade_at(drift.above(point)) > 0)
+
+      // The grass around a panel counts as the panel, unless there's a cloud on it.
+      if panel is some(pressed) and (overhead is none or point.is_on_panel_at(pressed.plot)) {
+        return :erasing_panels([pressed.plot])
+      }
+
       :erasing_cloud(garden.clouds[overhead else return :erasing_panels([])])
     }
   }
