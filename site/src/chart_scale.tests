@@ -37,3 +37,16 @@ fn depths(shown: Garden) -> List<F64> {
 test "five rows of eight on one note are all on the chart" {
   expect depths(garden_of(List.filled(5, (Root.c2, 8)))).all(depth => depth >= 0.0)
 }
+
+test "the thickest stack on every pitch is on the chart" {
+  for root in Root.all {
+    for length in 1..=12 {
+      found = depths(garden_of(List.filled(8, (root, Length(length)))))
+      expect not found.is_empty() and found.all(depth => 0.0 <= depth <= 100.0)
+    }
+  }
+}
+
+test "all of every ribbon is on the chart" (chains: List<(Root, Length)>, clouds: garden.Clouds) {
+  expect depths(Garden { ..garden_of(chains), clouds }).all(depth => 0.0 <= depth <= 100.0)
+}
