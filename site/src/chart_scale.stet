@@ -1,4 +1,5 @@
 // Where things go on the strip chart. Across, its unit is a step of the forecast.
+import ./farm { Flower }
 import ./forecast { Forecast, Ribbon }
 import ./garden
 import ./pitch { Note }
@@ -24,7 +25,30 @@ pub fn Scale.new(prediction: Forecast) -> Scale {
     }
   }
 
-  Scale { low: F64(low.floor_div(6) * 6 - 2), high: F64(high.ceil_div(6) * 6 + 2) }
+  var scale = Scale { low: F64(low.floor_div(6) * 6 - 2), high: F64(high.ceil_div(6) * 6 + 2) }
+  scale.make_room_for(Flower.all.flat_map(flower => prediction.ribbons(flower)))
+  scale
+}
+
+// This comes to an end, since all the ribbons of a full field are only half as thick as the chart.
+fn Scale.make_room_for(edit self, ribbons: [Ribbon]) {
+  stacks = ribbons.map(ribbon => (pitch.semitones(ribbon.hertz), reach_of(ribbon)))
+  loop {
+    if stacks.any(((middle, reach)) => @y(middle) < reach) {
+      @high += 6.0
+    } else if stacks.any(((middle, reach)) => @y(middle) + reach > pitch_height) {
+      @low -= 6.0
+    } else {
+      return
+    }
+  }
+}
+
+// How far the stack that a ribbon is in goes above and below its pitch, at its thickest.
+fn reach_of(ribbon: Ribbon) -> F64 {
+  var watts = 0
+  for share in ribbon.shares { watts = max(watts, share.before + share.own + share.after) }
+  F64(watts) / watts_per_unit / 2.0
 }
 
 pub fn Scale.y(self, semitones: F64) -> F64 {
