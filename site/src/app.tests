@@ -24,6 +24,18 @@ test "the clouds wait for someone who has asked for less motion" {
   expect tab.is_visible("Resume")
 }
 
+test "a right click changes nothing on any surface that follows the pointer" {
+  set_time_limit(120s)
+  tab = open_tab("/")
+  tab.click("Pause")
+  tab.click("Storm")
+  playing = tab.texts(css(".chains .about"))
+  for surface in ["#field", ".forecast .window", ".vane"] {
+    tab.right_click(css(surface))
+    expect tab.stored(:local, "garden") is none and tab.texts(css(".chains .about")) == playing
+  }
+}
+
 test "random use doesn't break the page" {
   set_time_limit(180s)
   open_tab("/").run_random_steps(40)
