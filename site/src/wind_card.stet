@@ -66,6 +66,7 @@ view Vane(current: Wind) {
     viewBox="-50 -50 100 100"
     aria-hidden="true"
     on.pointerdown={
+      if event.button != 0 { return }
       @is_held = true
       aim(event)
     }
