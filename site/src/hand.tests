@@ -62,6 +62,14 @@ test "each of the other tools does what its hint says" {
   expect tab.count(css(".loose")) == 0 and tab.count(css(".veil.storm")) == 1
 }
 
+test "a haze can trip a bypass, and its hint says so" {
+  tab = open_paused()
+  tab.click("Haze")
+  drag_over(tab, [(4, 2)])
+  expect tab.count(css("[data-chain=marigold] .bypassed")) == 1
+  expect tab.has_text(css(".hint"), "trip a bypass")
+}
+
 test "a cloud lands under the pointer, however far the sky has moved" {
   set_time_limit(120s)
   tab = open_tab("/")
