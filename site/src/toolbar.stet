@@ -19,7 +19,7 @@ table hint(tool: Tool) -> Str {
   :wire            => "Drag across the plots to wire a chain. Drag from a chain's end to make it longer or shorter."
   :bypass          => "Click or drag over panels to fit bypasses, which let them drop out in the shade. Again to remove."
   :panel           => "Drag a panel to move it, wires and all. Click an empty plot to lay a loose one."
-  :cloud(:haze)    => "Draw a wide, thin haze. It stops 40% of the light, so the tones only soften."
+  :cloud(:haze)    => "Draw a wide, thin haze. It stops 40% of the light, which softens a tone, and may trip a bypass."
   :cloud(:cumulus) => "Draw a cumulus. It stops 80% of the light, which is enough to trip a bypass."
   :cloud(:storm)   => "Draw a storm. It stops all the light, and silences any chain that can't bypass it."
   :erase           => "Click or drag over panels to remove them. Click a cloud, clear of any panel, to remove that."
