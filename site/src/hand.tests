@@ -1,5 +1,5 @@
 import test_tabs { BrowserTab, css, open_tab, wait }
-import ./helpers { drag_over, hold_over, point_at_plot, wire_of }
+import ./helpers { drag_over, hold_over, open_garden, point_at_plot, storm_at, wire_of }
 
 with test_tabs
 
@@ -114,6 +114,17 @@ test "the keys can wire a chain, and say where they are" {
   tab.press("up")
   expect wire_of(tab, "primrose") == "205,240 315,240"
   expect tab.texts(css(".stage .sr-only")) == ["Row 1, column 2: Poppy panel with a bypass"]
+}
+
+test "the keys can erase a cloud from between two rows of panels" {
+  tab = open_garden(storm_at(535))
+  tab.click("Erase")
+  for key in ["down", "right", "right", "right", "shift+down", "shift+down", "shift+down"] {
+    tab.press_in(css("#field"), key)
+  }
+
+  tab.press("space")
+  expect tab.count(css(".veil")) == 0 and tab.count(css(".panel")) == 9
 }
 
 test "each arrow moves its own way, and stops at the edge" {

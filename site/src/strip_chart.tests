@@ -52,6 +52,19 @@ test "the pointer reads a moment of the chart, and a click goes there" {
   expect notes_playing(tab) == "G3 A3"
 }
 
+test "the keys read a moment of the chart, and Enter goes there" {
+  tab = open_before_storm()
+  tab.press_in("Next chord", "tab")
+  expect tab.is_focused(css(".forecast .window"))
+  for _ in 0..2 { tab.press("pageup") }
+  for _ in 0..8 { tab.press("left") }
+  expect readout(tab) == ["In 8 s: G·A G3 A3 Enter skips there."] and notes_playing(tab) == "A3 C4"
+  tab.press("enter")
+  expect notes_playing(tab) == "G3 A3" and tab.count(css(".forecast .needle")) == 1
+  tab.press("tab")
+  expect tab.count(css(".forecast .needle")) == 0
+}
+
 // The scale runs from 2 semitones above C4 to 2 below C3, so each is 6¼ units. Poppy's G3 is 6.98
 // semitones from the top.
 test "a ribbon is drawn at its pitch, and is as thick as its power" {
