@@ -127,6 +127,30 @@ test "the keys can erase a cloud from between two rows of panels" {
   expect tab.count(css(".veil")) == 0 and tab.count(css(".panel")) == 9
 }
 
+// The keys start at (205, 130), and each arrow with Shift goes 11 units.
+fn nudge(tab: BrowserTab, count: Int, back: Str, forward: Str) {
+  for _ in 0..count.abs() { tab.press("shift+{if count < 0 { back } else { forward }}") }
+}
+
+test "each tool does the same by the keys as by the pointer, on grass and out in the meadow" {
+  set_time_limit(120s)
+  (across, down) = each((-18, -11), (-9, 3), (2, 2), (4, 4), (15, 7))
+  by_keys = open_tab("/", browser: "keys")
+  by_pointer = open_paused()
+  by_keys.click("Pause")
+  by_keys.focus(css("#field"))
+  nudge(by_keys, across, "left", "right")
+  nudge(by_keys, down, "up", "down")
+  by_pointer.point_at(css("#field"), F64(205 + 11 * across), F64(130 + 11 * down))
+  for digit in 1..=7 {
+    for tab in [by_keys, by_pointer] { tab.press("{digit}") }
+    by_keys.press("space")
+    by_pointer.pointer_down()
+    by_pointer.pointer_up()
+    expect by_keys.stored(:local, "garden") == by_pointer.stored(:local, "garden")
+  }
+}
+
 test "each arrow moves its own way, and stops at the edge" {
   tab = open_paused()
   for key in ["left", "up", "down", "right", "right", "left"] { tab.press_in(css("#field"), key) }

@@ -65,6 +65,21 @@ test "the keys read a moment of the chart, and Enter goes there" {
   expect tab.count(css(".forecast .needle")) == 0
 }
 
+test "the keys can read every chord that the chart lists, without skipping to it" {
+  set_time_limit(120s)
+  tab = open_before_storm()
+  listed = tab.texts(css(".forecast li"))
+  tab.press_in("Next chord", "tab")
+  var names = List<Text>()
+  for _ in 0..step_count {
+    tab.press("right")
+    names += tab.texts(css(".forecast .summary b"))
+  }
+
+  names.dedup()
+  expect names == listed and tab.texts(css(".forecast li")) == listed
+}
+
 // The scale runs from 2 semitones above C4 to 2 below C3, so each is 6¼ units. Poppy's G3 is 6.98
 // semitones from the top.
 test "a ribbon is drawn at its pitch, and is as thick as its power" {
