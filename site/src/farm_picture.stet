@@ -21,7 +21,7 @@ pub view FarmPicture() {
   }
 }
 
-pub fn place(plot: Plot) -> Text { "translate({plot.center().x} {plot.center().y})" }
+fn place(plot: Plot) -> Text { "translate({plot.center().x} {plot.center().y})" }
 
 view Wire(tone: Tone) {
   live centers = studio.garden.farm.chain(tone.flower).map(panel => panel.plot.center())

@@ -25,7 +25,7 @@ pub data Plot { column: Column, row: Row }
 pub Plot is Json
 pub Plot is Bytes
 
-pub fn plot_at(column: Int, row: Int) -> Plot? {
+fn plot_at(column: Int, row: Int) -> Plot? {
   Plot { column: try Column.of(column), row: try Row.of(row) }
 }
 
@@ -36,6 +36,13 @@ pub fn Plot.center(self) -> Point {
 // The plot that this point is in, if it isn't out in the meadow.
 pub fn Point.plot(self) -> Plot? {
   plot_at((@x - left).floor_div(plot_size), (@y - top).floor_div(plot_size))
+}
+
+pub fn Point.nearest_plot(self) -> Plot {
+  Plot {
+    column: (@x - left).floor_div(plot_size).clamp(0, columns - 1),
+    row: (@y - top).floor_div(plot_size).clamp(0, rows - 1),
+  }
 }
 
 // Whether this point is on the panel that a plot would have, as farm_picture.stet draws it.

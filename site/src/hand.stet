@@ -11,8 +11,11 @@ pub var tool = Tool.wire
 var grip: Grip? = none
 var refusal: Refusal? = none
 
-// The plot that the keys are on.
-pub var cursor = Plot { column: 0, row: 0 }
+// Where the keys are.
+pub var cursor = Plot { column: 0, row: 0 }.center()
+
+// How far an arrow goes with Shift.
+const small_step: Int = field.plot_size / 10
 
 // Why the hand isn't doing what was asked of it.
 pub live objection: Text? = if @refusal is some(refusal) {
@@ -42,11 +45,11 @@ pub fn pointer_cancel(event: PointerEvent) {
 pub fn key_down(event: KeyEvent) {
   if event.ctrl or event.alt or event.meta { return }
   match event.key {
-    "ArrowLeft" => move_cursor(-1, 0)
-    "ArrowRight" => move_cursor(1, 0)
-    "ArrowUp" => move_cursor(0, -1)
-    "ArrowDown" => move_cursor(0, 1)
-    " " | "Enter" => if not event.repeat { press(:keyboard, @cursor.center()) }
+    "ArrowLeft" => move_cursor(-1, 0, event.shift)
+    "ArrowRight" => move_cursor(1, 0, event.shift)
+    "ArrowUp" => move_cursor(0, -1, event.shift)
+    "ArrowDown" => move_cursor(0, 1, event.shift)
+    " " | "Enter" => if not event.repeat { press(:keyboard, @cursor) }
     else => return
   }
 
@@ -62,9 +65,15 @@ pub fn cancel() {
   studio.cancel_gesture()
 }
 
-fn move_cursor(across: Int, down: Int) {
-  @cursor = field.plot_at(@cursor.column + across, @cursor.row + down) else return
-  drag(:keyboard, @cursor.center())
+fn move_cursor(across: Int, down: Int, is_nudge: Bool) {
+  step = if is_nudge { small_step } else { field.plot_size }
+  moved = Point {
+    x: (@cursor.x + across * step).clamp(0, field.width - 1),
+    y: (@cursor.y + down * step).clamp(0, field.height - 1),
+  }
+
+  @cursor = if is_nudge { moved } else { moved.nearest_plot().center() }
+  drag(:keyboard, @cursor)
 }
 
 fn press(holder: Holder, point: Point) {

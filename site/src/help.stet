@@ -46,7 +46,9 @@ pub view Help() {
       </p>
       <h3>"Keys"</h3>
       <p>
-        "On the field, the arrows move and Space uses the tool. Hold Space to drag. Escape abandons a drag."
+        "On the field, the arrows move, in small steps with Shift, and Space uses the tool. Hold "
+        "Space to drag. Escape abandons a drag. On the forecast, the arrows and the Page keys look "
+        "ahead, and Enter skips there."
       </p>
       <shortcuts.Sheet class="keys" commands={commands.all}/>
     </dialog.Dialog>

@@ -1,6 +1,6 @@
 // The scene, in layers, and the surface that the tools work on.
 import ./farm_picture { FarmPicture, Sheen }
-import ./field { Plot }
+import ./field { Point }
 import ./hand
 import ./meadow { Meadow }
 import ./sky_picture { CloudParts, CloudsAbove, CloudsBelow }
@@ -14,7 +14,7 @@ pub view Stage() {
       id="field"
       viewBox="0 0 {field.width} {field.height}"
       role="application"
-      aria-label="The field. The arrows move, Space uses the tool, and holding Space drags."
+      aria-label="The field. The arrows move, a little with Shift. Space uses the tool, and holding Space drags."
       tabindex="0"
       on.pointerdown={hand.pointer_down(event)}
       on.pointermove={hand.pointer_move(event)}
@@ -27,8 +27,12 @@ pub view Stage() {
     >
       <defs><Sheen/><CloudParts/></defs>
       <FarmPicture/>
-      <g class="cursor" transform={farm_picture.place(hand.cursor)}>
-        <rect x="-52" y="-52" width="104" height="104" rx="18"/>
+      <g class="cursor" transform="translate({hand.cursor.x} {hand.cursor.y})">
+        if hand.cursor == hand.cursor.nearest_plot().center() {
+          <rect x="-52" y="-52" width="104" height="104" rx="18"/>
+        } else {
+          <path d="M-18 0h36M0 -18v36"/>
+        }
       </g>
     </svg>
     <CloudsAbove/>
@@ -36,7 +40,8 @@ pub view Stage() {
   </div>
 }
 
-fn describe(plot: Plot) -> Text {
+fn describe(point: Point) -> Text {
+  plot = point.plot() else return "The meadow"
   place = "Row {plot.row + 1}, column {plot.column + 1}"
   panel = studio.garden.farm.panel_at(plot) else return "{place}: empty"
   owner = if panel.chain is some(flower) { flower.label } else { "loose" }

@@ -20,6 +20,7 @@
   cursor: pointer;
 }
 
+.window:focus-visible { outline: 2px solid var(--sun); outline-offset: 2px }
 .needle { position: absolute; inset-block: 0; border-left: 1px solid var(--ink) }
 
 /* The three lanes are for the chords' names, the chains' tones and the total power. */

@@ -9,8 +9,11 @@ import ./weather
 
 const step_count: Int = outlook.span / forecast.step_milliseconds
 
-// How far ahead the pointer is resting, in milliseconds.
-var pointed: Int? = none
+// Where the pointer or the keys are resting. `ahead` is in milliseconds.
+data Needle { ahead: Int, is_by_keys: Bool = false }
+
+var needle: Needle? = none
+live ahead = @needle?.ahead else 0
 
 live scale = Scale(outlook.prediction)
 
@@ -32,14 +35,21 @@ pub view StripChart() {
       <Legend/>
       <div
         class="window"
-        role="presentation"
-        on.pointermove={if not event.touch { @pointed = time_ahead(event) }}
-        on.pointerleave={@pointed = none}
+        role="slider"
+        tabindex="0"
+        aria-label="Seconds ahead"
+        aria-valuemin="0"
+        aria-valuemax={horizon / 1000}
+        aria-valuenow={F64(@ahead) / 1000.0}
+        on.pointermove={if not event.touch { @needle = Needle { ahead: time_ahead(event) } }}
+        on.pointerleave={@needle = none}
         on.click={weather.advance(time_ahead(event))}
+        on.keydown={key_down(event)}
+        on.blur={@needle = none}
       >
         <Paper/>
-        if @pointed is some(ahead) {
-          <div class="needle" style.left="{percent(ahead, horizon)}%"></div>
+        if @needle is not none {
+          <div class="needle" style.left="{percent(@ahead, horizon)}%"></div>
         }
       </div>
       <div class="times" aria-hidden="true">
@@ -58,23 +68,41 @@ fn time_ahead(event: PointerEvent) -> Int {
   (event.x / event.width * F64(horizon)).to_int_clamped(0, horizon - 1)
 }
 
+fn key_down(event: KeyEvent) {
+  if event.ctrl or event.alt or event.meta { return }
+  match event.key {
+    "ArrowLeft" | "ArrowDown" => move_needle(-forecast.step_milliseconds)
+    "ArrowRight" | "ArrowUp" => move_needle(forecast.step_milliseconds)
+    "PageDown" => move_needle(-5000)
+    "PageUp" => move_needle(5000)
+    "Enter" => if not event.repeat { weather.advance(@ahead) }
+    else => return
+  }
+
+  event.prevent_default()
+}
+
+fn move_needle(milliseconds: Int) {
+  @needle = Needle { ahead: (@ahead + milliseconds).clamp(0, horizon), is_by_keys: true }
+}
+
 fn skip_to_next_chord() {
   if outlook.next_change is some(time) { weather.advance(time - weather.clock) }
 }
 
-// Spells out the chord under the pointer, or else the next one.
+// Spells out the chord under the needle, or else the next one.
 view Readout() {
-  live time = if @pointed is some(ahead) {
-    some(weather.clock + ahead)
-  } else {
-    outlook.next_change
-  }
+  live time = if @needle is not none { some(weather.clock + @ahead) } else { outlook.next_change }
 
   if @time is some(time) and outlook.passage_at(time) is some(passage) {
     "In {(time - weather.clock).ceil_div(1000)} s: "
     <b>{passage.chord.name()}</b>
     <span class="wide-only">" {passage.chord.spelling()}"</span>
-    if @pointed is not none { <em>" Click to skip there."</em> }
+    if @needle is some(needle) {
+      <em>
+        if needle.is_by_keys { " Enter skips there." } else { " Click to skip there." }
+      </em>
+    }
   } else {
     "No new chord in the next {horizon / 1000} s"
   }
