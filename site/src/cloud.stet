@@ -42,6 +42,11 @@ pub fn Cloud.draw_to(edit self, point: Point) {
   // A cloud only grows.
   claim every place: Point { @shade_at(place) >= (old self).shade_at(place) }
 
+  // It keeps up with the stroke, until it's full.
+  claim @puffs.size == most_puffs or any puff in @puffs {
+    squared_distance(puff.center, point) < puff_spacing * puff_spacing
+  }
+
   last = @puffs[@puffs.size - 1]
   if @is_full() or squared_distance(last.center, point) < puff_spacing * puff_spacing { return }
   @puffs = @puffs + [new_puff(@kind, point, @puffs.size)]

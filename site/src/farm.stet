@@ -46,6 +46,7 @@ pub fn Farm.panel_at(self, plot: Plot) -> Panel? { @panels.first_where(it => it.
 // A chain's panels, from its flower to its far end.
 pub fn Farm.chain(self, flower: Flower) -> List<Panel> {
   claim result.size <= longest_chain
+  claim every panel in @panels { result.has(panel) == (panel.chain == flower) }
 
   @panels.filter(panel => panel.chain == flower)
 }
@@ -155,6 +156,7 @@ pub fn Farm.unwire(edit self, plot: Plot) {
 pub fn Farm.unwire_chain(edit self, flower: Flower) {
   claim @panels
     == old @panels.map(it => if it.chain == flower { Panel { ..it, chain: none } } else { it })
+  claim identical(@roots, old @roots)
 
   wired = @chain(flower)
   for done, panel in wired {
@@ -168,6 +170,7 @@ pub fn Farm.unwire_chain(edit self, flower: Flower) {
 pub fn Farm.set_chain_bypasses(edit self, flower: Flower, has_bypass: Bool) {
   claim @panels
     == old @panels.map(it => if it.chain == flower { Panel { ..it, has_bypass } } else { it })
+  claim identical(@roots, old @roots)
 
   wired = @chain(flower)
   for done, panel in wired {

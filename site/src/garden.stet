@@ -33,6 +33,12 @@ pub fn Garden.add_cloud(edit self, added: Cloud) {
 }
 
 pub fn Garden.remove_cloud(edit self, removed: Cloud) {
+  claim if old @clouds.has(removed) {
+    is_permutation(@clouds + [removed], old @clouds)
+  } else {
+    @clouds == old @clouds
+  }
+
   claim identical(@farm, old @farm) and @wind == old @wind
   claim every drift: Drift {
     total_watts(@tones(drift)) >= total_watts((old self).tones(drift))

@@ -31,6 +31,8 @@ pub table Refusal | message: Str {
 }
 
 pub fn Gesture.new(tool: Tool, garden: Garden, point: Point, drift: Drift) -> Gesture {
+  claim if tool is :cloud(_) { succeeds == (garden.clouds.size < 8) }
+
   panel = if point.plot() is some(plot) { garden.farm.panel_at(plot) } else { none }
   match tool {
     :wire => :wiring(start_wiring(garden.farm, point.plot() else fail Refusal.off_the_plots))
@@ -109,6 +111,15 @@ pub fn Gesture.applied_to(self, take garden: Garden) -> Garden {
     identical(result.farm, old garden.farm)
   } else {
     result.clouds == old garden.clouds
+  }
+
+  // A cloud that's drawn is kept, up to the eighth, and the eraser takes just the one that it's on.
+  claim if self is :drawing(drawn) and old garden.clouds.size < 8 {
+    result.clouds == old garden.clouds + [drawn]
+  }
+
+  claim if self is :erasing_cloud(erased) and old garden.clouds.has(erased) {
+    is_permutation(result.clouds + [erased], old garden.clouds)
   }
 
   claim result.wind == old garden.wind

@@ -120,6 +120,7 @@ test "the eraser takes the newest of the clouds that it's on" {
 test "there's no ninth cloud" {
   var garden = four_in_a_row()
   for column in 0..8 { drag_over(edit garden, :cloud(:haze), [(column, 2)]) }
+  expect garden.clouds.size == 8
   expect drag_over(edit garden, :cloud(:haze), [(9, 2)]) fails Refusal.sky_is_full
 }
 
