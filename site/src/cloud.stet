@@ -84,7 +84,7 @@ fn Puff.shade_at(self, point: Point, kind: Kind) -> Percent {
 }
 
 // The sky wraps around, so the short way may be over an edge.
-fn squared_distance(from: Point, to: Point) -> Int {
+pub fn squared_distance(from: Point, to: Point) -> Int {
   across = (from.x - to.x).abs()
   down = (from.y - to.y).abs()
   x = min(across, field.width - across)
@@ -136,4 +136,32 @@ pub proof fn losing_a_cloud_never_darkens(
   last = clouds.size - 1
   if lost == last { return }
   losing_a_cloud_never_darkens(clouds[..last], fewer[..last - 1], lost, point)
+}
+
+// Two clouds of one kind, whose puffs are as large, and as far from their own points.
+pub spec fn looks_alike(near: Cloud, here: Point, far: Cloud, there: Point) -> Bool {
+  near.kind == far.kind and near.puffs.size == far.puffs.size and every i, puff in near.puffs {
+    puff.radius == far.puffs[i].radius
+      and squared_distance(puff.center, here) == squared_distance(far.puffs[i].center, there)
+  }
+}
+
+proof fn alike_clouds_shade_alike(near: Cloud, here: Point, far: Cloud, there: Point) {
+  require looks_alike(near, here, far, there)
+  claim near.shade_at(here) == far.shade_at(there)
+
+  prove every i in 0..near.puffs.size {
+    near.puffs[i].shade_at(here, near.kind) == far.puffs[i].shade_at(there, far.kind)
+  }
+}
+
+pub proof fn alike_skies_light_alike(near: [Cloud], here: Point, far: [Cloud], there: Point) {
+  require near.size == far.size
+  require every i in 0..near.size { looks_alike(near[i], here, far[i], there) }
+  claim light_through(near, here) == light_through(far, there)
+
+  if near.is_empty() { return }
+  last = near.size - 1
+  alike_clouds_shade_alike(near[last], here, far[last], there)
+  alike_skies_light_alike(near[..last], here, far[..last], there)
 }

@@ -56,18 +56,33 @@ pub fn Garden.remove_cloud(edit self, removed: Cloud) {
 // The garden that looks, when the sky is at `to`, as this one does when it's at `from`.
 pub fn Garden.carried(self, from: Drift, to: Drift) -> Garden {
   claim identical(result.farm, @farm) and result.wind == @wind
-  tested claim every column in 0..field.columns {
-    every row in 0..field.rows {
-      result.light_on(Plot { column, row }, to) == @light_on(Plot { column, row }, from)
-    }
-  }
+  claim every plot: Plot { result.light_on(plot, to) == @light_on(plot, from) }
 
   clouds = @clouds.map(it => Cloud {
     kind: it.kind,
     puffs: it.puffs.map(puff => Puff { ..puff, center: to.above(from.below(puff.center)) }),
   })
 
+  prove every plot: Plot {
+    cloud.light_through(clouds, to.above(plot.center())) == @light_on(plot, from)
+  } by {
+    carrying_keeps_distances(from, to, plot.center())
+    cloud.alike_skies_light_alike(
+      clouds,
+      to.above(plot.center()),
+      @clouds,
+      from.above(plot.center()),
+    )
+  }
+
   Garden { ..self, clouds }
+}
+
+proof fn carrying_keeps_distances(from: Drift, to: Drift, ground: Point) {
+  claim every center: Point {
+    cloud.squared_distance(to.above(from.below(center)), to.above(ground))
+      == cloud.squared_distance(center, from.above(ground))
+  }
 }
 
 // What one chain is playing.
