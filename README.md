@@ -10,6 +10,13 @@ A web page for slow ambient music. You wire solar panels into chains that hum, d
 
 It's written in Stet, whose pages are experimental. It has only been tried in Chromium.
 
+## Open questions
+
+- **Should the page keep more than one garden?** It keeps one, and asks before replacing it. After a yes, only Undo or a link from Share brings the old one back. A shelf of saved gardens would lose nothing.
+- **Should the forecast show chords that last under a quarter of a second?** It can miss them. In the first 45 seconds of "Slow tide" it has 44 of the 60 that finer steps find. Those would cost more work, and be too narrow to name.
+- **Should a trace of light count as none?** Light is rounded down to a whole percent after each cloud, so three cumulus on one panel make a hole where 0.8% would be left. Rounding up would leave holes to storms alone.
+- **Should two changes of wind, minutes apart, be two steps of Undo?** They're one, unless some other change came between them.
+
 ## Playing it
 
 Press **Listen**. Under **Gardens**, "Hole, step, fade" shows the whole idea in a minute.
@@ -17,7 +24,7 @@ Press **Listen**. Under **Gardens**, "Hole, step, fade" shows the whole idea in 
 - **Wire** makes a chain of the plots that you drag across. Each chain feeds a flower, which has a petal for each active panel. Choose its root note in the list of chains.
 - **Bypass** lets a panel drop out of its chain. **Panel** moves panels, or lays loose ones.
 - **Haze**, **Cumulus** and **Storm** draw clouds that stop 40%, 80% and all of the light. A cloud that leaves by one edge comes back by the other.
-- The **forecast** shows the next 45 seconds. Each ribbon is a chain, as high as its pitch and as thick as its power. Click it to skip ahead.
+- The **forecast** shows the next 45 seconds. Each ribbon is a chain, as high as its pitch and as thick as its power. Click it to skip ahead, or read along it with the arrows and press Enter.
 - The garden is saved in the browser, and **Share** copies a link that holds it. The **?** button lists the keys.
 
 ## The model
@@ -41,12 +48,15 @@ Where the brief is silent:
 
 These hold for every input. Most speak only of calls that return, and it isn't proved that the page never panics.
 
-- **Each panel belongs to at most one chain.** No plot has two panels, and no chain has more than 12. Laying, moving, removing, wiring or bypassing a panel changes that panel and no other, and the same goes for a whole chain's controls. (farm.stet) The cloud tools leave the farm alone, and the other tools leave the clouds alone. (gesture.stet) Which plots a drag picks is only tested.
+- **Each panel belongs to at most one chain.** No plot has two panels, and no chain has more than 12. Laying, moving, removing, wiring or bypassing a panel changes that panel and no other, and the same goes for a whole chain's controls. (farm.stet) The cloud tools leave the farm alone, and the other tools leave the clouds alone. (gesture.stet) Which plots a drag picks, and that each of the farm's tools makes the right change to them, are only tested.
 - **A chain chooses the bypass combination that gives the most power.** Its choice leaves out only panels that have bypasses, and its power is what the model gives for that choice. No other combination gives more, or gives as much with more panels. A panel with no bypass limits its chain, and a chain with a bypass on every panel has power while any of them is lit. (circuit.stet)
 - **Each chain has exactly one tone, and separate chains add together.** The tone is chosen in that way from the chain's own panels, each with its own bypass and light. The total is the chains' sum, and under a clear sky that's 100 W for each wired panel. The chord has the notes of just the chains that have power. (garden.stet) Where a panel and the sky above it are, and which note is nearest to a pitch, are only tested.
-- **A chain's overtone number is its count of active panels.** Each chain that has power has exactly one voice, and no other chain has one. Its pitch is its root's times that count, and lies between 40 and 1,600 Hz. (voice.stet, pitch.stet) Whenever the page sends the speaker anything, it's those voices for the open garden and the present sky, or none while it's muted. (listening.stet, app.stet) That last proof assumes Stet's experimental model of a page. The roots' own pitches, that the speaker is told of every change, and the sound that it then makes are only tested.
+- **A chain's overtone number is its count of active panels.** Each chain that has power has exactly one voice, and no other chain has one. Its pitch is its root's times that count, and lies between 40 and 1,600 Hz. (voice.stet, pitch.stet) Whenever the page sends the speaker anything, it's those voices for the open garden and the present sky, or none while it's muted. (listening.stet, app.stet) That last proof assumes Stet's experimental model of a page. The roots' own pitches, how loud a voice is, that the speaker is told of every change, and the sound that it then makes are only tested.
 - **Shade never increases total power.** If no panel has more light than before, the total power is no higher. Adding a cloud or drawing it further never adds power, and erasing one never costs any. (garden.stet, cloud.stet) A cloud stops its kind's share of the light at the middle of a puff, never more than that, and none beyond its rim. The shares themselves, the distance to a puff, and how a cloud thins out are only tested.
+- **A cloud that's drawn is kept,** up to the eighth, and erasing a cloud removes that one and no other. Which cloud the eraser is on is only tested. (gesture.stet) Moving a garden's clouds to where a link starts them keeps the light on every plot. (garden.stet)
 - **The forecast's steps are the tones that the garden has once the wind has blown for that long,** and the sky ends up in the same place whether that time passes in one step or two. The forecast's chords cover its steps with no gap or overlap, and each is the chord of every step in it. (forecast.stet, wind.stet) The wind's speed and direction, keeping the forecast up to date, and drawing it are only tested.
+
+The compiler also checks that only opening.stet, which asks first, can call `studio.open`. That it does ask is only tested.
 
 ### Checked as the page runs
 
@@ -56,9 +66,9 @@ A garden from storage or a link is refused if it has two panels on a plot, a cha
 
 - **The sound.** test/sound.py runs the built page in Chromium, and measures the samples that it gives the speakers. It hears the pitches of chains and chords, a step, a sudden hole, a fade, Mute, the volume and the two sides, and that a full field doesn't clip. test/hidden_tab.py hears the music keep time while the timers are held up. The page's audio is rendered to memory there, so no test covers a real sound device, or a browser's rule that sound needs a click. Nobody has judged the timbre by ear.
 - The way from panels and clouds to tones, against a plain model that tries every combination of bypasses.
-- That the forecast is up to date, which the page tests check at its near and far ends after each event, and that its ribbons have each chain's pitch and power.
-- That a garden comes out of its link the same, and that sharing or opening one keeps the light on every plot.
-- The names of notes and chords, the tools, Undo and saving.
+- That the forecast is up to date, which the page tests check at its near and far ends after each event, and that its ribbons have each chain's pitch and power, and fit on the chart.
+- That a garden comes out of its link the same.
+- The names of notes and chords, the tools, their keys and saving. Undo is compared with a garden that nobody touched, and two tabs with each other.
 - What the page shows. Page tests compare its figures, wires, flowers and chart with answers that were worked out by hand.
 
 ## The code
