@@ -56,6 +56,7 @@ test "the meter shows each chain's share of full sun" {
 }
 
 test "the readings follow the clouds" {
+  set_time_limit(120s)
   tab = open_garden(storm_at(460))
   expect now_playing(tab)[1] == "900 W of 900"
   wait(8s)

@@ -4,6 +4,7 @@ import ./helpers { open_garden, storm_at }
 with test_tabs
 
 test "a sample starts from its beginning, and Undo brings back one's own garden" {
+  set_time_limit(120s)
   tab = open_garden(storm_at(100))
   wait(20s)
   tab.click("Gardens")

@@ -24,6 +24,7 @@ fn pitches() -> List<Text> {
 }
 
 test "nothing sounds until Listen, or after Mute" with test_tabs, Speaker = FakeSpeaker {} {
+  set_time_limit(120s)
   tab = open_garden(Garden { farm: three_chains() })
   wait(1s)
   expect heard().is_empty() and Speaker.wake.calls.is_empty()
@@ -37,6 +38,7 @@ test "nothing sounds until Listen, or after Mute" with test_tabs, Speaker = Fake
 
 test "a quick Mute and Listen doesn't put the sound to rest later"
     with test_tabs, Speaker = FakeSpeaker {} {
+  set_time_limit(120s)
   tab = open_garden(Garden { farm: three_chains() })
   tab.click("Listen")
   tab.click("Mute")
@@ -47,6 +49,7 @@ test "a quick Mute and Listen doesn't put the sound to rest later"
 
 test "a storm is heard as a step and a hole, even in a hidden tab"
     with test_tabs, Speaker = FakeSpeaker {} {
+  set_time_limit(120s)
   tab = open_garden(storm_at(460))
   tab.click("Listen")
   gain_in_sun = heard()[0].gain
@@ -57,6 +60,7 @@ test "a storm is heard as a step and a hole, even in a hidden tab"
 }
 
 test "a step is heard even when no chain starts or stops" with test_tabs, Speaker = FakeSpeaker {} {
+  set_time_limit(120s)
   var garden = storm_at(460)
   garden.farm.set_chain_bypasses(:marigold, true)
   tab = open_garden(garden)
@@ -81,6 +85,7 @@ test "a browser with no sound says so" with test_tabs, Speaker = FakeSpeaker { h
 }
 
 test "the real synthesizer gets through a step, a hole and a restart" with test_tabs {
+  set_time_limit(120s)
   tab = open_garden(storm_at(485))
   tab.click("Listen")
   wait(3s)

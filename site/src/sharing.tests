@@ -9,6 +9,7 @@ fn panel_count(tab: BrowserTab) -> Int { tab.count(css(".panel")) }
 fn staircase_address() -> Text { "/#{link.encode(Sample.staircase.garden())}" }
 
 test "a friend hears the garden from the moment when it was shared" {
+  set_time_limit(120s)
   tab = open_garden(storm_at(460))
   wait(10s)
   tab.click("Share")

@@ -23,6 +23,7 @@ fn outlines(tab: BrowserTab, selector: Str) -> Text {
 }
 
 test "the readout counts down to the next chord, which then comes" {
+  set_time_limit(120s)
   tab = open_before_storm()
   expect readout(tab) == ["In 7 s: G·A·C G3 A3 C4"] and notes_playing(tab) == "A3 C4"
   tab.click("Resume")

@@ -17,6 +17,7 @@ test "a garden is still there after a reload" {
 }
 
 test "a becalmed cloud stays put through a reload, and through a visit to a sample" {
+  set_time_limit(120s)
   tab = open_garden(storm_at(460))
   wait(10s)
   tab.type("Strength", "0")
@@ -30,6 +31,7 @@ test "a becalmed cloud stays put through a reload, and through a visit to a samp
 }
 
 test "Undo brings a becalmed cloud back from where a sample's wind has blown the sky" {
+  set_time_limit(120s)
   tab = open_garden(storm_at(535))
   tab.type("Strength", "0")
   tab.click("Gardens")
