@@ -10,13 +10,6 @@ A web page for slow ambient music. You wire solar panels into chains that hum, d
 
 It's written in Stet, whose pages are experimental. It has only been tried in Chromium.
 
-## Open questions
-
-- **Should the page keep more than one garden?** It keeps one, and asks before replacing it. After a yes, only Undo or a link from Share brings the old one back. A shelf of saved gardens would lose nothing.
-- **Should the forecast show chords that last under a quarter of a second?** It can miss them. In the first 45 seconds of "Slow tide" it has 44 of the 60 that finer steps find. Those would cost more work, and be too narrow to name.
-- **Should a trace of light count as none?** Light is rounded down to a whole percent after each cloud, so three cumulus on one panel make a hole where 0.8% would be left. Rounding up would leave holes to storms alone.
-- **Should two changes of wind, minutes apart, be two steps of Undo?** They're one, unless some other change came between them.
-
 ## Playing it
 
 Press **Listen**. Under **Gardens**, "Hole, step, fade" shows the whole idea in a minute.
@@ -34,13 +27,18 @@ A chain's power, in watts, is its number of active panels times the percentage o
 Where the brief is silent:
 
 - If two bypass combinations give the same power, the one with more panels wins. So a chain that's evenly shaded keeps its pitch, and a chain can step back *up* as a cloud covers the last of it.
-- A panel's light is taken at its middle. Where clouds overlap, each stops its share of what the others let through.
+- A panel's light is taken at its middle. Where clouds overlap, each stops its share of what the others let through. Light is rounded down to a whole percent after each cloud, so three cumulus on a panel make a hole.
 - There are 50 plots, and at most 8 chains of 12 panels, and 8 clouds.
 - Wiring a panel takes it from any other chain, whose wire closes around the gap.
 - The forecast looks at every quarter of a second, so it can miss a chord that's shorter than that.
 - The music keeps time in a hidden tab. If that tab is muted, the browser may slow its wind. The wind starts paused for someone who has asked for reduced motion.
 - Undo and Redo put a garden's clouds where its own wind would have taken them. A change in one tab gives every other tab that garden and that sky.
-- Opening a sample or a link replaces the saved garden. The page asks first, unless that garden is an unchanged sample. Undo goes back 200 steps, and forgets them when the page is left or another tab makes a change.
+- The page keeps one garden, so opening a sample or a link replaces it. The page asks first, unless that garden is an unchanged sample. Undo goes back 200 steps, and forgets them when the page is left or another tab makes a change.
+- Changes of wind that are made at different times are separate steps of Undo. So within its 200 steps, Undo can reach every wind that you let go of and left alone for 2 seconds.
+  - A change that comes 2 seconds or more after the last change of wind begins a new step. One that comes sooner joins that step, however long the run has gone on, and whichever of the wind's controls made it.
+  - One drag of the vane or of a wind slider, from press to release, is never split, however long it's held still. A press that hasn't yet changed the wind joins nothing together.
+  - These are the listener's seconds. They pass while the wind is paused, and skipping ahead in the forecast adds none.
+  - Any other change, an Undo or a Redo ends the run, even in the middle of a drag.
 
 ## The rules, and how they're checked
 
