@@ -4,6 +4,7 @@ import ./cloud { Cloud }
 import ./farm { Farm }
 import ./field { Plot, Point }
 import ./garden { Garden }
+import ./link
 import ./studio { Saved }
 import ./wind { Drift, Wind }
 
@@ -30,6 +31,13 @@ pub fn open_garden(garden: Garden, browser: Str = "tab") -> BrowserTab {
   tab.store(:local, "garden", json.encode(Saved { garden, drift: Drift() }))
   tab.visit("/")
   tab
+}
+
+// A link has the clouds where they are now.
+pub fn as_it_stands(tab: BrowserTab) -> Garden {
+  tab.click("Share")
+  (_, code) = (tab.copied() else "").cut('#')
+  link.decode(code else "") else panic("Share didn't copy a garden")
 }
 
 // The middle of a plot, worked out by hand.

@@ -8,6 +8,7 @@ import ./gesture { Gesture }
 import ./samples
 import ./weather
 import ./wind { Drift, Lapse, Wind }
+import ./wind_run { WindRun }
 
 const most_undo_steps = 200
 
@@ -31,8 +32,7 @@ pub var drift = @saved.value.drift
 
 var history = undo.History<Version>.new(max_steps: most_undo_steps)
 
-// A slider sends many changes, so a run of changes to the wind is undone as one.
-var is_setting_wind = false
+var wind_run = WindRun()
 
 pub var gesture: Gesture? = none
 
@@ -58,6 +58,7 @@ pub fn cancel_gesture() { @gesture = none }
 fn replace_garden(next: Garden, next_drift: Drift) {
   @gesture = none
   if next == @settled and next_drift == @drift { return }
+  @wind_run.end()
   @history.record(present())
   save(next, next_drift)
 }
@@ -73,9 +74,10 @@ pub fn change(make_change: fn(edit Garden)) {
 
 pub fn set_wind(wind: Wind) {
   if wind == @settled.wind { return }
-  if not @is_setting_wind { @history.record(present()) }
+
+  // The weather's clock won't do here, since it stops for a pause and jumps for a skip.
+  if @wind_run.add_change(Clock.monotonic()) { @history.record(present()) }
   save(Garden { ..@settled, wind }, @drift)
-  @is_setting_wind = true
 }
 
 // In the middle of a gesture, that's what is taken back.
@@ -97,11 +99,11 @@ fn present() -> Version {
 
 // Its clouds are where its own wind would have taken them by now, whatever wind has blown since.
 fn go_back_to(version: Version) {
+  @wind_run.end()
   save(version.garden, version.drift.after(version.garden.wind, weather.clock - version.left_at))
 }
 
 fn save(next: Garden, next_drift: Drift) {
-  @is_setting_wind = false
   @drift = next_drift
   @saved.set(Saved { garden: next, drift: next_drift })
 }
@@ -110,6 +112,6 @@ fn save(next: Garden, next_drift: Drift) {
 fn follow_other_tab() {
   @drift = @saved.value.drift
   @history.clear()
-  @is_setting_wind = false
+  @wind_run.end()
   @gesture = none
 }

@@ -1,7 +1,6 @@
 import test_tabs { BrowserTab, css, open_blank_tab, open_tab, wait }
 import ./garden { Garden }
-import ./helpers { drag_over, hold_over, open_garden, storm_at, wire_of }
-import ./link
+import ./helpers { as_it_stands, drag_over, hold_over, open_garden, storm_at, wire_of }
 import ./wind { Wind }
 
 with test_tabs
@@ -120,13 +119,6 @@ fn make_move(tab: BrowserTab, move: Move) {
   }
 
   wait(80ms)
-}
-
-// A link has the clouds where they are now.
-fn as_it_stands(tab: BrowserTab) -> Garden {
-  tab.click("Share")
-  (_, code) = (tab.copied() else "").cut('#')
-  link.decode(code else "") else panic("Share didn't copy a garden")
 }
 
 fn gale() -> Garden {

@@ -1,0 +1,115 @@
+import test_tabs { BrowserTab, css, open_tab, wait }
+import ./cloud { Cloud }
+import ./farm { Farm }
+import ./field { Point }
+import ./garden { Garden }
+import ./helpers { as_it_stands, open_garden }
+import ./wind { Wind }
+
+test "two seconds is enough for a new step, and a millisecond less isn't" {
+  var run = WindRun()
+  start = Clock.monotonic()
+  expect run.add_change(start)
+  expect not run.add_change(start + 1999ms)
+  expect run.add_change(start + 3999ms)
+}
+
+fn wind_of(tab: BrowserTab) -> Text { "{tab.value("Strength")} at {tab.value("Direction")}" }
+
+// Presses Undo or Redo until it's disabled, and lists the wind after each press.
+fn winds_by(tab: BrowserTab, button: Str) -> List<Text> {
+  var winds = List<Text>()
+  while tab.is_enabled(button) {
+    tab.click(button)
+    winds.push(wind_of(tab))
+  }
+
+  winds
+}
+
+test "Undo and Redo reach each wind that was listened to" with test_tabs {
+  set_time_limit(180s)
+  tab = open_tab("/")
+  tab.type("Strength", "2")
+  wait(20s)
+  tab.type("Direction", "180")
+  wait(20s)
+  tab.type("Strength", "9")
+  expect winds_by(tab, "Undo") == ["2 at 180", "2 at 100", "4 at 100"]
+  expect winds_by(tab, "Redo") == ["2 at 100", "2 at 180", "9 at 180"]
+}
+
+test "quick changes are one step, however long they go on and on whichever slider" with test_tabs {
+  set_time_limit(120s)
+  tab = open_tab("/")
+  for _ in 0..3 {
+    tab.press_in("Strength", "right")
+    wait(1500ms)
+  }
+
+  tab.press_in("Direction", "right")
+  expect wind_of(tab) == "7 at 105"
+  expect winds_by(tab, "Undo") == ["4 at 100"]
+}
+
+test "the listener's seconds pass while the wind is paused" with test_tabs {
+  tab = open_tab("/")
+  tab.click("Pause")
+  tab.type("Strength", "6")
+  wait(3s)
+  tab.type("Strength", "7")
+  expect winds_by(tab, "Undo") == ["6 at 100", "4 at 100"]
+}
+
+test "skipping ahead in the forecast adds none of the listener's seconds" with test_tabs {
+  tab = open_tab("/")
+  tab.type("Strength", "6")
+  for _ in 0..6 { tab.press_in("Seconds ahead", "pageup") }
+  expect tab.attribute("Seconds ahead", "aria-valuenow") == "30"
+  tab.press("enter")
+  tab.type("Strength", "7")
+  expect winds_by(tab, "Undo") == ["4 at 100"]
+}
+
+test "another change, an Undo or a Redo ends the run at once" with test_tabs {
+  tab = open_tab("/")
+  tab.type("Strength", "5")
+  tab.press_in(css("#field"), "down")
+  tab.press("space")
+  tab.type("Strength", "6")
+  tab.click("Undo")
+  tab.click("Redo")
+  tab.type("Strength", "7")
+  expect winds_by(tab, "Undo") == ["6 at 100", "5 at 100", "5 at 100", "4 at 100"]
+}
+
+test "Undo puts a cloud back where an earlier wind left it becalmed" with test_tabs {
+  set_time_limit(120s)
+  calm = Wind { heading: 90, strength: 0 }
+  tab = open_garden(Garden {
+    farm: Farm(),
+    clouds: [Cloud(:storm, Point { x: 200, y: 300 })],
+    wind: calm,
+  })
+
+  for strength in ["10", "0", "3"] {
+    tab.type("Strength", strength)
+    wait(5s)
+  }
+
+  tab.click("Undo")
+  expect as_it_stands(tab)
+    == Garden { farm: Farm(), clouds: [Cloud(:storm, Point { x: 500, y: 300 })], wind: calm }
+}
+
+test "Undo goes back through the last 200 winds" with test_tabs {
+  set_time_limit(180s)
+  tab = open_garden(Garden { farm: Farm() })
+  tab.click("Pause")
+  for step in 1..=201 {
+    tab.type("Direction", "{step * 5 % 360}")
+    wait(2s)
+  }
+
+  expect winds_by(tab, "Undo") == List.filled_by(200, undone => "4 at {(200 - undone) * 5 % 360}")
+}
