@@ -1,5 +1,5 @@
 import json
-import test_tabs { BrowserTab, css, open_blank_tab }
+import test_tabs { BrowserTab, css, open_blank_tab, open_tab }
 import ./cloud { Cloud }
 import ./farm { Farm }
 import ./field { Plot, Point }
@@ -30,6 +30,12 @@ pub fn open_garden(garden: Garden, browser: Str = "tab") -> BrowserTab {
   tab = open_blank_tab(browser: browser)
   tab.store(:local, "garden", json.encode(Saved { garden, drift: Drift() }))
   tab.visit("/")
+  tab
+}
+
+pub fn open_paused() -> BrowserTab {
+  tab = open_tab("/")
+  tab.click("Pause")
   tab
 }
 

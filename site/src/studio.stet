@@ -8,7 +8,7 @@ import ./gesture { Gesture }
 import ./samples
 import ./weather
 import ./wind { Drift, Lapse, Wind }
-import ./wind_run { WindRun }
+import ./wind_run { Control, WindRun }
 
 const most_undo_steps = 200
 
@@ -72,11 +72,15 @@ pub fn change(make_change: fn(edit Garden)) {
   replace_garden(next, @drift)
 }
 
-pub fn set_wind(wind: Wind) {
+pub fn hold_wind(pointer: Int, control: Control) { @wind_run.press(pointer, control) }
+
+pub fn let_go_of_wind(pointer: Int) { @wind_run.release(pointer) }
+
+pub fn set_wind(control: Control, wind: Wind) {
   if wind == @settled.wind { return }
 
   // The weather's clock won't do here, since it stops for a pause and jumps for a skip.
-  if @wind_run.add_change(Clock.monotonic()) { @history.record(present()) }
+  if @wind_run.add_change(control, Clock.monotonic()) { @history.record(present()) }
   save(Garden { ..@settled, wind }, @drift)
 }
 

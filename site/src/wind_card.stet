@@ -11,7 +11,12 @@ pub view WindCard() {
   live strength: Int = @current.strength
   live heading: Int = @current.heading
 
-  <section class="bed wind" aria-label="Wind">
+  <section
+    class="bed wind"
+    aria-label="Wind"
+    on.pointerup={studio.let_go_of_wind(event.id)}
+    on.pointercancel={studio.let_go_of_wind(event.id)}
+  >
     <header>
       <h2>"Wind"</h2>
       <p class="summary">
@@ -33,7 +38,8 @@ pub view WindCard() {
         min="0"
         max={wind.strongest}
         value={@strength}
-        on.input={studio.set_wind(Wind { ..@current, strength: Strength.of(value) else return })}
+        on.pointerdown={if event.button == 0 { studio.hold_wind(event.id, :strength) }}
+        on.input={studio.set_wind(:strength, Wind { ..@current, strength: Strength.of(value) else return })}
       />
     </label>
     <label>
@@ -45,7 +51,8 @@ pub view WindCard() {
         step={heading_step}
         aria-valuetext="{@heading} degrees, toward the {@current.compass_point()}"
         value={@heading}
-        on.input={studio.set_wind(Wind { ..@current, heading: Heading.of(value) else return })}
+        on.pointerdown={if event.button == 0 { studio.hold_wind(event.id, :direction) }}
+        on.input={studio.set_wind(:direction, Wind { ..@current, heading: Heading.of(value) else return })}
       />
     </label>
   </section>
@@ -58,7 +65,7 @@ view Vane(current: Wind) {
   fn aim(event: PointerEvent) {
     degrees = (event.x - event.width / 2.0).atan2(event.height / 2.0 - event.y).to_degrees()
     steps = (degrees / F64(heading_step)).round().to_int() else return
-    studio.set_wind(Wind { ..current, heading: (steps * heading_step).floor_mod(360) })
+    studio.set_wind(:vane, Wind { ..current, heading: (steps * heading_step).floor_mod(360) })
   }
 
   <svg
@@ -68,6 +75,7 @@ view Vane(current: Wind) {
     on.pointerdown={
       if event.button != 0 { return }
       @is_held = true
+      studio.hold_wind(event.id, :vane)
       aim(event)
     }
     on.pointermove={if @is_held { aim(event) }}

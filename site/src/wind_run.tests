@@ -3,15 +3,15 @@ import ./cloud { Cloud }
 import ./farm { Farm }
 import ./field { Point }
 import ./garden { Garden }
-import ./helpers { as_it_stands, open_garden }
+import ./helpers { as_it_stands, open_garden, open_paused }
 import ./wind { Wind }
 
 test "two seconds is enough for a new step, and a millisecond less isn't" {
   var run = WindRun()
   start = Clock.monotonic()
-  expect run.add_change(start)
-  expect not run.add_change(start + 1999ms)
-  expect run.add_change(start + 3999ms)
+  expect run.add_change(:vane, start)
+  expect not run.add_change(:vane, start + 1999ms)
+  expect run.add_change(:vane, start + 3999ms)
 }
 
 fn wind_of(tab: BrowserTab) -> Text { "{tab.value("Strength")} at {tab.value("Direction")}" }
@@ -53,8 +53,7 @@ test "quick changes are one step, however long they go on and on whichever slide
 }
 
 test "the listener's seconds pass while the wind is paused" with test_tabs {
-  tab = open_tab("/")
-  tab.click("Pause")
+  tab = open_paused()
   tab.type("Strength", "6")
   wait(3s)
   tab.type("Strength", "7")
@@ -112,4 +111,107 @@ test "Undo goes back through the last 200 winds" with test_tabs {
   }
 
   expect winds_by(tab, "Undo") == List.filled_by(200, undone => "4 at {(200 - undone) * 5 % 360}")
+}
+
+// In the vane's own units, where it points to the south and to the west.
+fn point_south(tab: BrowserTab) { tab.point_at(css(".vane"), 0.0, 30.0) }
+fn point_west(tab: BrowserTab) { tab.point_at(css(".vane"), -30.0, 0.0) }
+
+test "a drag of the vane is one step, even if it's held still" with test_tabs {
+  set_time_limit(120s)
+  tab = open_tab("/")
+  tab.point_at(css(".vane"), 30.0, 30.0)
+  tab.pointer_down()
+  point_south(tab)
+  expect wind_of(tab) == "4 at 180"
+  wait(5s)
+  point_west(tab)
+  tab.pointer_up()
+  expect wind_of(tab) == "4 at 270"
+  expect winds_by(tab, "Undo") == ["4 at 100"]
+}
+
+test "a drag of a slider is one step, and ends when it's let go away from the slider"
+    with test_tabs {
+  set_time_limit(120s)
+  (slider, lowest, highest, raised) = each(
+    ("Strength", "0 at 100", "10 at 100", "1 at 100"),
+    ("Direction", "4 at 0", "4 at 355", "4 at 5"),
+  )
+
+  tab = open_paused()
+  tab.point_at(slider, tab.bounding_box(slider).width - 2.0, 8.0)
+  tab.pointer_down()
+  expect wind_of(tab) == highest
+  wait(5s)
+  tab.point_at(slider, -400.0, 100.0)
+  tab.pointer_up()
+  wait(2s)
+  tab.press_in(slider, "right")
+  expect wind_of(tab) == raised
+  expect winds_by(tab, "Undo") == [lowest, "4 at 100"]
+}
+
+test "a press doesn't join a drag to the wind before it, unless the drag comes soon"
+    with test_tabs {
+  set_time_limit(120s)
+  tab = open_paused()
+  point_south(tab)
+  tab.pointer_down()
+  tab.pointer_up()
+  wait(1s)
+  tab.pointer_down()
+  wait(1s)
+  point_west(tab)
+  tab.pointer_up()
+  wait(1s)
+  point_south(tab)
+  tab.pointer_down()
+  tab.pointer_up()
+  expect winds_by(tab, "Undo") == ["4 at 180", "4 at 100"]
+}
+
+test "a drag outlasts another finger's tap, and ends when the touch is interrupted" with test_tabs {
+  set_time_limit(120s)
+  tab = open_paused()
+  tab.finger_down(css(".vane"), 0.0, 30.0)
+  tab.finger_down("Strength", 2.0, 8.0, finger: 2)
+  tab.finger_up(finger: 2)
+  wait(3s)
+  tab.finger_move(css(".vane"), -30.0, 0.0)
+  dragged_to = wind_of(tab)
+  tab.cancel_touch()
+  wait(2s)
+  tab.type("Strength", "9")
+  expect dragged_to.ends_with(" at 270")
+  expect winds_by(tab, "Undo") == [dragged_to, "4 at 100"]
+}
+
+test "a slider that's dragged by a finger is one step" with test_tabs {
+  set_time_limit(120s)
+  tab = open_paused()
+  width = tab.bounding_box("Strength").width
+  tab.finger_down("Strength", width * 0.4, 8.0)
+  tab.finger_move("Strength", width, 8.0)
+  expect wind_of(tab) == "10 at 100"
+  wait(3s)
+  tab.finger_move("Strength", 0.0, 8.0)
+  tab.finger_up()
+  wait(2s)
+  tab.type("Strength", "9")
+  expect winds_by(tab, "Undo") == ["0 at 100", "4 at 100"]
+}
+
+test "after an Undo in the middle of a drag, the rest of the drag is one step" with test_tabs {
+  set_time_limit(120s)
+  tab = open_paused()
+  point_south(tab)
+  tab.pointer_down()
+  tab.press("ctrl+z")
+  expect wind_of(tab) == "4 at 100"
+  point_west(tab)
+  wait(3s)
+  point_south(tab)
+  tab.pointer_up()
+  expect winds_by(tab, "Undo") == ["4 at 100"]
 }
