@@ -11,11 +11,13 @@ pub view WindCard() {
   live strength: Int = @current.strength
   live heading: Int = @current.heading
 
+  // If a menu takes a pointer's release, the lost capture is all that tells of it.
   <section
     class="bed wind"
     aria-label="Wind"
     on.pointerup={studio.let_go_of_wind(event.id)}
     on.pointercancel={studio.let_go_of_wind(event.id)}
+    on.lostpointercapture={studio.let_go_of_wind(event.id)}
   >
     <header>
       <h2>"Wind"</h2>
@@ -39,7 +41,10 @@ pub view WindCard() {
         max={wind.strongest}
         value={@strength}
         on.pointerdown={if event.button == 0 { studio.hold_wind(event.id, :strength) }}
-        on.input={studio.set_wind(:strength, Wind { ..@current, strength: Strength.of(value) else return })}
+        on.input={studio.set_wind(:strength, Wind {
+          ..@current,
+          strength: Strength.of(value) else return,
+        })}
       />
     </label>
     <label>
@@ -52,7 +57,10 @@ pub view WindCard() {
         aria-valuetext="{@heading} degrees, toward the {@current.compass_point()}"
         value={@heading}
         on.pointerdown={if event.button == 0 { studio.hold_wind(event.id, :direction) }}
-        on.input={studio.set_wind(:direction, Wind { ..@current, heading: Heading.of(value) else return })}
+        on.input={studio.set_wind(:direction, Wind {
+          ..@current,
+          heading: Heading.of(value) else return,
+        })}
       />
     </label>
   </section>
