@@ -1,12 +1,13 @@
 import test_tabs { BrowserTab, css, open_tab, wait }
 import ./helpers {
-  drag_over, hold_over, open_paused, open_garden, point_at_plot, storm_at, wire_of,
+  drag_over, hold_over, open_garden, open_paused, point_at_plot, storm_at, wire_of,
 }
 
 with test_tabs
 
 // The first garden has 26 panels, 17 bypasses and three clouds. Its second row is empty up to the
 // last plot, and the next spare flower is Primrose.
+
 test "a drag wires a chain, which shows before the button is let go" {
   tab = open_paused()
   hold_over(tab, [(1, 1), (3, 1)])

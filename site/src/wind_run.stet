@@ -11,16 +11,44 @@ data Grip { control: Control, is_dragging: Bool = false }
 // The grips are by their pointers' ids. There's no last change once something has ended the run.
 pub type WindRun { last_change: MonotonicTime?, grips: Map<Int, Grip> }
 
-pub fn WindRun.new() -> WindRun { WindRun { last_change: none, grips: Map() } }
+pub fn WindRun.new() -> WindRun {
+  claim result.last_change is none and result.grips.size == 0
+
+  WindRun { last_change: none, grips: Map() }
+}
 
 pub fn WindRun.press(edit self, pointer: Int, control: Control) {
+  claim @grips.get(pointer) == Grip { control, is_dragging: false }
+  claim every other: Int {
+    other == pointer or @grips.get(other) == old @grips.get(other)
+  }
+
+  claim @last_change == old @last_change
+
   @grips[pointer] = Grip { control }
 }
 
-pub fn WindRun.release(edit self, pointer: Int) { _ = @grips.swap_remove(pointer) }
+pub fn WindRun.release(edit self, pointer: Int) {
+  claim not @grips.has(pointer)
+  claim every other: Int {
+    other == pointer or @grips.get(other) == old @grips.get(other)
+  }
+
+  claim @last_change == old @last_change
+
+  _ = @grips.swap_remove(pointer)
+}
 
 // Returns true if this change begins a new step.
 pub fn WindRun.add_change(edit self, control: Control, now: MonotonicTime) -> Bool {
+  spec is_let_go = every _, grip in old @grips { not grip.is_dragging }
+  claim result == if old @last_change is some(last) { is_let_go and now - last >= 2s } else { true }
+  claim @last_change == now
+  claim every pointer: Int { @grips.has(pointer) == old @grips.has(pointer) }
+  claim every pointer, grip in old @grips {
+    @grips.get(pointer) == Grip { ..grip, is_dragging: grip.is_dragging or grip.control == control }
+  }
+
   is_mid_drag = @grips.any((_, grip) => grip.is_dragging)
   joins = @last_change is some(last) and (is_mid_drag or now - last < settling_time)
   @last_change = now
@@ -31,4 +59,43 @@ pub fn WindRun.add_change(edit self, control: Control, now: MonotonicTime) -> Bo
   not joins
 }
 
-pub fn WindRun.end(edit self) { @last_change = none }
+pub fn WindRun.end(edit self) {
+  claim @last_change is none and identical(@grips, old @grips)
+
+  @last_change = none
+}
+
+// A pointer, the control that it's on, and when it changes the wind.
+data Touch { pointer: Int, control: Control, at: MonotonicTime }
+
+fn is_split_after_release(before: WindRun, first: Touch, next: Touch) -> Bool {
+  var run = before
+  _ = run.add_change(first.control, first.at)
+  run.release(first.pointer)
+  run.press(next.pointer, next.control)
+  run.add_change(next.control, next.at)
+}
+
+// Whatever came before, and whatever is pressed next, Undo can come back to that wind.
+pub proof fn a_wind_that_is_let_go_and_left_is_kept(before: WindRun, first: Touch, next: Touch) {
+  require every pointer, _ in before.grips { pointer == first.pointer }
+  require next.at - first.at >= 2s
+  claim is_split_after_release(before, first, next)
+}
+
+fn is_split_in_drag(before: WindRun, drag: Touch, tap: Touch, later: MonotonicTime) -> Bool {
+  var run = before
+  run.press(drag.pointer, drag.control)
+  _ = run.add_change(drag.control, drag.at)
+  run.press(tap.pointer, tap.control)
+  is_split_by_tap = run.add_change(tap.control, tap.at)
+  run.release(tap.pointer)
+  is_split_later = run.add_change(drag.control, later)
+  is_split_by_tap or is_split_later
+}
+
+// A drag stays whole however long it's held still, and even if another finger comes and goes.
+pub proof fn a_drag_is_never_split(before: WindRun, drag: Touch, tap: Touch, later: MonotonicTime) {
+  require tap.pointer != drag.pointer
+  claim if is_split_in_drag(before, drag, tap, later) returns is_split { not is_split }
+}

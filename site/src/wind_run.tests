@@ -3,7 +3,7 @@ import ./cloud { Cloud }
 import ./farm { Farm }
 import ./field { Point }
 import ./garden { Garden }
-import ./helpers { as_it_stands, open_garden, open_paused }
+import ./helpers { as_it_stands, open_garden, open_paused, storm_at }
 import ./wind { Wind }
 
 test "two seconds is enough for a new step, and a millisecond less isn't" {
@@ -99,6 +99,23 @@ test "Undo puts a cloud back where an earlier wind left it becalmed" with test_t
   tab.click("Undo")
   expect as_it_stands(tab)
     == Garden { farm: Farm(), clouds: [Cloud(:storm, Point { x: 500, y: 300 })], wind: calm }
+}
+
+test "Undo and Redo between winds leave the clouds where each would have taken them"
+    with test_tabs {
+  set_time_limit(120s)
+  tab = open_garden(storm_at(535))
+  stayed = open_garden(storm_at(535), browser: "stayed")
+  went_on = open_garden(storm_at(535), browser: "went on")
+  for listener in [tab, stayed, went_on] { listener.type("Direction", "180") }
+  wait(2s)
+  for listener in [tab, went_on] { listener.type("Strength", "9") }
+  wait(1s)
+  tab.click("Undo")
+  expect as_it_stands(tab) == as_it_stands(stayed)
+  wait(1s)
+  tab.click("Redo")
+  expect as_it_stands(tab) == as_it_stands(went_on)
 }
 
 test "Undo goes back through the last 200 winds" with test_tabs {
