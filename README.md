@@ -17,6 +17,8 @@ Press **Listen**. Under **Gardens**, "Hole, step, fade" shows the whole idea in 
 - **Wire** makes a chain of the plots that you drag across. Each chain feeds a flower, which has a petal for each active panel. Choose its root note in the list of chains.
 - **Bypass** lets a panel drop out of its chain. **Panel** moves panels, or lays loose ones.
 - **Haze**, **Cumulus** and **Storm** draw clouds that stop 40%, 80% and all of the light. A cloud that leaves by one edge comes back by the other.
+- Each cloud has a **pace**, from 0 to 200% of the wind's speed, which is set in the **Clouds** card. At 0 it's anchored. Pointing at a row, or focusing it, marks its cloud on the field.
+- **Carry** drags a cloud, which the wind leaves alone while it's held. The forecast then shows what would come if you let go, and Escape puts the cloud where it would have been.
 - The **forecast** shows the next 45 seconds. Each ribbon is a chain, as high as its pitch and as thick as its power. Click it to skip ahead, or read along it with the arrows and press Enter.
 - The garden is saved in the browser, and **Share** copies a link that holds it. The **?** button lists the keys.
 
@@ -32,13 +34,17 @@ Where the brief is silent:
 - Wiring a panel takes it from any other chain, whose wire closes around the gap.
 - The forecast looks at every quarter of a second, so it can miss a chord that's shorter than that.
 - The music keeps time in a hidden tab. If that tab is muted, the browser may slow its wind. The wind starts paused for someone who has asked for reduced motion.
-- Undo and Redo put a garden's clouds where its own wind would have taken them. A change in one tab gives every other tab that garden and that sky.
+- A new cloud has a pace of 100%. Changing a pace leaves every cloud where it is, and nothing that's done to one cloud changes where another goes. Gardens and links from before there were paces open with every pace at 100%.
+- Clouds are named by their kind and their place in the order of drawing, so erasing one renumbers those after it. The card follows once the stroke or the eraser is let go.
+- Carry takes the last drawn of the clouds that shade the point, even over a panel. The cloud moves as far as the hand does, even if the pointer leaves the field, and wraps at the edges. One carry is one step of Undo, unless it leaves the cloud on the same whole unit of the scene, which is 1,400 wide, as it would have been on anyway.
+- Undo and Redo put each cloud where its own pace and its garden's wind would have taken it. A change in one tab gives every other tab that garden and that sky.
 - The page keeps one garden, so opening a sample or a link replaces it. The page asks first, unless that garden is an unchanged sample. Undo goes back 200 steps, and forgets them when the page is left or another tab makes a change.
 - Changes of wind that are made at different times are separate steps of Undo. So within its 200 steps, Undo can reach every wind that you let go of and left alone for 2 seconds.
   - A change that comes 2 seconds or more after the last change of wind begins a new step. One that comes sooner joins that step, however long the run has gone on, and whichever of the wind's controls made it.
   - One drag of the vane or of a wind slider, from press to release, is never split, however long it's held still. A press that hasn't yet changed the wind joins nothing together.
   - These are the listener's seconds. They pass while the wind is paused, and skipping ahead in the forecast adds none.
   - Any other change, an Undo or a Redo ends the run, even in the middle of a drag.
+- Changes to one cloud's pace are gathered into steps in the same way. The wind and each cloud's pace never share a step, so a change to one ends another's run, even if a second finger makes it in the middle of a drag.
 
 ## The rules, and how they're checked
 
