@@ -32,19 +32,14 @@ pub fn Garden.add_cloud(edit self, added: Cloud) {
   }
 }
 
-pub fn Garden.remove_cloud(edit self, removed: Cloud) {
-  claim if old @clouds.has(removed) {
-    is_permutation(@clouds + [removed], old @clouds)
-  } else {
-    @clouds == old @clouds
-  }
-
+pub fn Garden.remove_cloud(edit self, position: Size) {
+  require position < @clouds.size
+  claim @clouds == (old @clouds)[..position] + (old @clouds)[position + 1..]
   claim identical(@farm, old @farm) and @wind == old @wind
   claim every drift: Drift {
     total_watts(@tones(drift)) >= total_watts((old self).tones(drift))
   }
 
-  position = @clouds.find(removed) else return
   @clouds = @clouds[..position] + @clouds[position + 1..]
   prove every drift: Drift {
     total_watts(@tones(drift)) >= total_watts((old self).tones(drift))

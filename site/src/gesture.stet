@@ -17,7 +17,7 @@ pub type Gesture =
   | moving(from: Plot, to: Plot)
   | drawing(Cloud)
   | erasing_panels(plots: List<Plot>)
-  | erasing_cloud(Cloud)
+  | erasing_cloud(position: Size)
 
 // `path` is the whole chain as it will be. A mere click on a chain mustn't cut it short, so the
 // path counts only once it `has_changed`.
@@ -56,7 +56,7 @@ pub fn Gesture.new(tool: Tool, garden: Garden, point: Point, drift: Drift) -> Ge
         return :erasing_panels([pressed.plot])
       }
 
-      :erasing_cloud(garden.clouds[overhead else return :erasing_panels([])])
+      :erasing_cloud(overhead else return :erasing_panels([]))
     }
   }
 }
@@ -118,8 +118,8 @@ pub fn Gesture.applied_to(self, take garden: Garden) -> Garden {
     result.clouds == old garden.clouds + [drawn]
   }
 
-  claim if self is :erasing_cloud(erased) and old garden.clouds.has(erased) {
-    is_permutation(result.clouds + [erased], old garden.clouds)
+  claim if self is :erasing_cloud(position) {
+    result.clouds == (old garden.clouds)[..position] + (old garden.clouds)[position + 1..]
   }
 
   claim result.wind == old garden.wind
@@ -135,7 +135,7 @@ pub fn Gesture.applied_to(self, take garden: Garden) -> Garden {
     :moving(from, to) => garden.farm.move(from, to)
     :drawing(drawn) => garden.add_cloud(drawn)
     :erasing_panels(plots) => for plot in plots { garden.farm.remove(plot) }
-    :erasing_cloud(erased) => garden.remove_cloud(erased)
+    :erasing_cloud(position) => garden.remove_cloud(position)
   }
 
   garden

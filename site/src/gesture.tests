@@ -117,6 +117,15 @@ test "the eraser takes the newest of the clouds that it's on" {
   expect garden.clouds.map(it => it.kind) == [:storm, :haze]
 }
 
+test "the eraser takes the newer of two clouds that are just alike" {
+  var garden = four_in_a_row()
+  drag_over(edit garden, :cloud(:storm), [(5, 3)])
+  drag_over(edit garden, :cloud(:haze), [(0, 4)])
+  drag_over(edit garden, :cloud(:storm), [(5, 3)])
+  drag_over(edit garden, :erase, [(5, 3)])
+  expect garden.clouds.map(it => it.kind) == [:storm, :haze]
+}
+
 test "there's no ninth cloud" {
   var garden = four_in_a_row()
   for column in 0..8 { drag_over(edit garden, :cloud(:haze), [(column, 2)]) }

@@ -85,6 +85,19 @@ test "another tab's change shows here, and can't be undone or overwritten from h
   expect panel_count(tab) == 27 and panel_count(other) == 27
 }
 
+test "another tab can clear the sky while the eraser is held on a cloud" {
+  set_time_limit(120s)
+  tab = open_garden(storm_at(975))
+  other = open_tab("/")
+  tab.click("Erase")
+  hold_over(tab, [(7, 1)])
+  expect tab.count(css(".veil")) == 0 and other.count(css(".veil")) == 1
+  other.click("Gardens")
+  other.click("Clear the sky")
+  tab.pointer_up()
+  expect tab.count(css(".veil")) == 0 and panel_count(tab) == 9 and tab.is_disabled("Undo")
+}
+
 test "a damaged save gives way to the first garden" {
   tab = open_blank_tab()
   off_the_field = `{"panels":[{"plot":{"column":99,"row":0}}],"roots":[]}`
