@@ -3,6 +3,7 @@ import bytes { Bytes }
 import json { Json }
 import ./circuit { Light, full_sun }
 import ./field { Point }
+import ./wind { Drift, Pace, Shift }
 
 pub const most_clouds = 8
 pub const most_puffs = 30
@@ -27,12 +28,24 @@ pub type Radius = Int where 1 <= it <= 200
 pub data Puff { center: Point, radius: Radius }
 
 pub type Puffs = List<Puff> where 1 <= it.size <= most_puffs
-pub data Cloud { kind: Kind, puffs: Puffs }
+
+// Each cloud has a sky of its own, which its puffs are fixed in, and which slides over the ground.
+// `start` is where that would be if the wind hadn't blown at all.
+pub data Cloud { kind: Kind, puffs: Puffs, pace: Pace = wind.full_pace, start: Shift = Shift() }
 pub Cloud is Json
 pub Cloud is Bytes
 
-pub fn Cloud.new(kind: Kind, start: Point) -> Cloud {
-  Cloud { kind, puffs: [new_puff(kind, start, 0)] }
+pub fn Cloud.new(kind: Kind, center: Point) -> Cloud {
+  Cloud { kind, puffs: [new_puff(kind, center, 0)] }
+}
+
+pub fn Cloud.shift(self, drift: Drift) -> Shift { @start.after(drift, @pace) }
+
+// The point of its sky that's over this point of the ground.
+pub fn Cloud.above(self, ground: Point, drift: Drift) -> Point { @shift(drift).above(ground) }
+
+pub fn Cloud.shade_on(self, ground: Point, drift: Drift) -> Percent {
+  @shade_at(@above(ground, drift))
 }
 
 pub fn Cloud.is_full(self) -> Bool { @puffs.size == most_puffs }
@@ -41,6 +54,7 @@ pub fn Cloud.is_full(self) -> Bool { @puffs.size == most_puffs }
 pub fn Cloud.draw_to(edit self, point: Point) {
   // A cloud only grows.
   claim every place: Point { @shade_at(place) >= (old self).shade_at(place) }
+  claim @pace == old @pace and @start == old @start
 
   // It keeps up with the stroke, until it's full.
   claim @puffs.size == most_puffs or any puff in @puffs {
@@ -93,49 +107,64 @@ pub fn squared_distance(from: Point, to: Point) -> Int {
 }
 
 // Each cloud stops its share of the light that the ones before it let through.
-pub fn light_through(clouds: [Cloud], point: Point) -> Light {
-  claim result == light_left(clouds, point)
+pub fn light_through(clouds: [Cloud], ground: Point, drift: Drift) -> Light {
+  claim result == light_left(clouds, ground, drift)
 
   var light: Light = full_sun
-  for cloud in clouds { light = light * (100 - cloud.shade_at(point)) / 100 }
+  for cloud in clouds { light = light * (100 - cloud.shade_on(ground, drift)) / 100 }
 
   light
 }
 
-spec fn light_left(clouds: [Cloud], point: Point) -> Int {
+spec fn light_left(clouds: [Cloud], ground: Point, drift: Drift) -> Int {
   claim 0 <= result <= full_sun
 
   last = clouds.last() else return full_sun
-  light_left(clouds[..clouds.size - 1], point) * (100 - last.shade_at(point)) / 100
+  light_left(clouds[..clouds.size - 1], ground, drift) * (100 - last.shade_on(ground, drift)) / 100
 }
 
-pub proof fn a_cloud_never_brightens(clouds: [Cloud], more: [Cloud], added: Cloud, point: Point) {
+pub proof fn a_cloud_never_brightens(
+  clouds: [Cloud],
+  more: [Cloud],
+  added: Cloud,
+  ground: Point,
+  drift: Drift,
+) {
   require more == clouds + [added]
-  claim light_through(more, point) <= light_through(clouds, point)
+  claim light_through(more, ground, drift) <= light_through(clouds, ground, drift)
 }
 
-pub proof fn a_thicker_cloud_never_brightens(thick: [Cloud], thin: [Cloud], point: Point) {
+pub proof fn a_thicker_cloud_never_brightens(
+  thick: [Cloud],
+  thin: [Cloud],
+  ground: Point,
+  drift: Drift,
+) {
   require thick.size == thin.size
-  require every i in 0..thin.size { thick[i].shade_at(point) >= thin[i].shade_at(point) }
-  claim light_through(thick, point) <= light_through(thin, point)
+  require every i in 0..thin.size {
+    thick[i].shade_on(ground, drift) >= thin[i].shade_on(ground, drift)
+  }
+
+  claim light_through(thick, ground, drift) <= light_through(thin, ground, drift)
 
   if thin.is_empty() { return }
   last = thin.size - 1
-  a_thicker_cloud_never_brightens(thick[..last], thin[..last], point)
+  a_thicker_cloud_never_brightens(thick[..last], thin[..last], ground, drift)
 }
 
 pub proof fn losing_a_cloud_never_darkens(
   clouds: [Cloud],
   fewer: [Cloud],
   lost: Size,
-  point: Point,
+  ground: Point,
+  drift: Drift,
 ) {
   require lost < clouds.size and fewer == clouds[..lost] + clouds[lost + 1..]
-  claim light_through(clouds, point) <= light_through(fewer, point)
+  claim light_through(clouds, ground, drift) <= light_through(fewer, ground, drift)
 
   last = clouds.size - 1
   if lost == last { return }
-  losing_a_cloud_never_darkens(clouds[..last], fewer[..last - 1], lost, point)
+  losing_a_cloud_never_darkens(clouds[..last], fewer[..last - 1], lost, ground, drift)
 }
 
 // Two clouds of one kind, whose puffs are as large, and as far from their own points.
@@ -155,13 +184,27 @@ proof fn alike_clouds_shade_alike(near: Cloud, here: Point, far: Cloud, there: P
   }
 }
 
-pub proof fn alike_skies_light_alike(near: [Cloud], here: Point, far: [Cloud], there: Point) {
+pub proof fn alike_skies_light_alike(
+  near: [Cloud],
+  now: Drift,
+  far: [Cloud],
+  then: Drift,
+  ground: Point,
+) {
   require near.size == far.size
-  require every i in 0..near.size { looks_alike(near[i], here, far[i], there) }
-  claim light_through(near, here) == light_through(far, there)
+  require every i in 0..near.size {
+    looks_alike(near[i], near[i].above(ground, now), far[i], far[i].above(ground, then))
+  }
+
+  claim light_through(near, ground, now) == light_through(far, ground, then)
 
   if near.is_empty() { return }
   last = near.size - 1
-  alike_clouds_shade_alike(near[last], here, far[last], there)
-  alike_skies_light_alike(near[..last], here, far[..last], there)
+  alike_clouds_shade_alike(
+    near[last],
+    near[last].above(ground, now),
+    far[last],
+    far[last].above(ground, then),
+  )
+  alike_skies_light_alike(near[..last], now, far[..last], then, ground)
 }

@@ -2,28 +2,28 @@ fn at(x: field.X, y: field.Y = 300) -> Point { Point { x, y } }
 
 test "a cloud is thickest at its core, and thins out to its rim" {
   storm = [Cloud(:storm, at(500))]
-  expect [500, 565, 575, 584].map(x => Int(light_through(storm, at(x)))) == [0, 0, 49, 100]
-  expect light_through([Cloud(:cumulus, at(500))], at(500)) == 20
-  expect light_through([Cloud(:haze, at(500))], at(500)) == 60
+  expect [500, 565, 575, 584].map(x => Int(light_through(storm, at(x), Drift()))) == [0, 0, 49, 100]
+  expect light_through([Cloud(:cumulus, at(500))], at(500), Drift()) == 20
+  expect light_through([Cloud(:haze, at(500))], at(500), Drift()) == 60
 }
 
 // A haze's core ends at 26 units and its rim at 130, so at 80 it stops 40% × (130² − 80²) /
 // (130² − 26²) of the light. A cumulus's are at 50.6 and 92.
 test "a haze and a cumulus each have their own core and rim" {
   haze = [Cloud(:haze, at(500))]
-  expect [526, 527, 580, 628, 630].map(x => Int(light_through(haze, at(x))))
+  expect [526, 527, 580, 628, 630].map(x => Int(light_through(haze, at(x), Drift())))
     == [60, 61, 75, 99, 100]
   cumulus = [Cloud(:cumulus, at(500))]
-  expect [550, 551, 570, 591, 592].map(x => Int(light_through(cumulus, at(x))))
+  expect [550, 551, 570, 591, 592].map(x => Int(light_through(cumulus, at(x), Drift())))
     == [20, 21, 52, 98, 100]
 }
 
 test "two clouds are darker than one" {
-  expect light_through([Cloud(:haze, at(500)), Cloud(:haze, at(500))], at(500)) == 36
+  expect light_through([Cloud(:haze, at(500)), Cloud(:haze, at(500))], at(500), Drift()) == 36
 }
 
 test "a cloud hangs over the edges of the sky" {
-  expect light_through([Cloud(:storm, at(10, y: 690))], at(1390, y: 10)) == 0
+  expect light_through([Cloud(:storm, at(10, y: 690))], at(1390, y: 10), Drift()) == 0
 }
 
 test "a stroke leaves puffs at intervals, up to a limit" {
@@ -34,4 +34,4 @@ test "a stroke leaves puffs at intervals, up to a limit" {
   expect cloud.is_full()
 }
 
-expect light_through([], at(500)) == 100
+expect light_through([], at(500), Drift()) == 100

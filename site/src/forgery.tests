@@ -15,7 +15,7 @@ data ForgedPanel { plot: ForgedPlot, has_bypass: Bool = false, chain: Flower? }
 data ForgedFarm { panels: List<ForgedPanel>, roots: Map<Flower, Root> = Map() }
 data ForgedPoint { x: Int, y: Int }
 data ForgedPuff { center: ForgedPoint, radius: Int }
-data ForgedCloud { kind: Kind, puffs: List<ForgedPuff> }
+data ForgedCloud { kind: Kind, puffs: List<ForgedPuff>, pace: Int, start: ForgedPoint }
 data ForgedWind { heading: Int, strength: Int }
 data ForgedGarden { farm: ForgedFarm, clouds: List<ForgedCloud>, wind: ForgedWind }
 ForgedGarden is Bytes
@@ -30,9 +30,15 @@ fn fullest() -> ForgedGarden {
   })
 
   puff = ForgedPuff { center: ForgedPoint { x: 1399, y: 699 }, radius: 200 }
+  start = ForgedPoint { x: 139_999_999_999, y: 69_999_999_999 }
   ForgedGarden {
     farm: ForgedFarm { panels },
-    clouds: List.filled(8, ForgedCloud { kind: :haze, puffs: List.filled(30, puff) }),
+    clouds: List.filled_by(8, i => ForgedCloud {
+      kind: :haze,
+      puffs: List.filled(30, puff),
+      pace: i % 2 * 200,
+      start,
+    }),
     wind: ForgedWind { heading: 359, strength: 10 },
   }
 }
@@ -49,6 +55,9 @@ type Fault =
   | cloud_with_no_puffs
   | puff_with_no_radius
   | puff_off_the_sky
+  | pace_too_quick
+  | pace_against_the_wind
+  | start_off_the_sky
   | wind_too_strong
   | wind_off_the_compass
 
@@ -66,6 +75,9 @@ fn forged(fault: Fault) -> ForgedGarden {
     :cloud_with_no_puffs => it.clouds[7].puffs = []
     :puff_with_no_radius => it.clouds[7].puffs[29].radius = 0
     :puff_off_the_sky => it.clouds[7].puffs[29].center.x = 1400
+    :pace_too_quick => it.clouds[7].pace = 205
+    :pace_against_the_wind => it.clouds[0].pace = -5
+    :start_off_the_sky => it.clouds[7].start.y += 1
     :wind_too_strong => it.wind.strength = 11
     :wind_off_the_compass => it.wind.heading = 360
   }
@@ -80,6 +92,7 @@ test "a handwritten garden that keeps the rules is read, from a link or from sto
   linked = link.decode(link_to(fullest())) else panic("the link was refused")
   expect linked.farm.panels.size == 50 and linked.farm.chain(:daisy).size == 12
   expect linked.clouds.size == 8 and linked.wind.heading == 359
+  expect linked.clouds[0].pace == 0 and linked.clouds[7].pace == 200
   expect json.try_decode<Garden>(json.encode(fullest())) == linked
 }
 
@@ -92,7 +105,7 @@ test "a handwritten garden that breaks one rule is refused, from a link or from 
 // The first garden, which the page falls back on, has 26 panels.
 test "the page opens the fullest link, and turns a forged one away" with test_tabs {
   set_time_limit(120s)
-  for fault in [Fault.plot_in_two_chains, :thirteen_in_the_first_chain] {
+  for fault in [Fault.plot_in_two_chains, :thirteen_in_the_first_chain, :pace_too_quick] {
     tab = open_tab("/#{link_to(forged(fault))}", browser: fault.name)
     expect tab.is_visible("That link's garden can't be read. It may have been cut short.")
     expect tab.count(css(".panel")) == 26 and tab.stored(:local, "garden") is none
@@ -110,7 +123,7 @@ fn panels_shown_from_storage(written: ForgedGarden, browser: Str) -> Int {
 
 test "the page opens the fullest save, and sets a forged one aside" with test_tabs {
   set_time_limit(120s)
-  for fault in [Fault.plot_in_two_chains, :thirteen_in_the_first_chain] {
+  for fault in [Fault.plot_in_two_chains, :thirteen_in_the_first_chain, :pace_too_quick] {
     expect panels_shown_from_storage(forged(fault), fault.name) == 26
   }
 

@@ -7,7 +7,7 @@ import ./cloud { Cloud, Puff }
 import ./farm { Farm, Flower }
 import ./field { Plot, Point }
 import ./pitch { Root }
-import ./wind { Drift, Wind }
+import ./wind { Drift, Shift, Wind }
 
 pub type Clouds = List<Cloud> where it.size <= cloud.most_clouds
 
@@ -53,27 +53,24 @@ pub fn Garden.carried(self, from: Drift, to: Drift) -> Garden {
   claim identical(result.farm, @farm) and result.wind == @wind
   claim every plot: Plot { result.light_on(plot, to) == @light_on(plot, from) }
 
-  clouds = @clouds.map(it => Cloud {
-    kind: it.kind,
-    puffs: it.puffs.map(puff => Puff { ..puff, center: to.above(from.below(puff.center)) }),
-  })
-
+  clouds = @clouds.map(it => redrawn(it, from, to))
   prove every plot: Plot {
-    cloud.light_through(clouds, to.above(plot.center())) == @light_on(plot, from)
+    cloud.light_through(clouds, plot.center(), to) == @light_on(plot, from)
   } by {
-    carrying_keeps_distances(from, to, plot.center())
-    cloud.alike_skies_light_alike(
-      clouds,
-      to.above(plot.center()),
-      @clouds,
-      from.above(plot.center()),
-    )
+    cloud.alike_skies_light_alike(clouds, to, @clouds, from, plot.center())
   }
 
   Garden { ..self, clouds }
 }
 
-proof fn carrying_keeps_distances(from: Drift, to: Drift, ground: Point) {
+fn redrawn(drawn: Cloud, from: Drift, to: Drift) -> Cloud {
+  here = drawn.shift(from)
+  there = Shift().after(to, drawn.pace)
+  puffs = drawn.puffs.map(puff => Puff { ..puff, center: there.above(here.below(puff.center)) })
+  Cloud { ..drawn, puffs, start: Shift() }
+}
+
+proof fn carrying_keeps_distances(from: Shift, to: Shift, ground: Point) {
   claim every center: Point {
     cloud.squared_distance(to.above(from.below(center)), to.above(ground))
       == cloud.squared_distance(center, from.above(ground))
@@ -122,7 +119,7 @@ pub fn watts_in_full_sun(tones: [Tone]) -> Int {
 }
 
 pub fn Garden.light_on(self, plot: Plot, drift: Drift) -> Light {
-  cloud.light_through(@clouds, drift.above(plot.center()))
+  cloud.light_through(@clouds, plot.center(), drift)
 }
 
 // There's one tone for each chain, even one that's in the dark, and there are no others.
@@ -169,7 +166,7 @@ fn Garden.members(self, flower: Flower, drift: Drift) -> List<Member> {
 // that gets through the sky above its own middle.
 pub spec fn Garden.own_members(self, flower: Flower, drift: Drift) -> [Member] {
   @farm.panels.filter(panel => panel.chain == flower).map(panel => Member {
-    light: cloud.light_through(@clouds, drift.above(panel.plot.center())),
+    light: cloud.light_through(@clouds, panel.plot.center(), drift),
     has_bypass: panel.has_bypass,
   })
 }
@@ -254,13 +251,8 @@ pub proof fn a_new_cloud_never_adds_power(
   prove every panel in before.farm.panels {
     after.light_on(panel.plot, drift) <= before.light_on(panel.plot, drift)
   } by {
-    // That's so at every point of the sky, and so at the one above this panel.
-    cloud.a_cloud_never_brightens(
-      before.clouds,
-      after.clouds,
-      added,
-      drift.above(panel.plot.center()),
-    )
+    // That's so at every point of the ground, and so at this panel's middle.
+    cloud.a_cloud_never_brightens(before.clouds, after.clouds, added, panel.plot.center(), drift)
   }
 
   shade_never_increases_total_power(after, drift, before, drift)
@@ -271,7 +263,7 @@ pub proof fn thicker_clouds_never_add_power(thick: Garden, thin: Garden, drift: 
   require identical(thick.farm, thin.farm) and thick.clouds.size == thin.clouds.size
   require every i in 0..thin.clouds.size {
     every point: Point {
-      thick.clouds[i].shade_at(point) >= thin.clouds[i].shade_at(point)
+      thick.clouds[i].shade_on(point, drift) >= thin.clouds[i].shade_on(point, drift)
     }
   }
 
@@ -280,11 +272,7 @@ pub proof fn thicker_clouds_never_add_power(thick: Garden, thin: Garden, drift: 
   prove every panel in thin.farm.panels {
     thick.light_on(panel.plot, drift) <= thin.light_on(panel.plot, drift)
   } by {
-    cloud.a_thicker_cloud_never_brightens(
-      thick.clouds,
-      thin.clouds,
-      drift.above(panel.plot.center()),
-    )
+    cloud.a_thicker_cloud_never_brightens(thick.clouds, thin.clouds, panel.plot.center(), drift)
   }
 
   shade_never_increases_total_power(thick, drift, thin, drift)
@@ -302,7 +290,8 @@ proof fn losing_a_cloud_never_costs_power(before: Garden, after: Garden, lost: S
       before.clouds,
       after.clouds,
       lost,
-      drift.above(panel.plot.center()),
+      panel.plot.center(),
+      drift,
     )
   }
 

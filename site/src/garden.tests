@@ -43,7 +43,7 @@ test "a loose panel gives nothing" {
 type Across = Int where 0 <= it < 4
 type Down = Int where 0 <= it < 3
 data Planting { across: Across, down: Down, chain: Flower?, has_bypass: Bool }
-data Shadow { across: Across, down: Down, kind: Kind }
+data Shadow { across: Across, down: Down, kind: Kind, pace: wind.Pace }
 
 // The README's figures, for a plot that's right under each of its clouds.
 fn model_light(shadows: [Shadow], planting: Planting) -> Light {
@@ -74,12 +74,20 @@ test "a garden agrees with a plain list of panels and shadows" (
     model.push(planting)
   }
 
-  // Each cloud is narrower than a plot, and starts 120 units upwind of its own.
+  // Each cloud is narrower than a plot, and starts its share of 300 units upwind of its own.
   shadows = drawn[..min(drawn.size, 8)]
   var garden = Garden { farm }
   for shadow in shadows {
-    center = Point { x: 85 + 110 * shadow.across, y: 130 + 110 * shadow.down }
-    garden.add_cloud(Cloud { kind: shadow.kind, puffs: [Puff { center, radius: 10 }] })
+    center = Point {
+      x: (205 + 110 * shadow.across - 3 * shadow.pace).floor_mod(1400),
+      y: 130 + 110 * shadow.down,
+    }
+
+    garden.add_cloud(Cloud {
+      kind: shadow.kind,
+      puffs: [Puff { center, radius: 10 }],
+      pace: shadow.pace,
+    })
   }
 
   var expected = List<(Flower, Int, Int)>()
@@ -91,7 +99,19 @@ test "a garden agrees with a plain list of panels and shadows" (
     if not members.is_empty() { expected.push((flower, watts, overtone)) }
   }
 
-  tones = garden.tones(Drift().after(Wind { heading: 90, strength: 10 }, 2000))
+  tones = garden.tones(Drift().after(Wind { heading: 90, strength: 10 }, 5000))
   expect tones.map(tone => (tone.flower, tone.watts(), Int(tone.overtone()))) == expected
   expect total_watts(tones) == expected.sum(it => it.1)
+}
+
+test "a garden that's carried to a link's start keeps each cloud's pace and place" (
+  garden: Garden,
+  from: Drift,
+) {
+  shared = garden.carried(from, Drift())
+  for i, cloud in garden.clouds {
+    expect shared.clouds[i].pace == cloud.pace and shared.clouds[i].shift(Drift()) == Shift()
+    expect shared.clouds[i].puffs.map(it => it.center)
+      == cloud.puffs.map(it => cloud.shift(from).below(it.center))
+  }
 }

@@ -6,7 +6,7 @@ import ./cloud { Cloud, Kind }
 import ./farm { Farm, Flower }
 import ./field { Plot, Point }
 import ./garden { Garden }
-import ./wind { Drift }
+import ./wind { Drift, Shift }
 
 pub type Tool = wire | bypass | panel | cloud(Kind) | erase
 
@@ -46,10 +46,10 @@ pub fn Gesture.new(tool: Tool, garden: Garden, point: Point, drift: Drift) -> Ge
     }
     :cloud(kind) => {
       if garden.clouds.size == cloud.most_clouds { fail Refusal.sky_is_full }
-      :drawing(Cloud(kind, drift.above(point)))
+      :drawing(Cloud(kind, Shift().after(drift, wind.full_pace).above(point)))
     }
     :erase => {
-      overhead = garden.clouds.find_last_where(it => it.shade_at(drift.above(point)) > 0)
+      overhead = garden.clouds.find_last_where(it => it.shade_on(point, drift) > 0)
 
       // The grass around a panel counts as the panel, unless there's a cloud on it.
       if panel is some(pressed) and (overhead is none or point.is_on_panel_at(pressed.plot)) {
@@ -79,7 +79,7 @@ pub fn Gesture.drag(edit self, from: Point, to: Point, drift: Drift) {
 }
 
 fn Gesture.visit(edit self, point: Point, drift: Drift) {
-  if edit self is :drawing(drawn) { return drawn.draw_to(drift.above(point)) }
+  if edit self is :drawing(drawn) { return drawn.draw_to(drawn.above(point, drift)) }
   plot = point.plot() else return
 
   // A plot's corners don't count, so that a diagonal drag doesn't catch the plots beside it.

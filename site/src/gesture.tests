@@ -97,7 +97,7 @@ test "wherever the eraser is pressed on a cloud, it takes just the thing that's 
     for y in 65..=195 {
       point = Point { x, y }
       var cloudy = copy clear
-      cloudy.add_cloud(Cloud(:haze, drift.above(point)))
+      cloudy.add_cloud(Cloud(:haze, Shift().after(drift, 100).above(point)))
       under = [205, 315].find_where(middle => (x - middle).abs() <= 39 and (y - 130).abs() <= 29)
       var expected = copy cloudy
       match under {

@@ -26,6 +26,23 @@ pub fn storm_at(x: field.X) -> Garden {
   Garden { farm: three_chains(), clouds: [storm], wind: Wind { heading: 90, strength: 1 } }
 }
 
+// Poppy (C2, with bypasses) and Marigold (F2, with none) each have four panels from x = 425, and a
+// storm at x = 125. Poppy's are at y = 130 and Marigold's at 350. The wind goes 30 units a second.
+pub fn two_storms() -> Garden {
+  var farm = Farm()
+  for column in 2..6 {
+    farm.wire(Plot { column, row: 0 }, :poppy)
+    farm.wire(Plot { column, row: 2 }, :marigold)
+  }
+
+  farm.set_chain_bypasses(:poppy, true)
+  clouds: List<Cloud> = [
+    Cloud(:storm, Point { x: 125, y: 130 }),
+    Cloud(:storm, Point { x: 125, y: 350 }),
+  ]
+  Garden { farm, clouds, wind: Wind { heading: 90, strength: 5 } }
+}
+
 pub fn open_garden(garden: Garden, browser: Str = "tab") -> BrowserTab {
   tab = open_blank_tab(browser: browser)
   tab.store(:local, "garden", json.encode(Saved { garden, drift: Drift() }))
@@ -69,4 +86,39 @@ pub fn wire_of(tab: BrowserTab, flower: Str) -> Text {
   wire = css(".wire[data-chain={flower}] .core")
   if tab.count(wire) == 0 { return "" }
   tab.attribute(wire, "points") else panic("a wire has no points")
+}
+
+// Where the first puff of each cloud is drawn. Its shadow, its body and its veil have to agree.
+pub fn places(tab: BrowserTab) -> List<(Int, Int)> {
+  count = tab.count(css(".veil"))
+  var found = List<(Int, Int)>()
+  for number in 1..=count {
+    veil = ".veil:nth-child({number})"
+    for layer in [".shadow:nth-child({number})", ".body:nth-child({count + number})"] {
+      expect tab.attribute(css(layer), "style") == tab.attribute(css(veil), "style")
+    }
+
+    found.push(place_on(tab, veil))
+  }
+
+  found
+}
+
+// A sheet is 2,800 units wide and 1,400 high, and slides by a percentage of that.
+pub fn place_on(tab: BrowserTab, sheet: Str) -> (Int, Int) {
+  slide = numbers_in(tab, sheet, "style")
+  puff = "{sheet} > circle:first-child"
+  x = numbers_in(tab, puff, "cx")[0] + slide[0] * 28.0
+  y = numbers_in(tab, puff, "cy")[0] + (slide.get(1) else 0.0) * 14.0
+  (x.round().to_int_clamped().floor_mod(1400), y.round().to_int_clamped().floor_mod(700))
+}
+
+fn numbers_in(tab: BrowserTab, selector: Str, attribute: Str) -> List<F64> {
+  text = tab.attribute(css(selector), attribute) else panic("an attribute is missing")
+  text.replace(";", "").replace("%", "").words().list().filter_map(it => it.to_float())
+}
+
+// The notes and the power, as in "G3 F4, 700 W".
+pub fn playing(tab: BrowserTab) -> Text {
+  tab.texts(css(".now .notes, .now .power b")).reversed().join(", ")
 }

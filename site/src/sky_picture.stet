@@ -1,5 +1,5 @@
-// The clouds and their shadows. Each is drawn once, on a sheet that slides with the wind.
-import ./cloud { Cloud, Kind }
+// The clouds and their shadows. Each is drawn once, on sheets of its own that slide at its pace.
+import ./cloud { Cloud, Kind, Puff }
 import ./field
 import ./studio
 
@@ -8,47 +8,50 @@ const shadow_drop = 18
 // Most of a cloud is painted under the farm, and only a veil over it, since the wiring is at its
 // most interesting in the shade.
 pub view CloudsBelow() {
-  <Sheet>
-    <g transform="translate(12 {shadow_drop})">
-      for i, cloud in studio.garden.clouds key i {
-        <g class="shadow {cloud.kind.name}"><Puffs cloud={cloud} has_billows={false}/></g>
-      }
-    </g>
-    for i, cloud in studio.garden.clouds key i {
-      <g class="vapor body {cloud.kind.name}"><Puffs cloud={cloud} has_billows={true}/></g>
-    }
-  </Sheet>
-}
-
-pub view CloudsAbove() {
-  <Sheet>
-    <g class="veils">
-      for i, cloud in studio.garden.clouds key i {
-        <g class="vapor veil {cloud.kind.name}"><Puffs cloud={cloud} has_billows={false}/></g>
-      }
-    </g>
-  </Sheet>
-}
-
-// The sheet is two skies wide and two high, so that it covers the scene however far it has slid.
-view Sheet(children: view()) {
-  live offset = studio.drift.offset()
-  live across = @offset.0 * 50.0 / F64(field.width)
-  live down = @offset.1 * 50.0 / F64(field.height)
-
   <div class="sky" aria-hidden="true">
-    <svg
-      viewBox="{-field.width} {-field.height} {2 * field.width} {2 * field.height}"
-      style.translate="{@across}% {@down}%"
-    >
-      children()
-    </svg>
+    for i, cloud in studio.garden.clouds key i {
+      <Sheet cloud={cloud} class="shadow {cloud.kind.name}">
+        <g transform="translate(12 {shadow_drop})">
+          <Puffs puffs={cloud.puffs} has_billows={false}/>
+        </g>
+      </Sheet>
+    }
+    for i, cloud in studio.garden.clouds key i {
+      <Sheet cloud={cloud} class="vapor body {cloud.kind.name}">
+        <Puffs puffs={cloud.puffs} has_billows={true}/>
+      </Sheet>
+    }
   </div>
 }
 
+pub view CloudsAbove() {
+  <div class="sky veils" aria-hidden="true">
+    for i, cloud in studio.garden.clouds key i {
+      <Sheet cloud={cloud} class="vapor veil {cloud.kind.name}">
+        <Puffs puffs={cloud.puffs} has_billows={false}/>
+      </Sheet>
+    }
+  </div>
+}
+
+// The sheet is two skies wide and two high, so that it covers the scene however far it has slid.
+view Sheet(cloud: Cloud, children: view(), ...svg) {
+  live offset = cloud.shift(studio.drift).offset()
+  live across = @offset.0 * 50.0 / F64(field.width)
+  live down = @offset.1 * 50.0 / F64(field.height)
+
+  <svg
+    viewBox="{-field.width} {-field.height} {2 * field.width} {2 * field.height}"
+    style.translate="{@across}% {@down}%"
+    ...
+  >
+    children()
+  </svg>
+}
+
 // Billows are slow to paint, so only the layer that needs them has them.
-view Puffs(cloud: Cloud, has_billows: Bool) {
-  for i, puff in cloud.puffs key i {
+view Puffs(puffs: [Puff], has_billows: Bool) {
+  for i, puff in puffs key i {
     for x in repeats(puff.center.x, puff.radius, field.width) {
       for y in repeats(puff.center.y, puff.radius, field.height) {
         if has_billows {

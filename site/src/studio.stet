@@ -27,7 +27,7 @@ live saved = storage.slot(
 
 live settled = @saved.value.garden
 
-// How far the wind has carried the clouds.
+// How far the wind has blown. Each cloud has gone its own share of that.
 pub var drift = @saved.value.drift
 
 var history = undo.History<Version>.new(max_steps: most_undo_steps)
@@ -101,7 +101,8 @@ fn present() -> Version {
   Version { garden: @settled, drift: @drift, left_at: weather.clock }
 }
 
-// Its clouds are where its own wind would have taken them by now, whatever wind has blown since.
+// Its clouds are where its own wind and paces would have taken them by now, whatever has blown
+// since.
 fn go_back_to(version: Version) {
   @wind_run.end()
   save(version.garden, version.drift.after(version.garden.wind, weather.clock - version.left_at))

@@ -1,10 +1,11 @@
 import test_tabs { BrowserTab, css, open_tab, wait }
+import ./helpers { open_garden, places, playing, two_storms }
 
 with test_tabs
 
-// How many of the scene's units the clouds are drawn to the right of where they began, and below.
+// How many of the scene's units the first cloud is drawn to the right of where it began, and below.
 fn slide(tab: BrowserTab) -> (Int, Int) {
-  style = tab.attribute(css(".sky svg:has(.veil)"), "style") else panic("the sky has no style")
+  style = tab.attribute(css(".veil:first-child"), "style") else panic("the sky has no style")
   percents = style.replace(";", "").replace("%", "").words().list().filter_map(it => it.to_float())
   (units(percents[0] * 28.0), units((percents.get(1) else 0.0) * 14.0))
 }
@@ -48,6 +49,16 @@ test "the clouds stand still in a calm or a pause, and a change of wind doesn't 
   tab.click("Resume")
   wait(2s)
   expect tab.is_visible("Calm") and slide(tab) == paused_at
+}
+
+test "each cloud is seen and heard where its own pace takes it" {
+  set_time_limit(120s)
+  var garden = two_storms()
+  garden.clouds[0].pace = 200
+  garden.clouds[1].pace = 0
+  tab = open_garden(garden)
+  wait(5s)
+  expect places(tab) == [(425, 130), (125, 350)] and playing(tab) == "G3 F4, 700 W"
 }
 
 test "the wind goes on in a hidden tab" {

@@ -37,8 +37,18 @@ fn Wind.velocity(self) -> (Int, Int) {
 
 fn whole(speed: F64) -> Int { speed.round().to_int_clamped(-fineness, fineness) }
 
+// A cloud's speed, as a percentage of the wind's.
+pub const full_pace = 100
+pub const fastest_pace = 200
+pub type Pace = Int where 0 <= it <= fastest_pace
+
+// Once the wind has gone a hundred times round the sky, a cloud at any pace is back where it began.
+const lap_width: Int = field.width * fineness * full_pace
+const lap_height: Int = field.height * fineness * full_pace
+
+// How far the wind has blown.
 pub type Drift { x: Int, y: Int }
-  claim 0 <= @x < field.width * fineness and 0 <= @y < field.height * fineness
+  claim 0 <= @x < lap_width and 0 <= @y < lap_height
 
 pub Drift is Json
 
@@ -55,47 +65,91 @@ pub fn Drift.after(self, wind: Wind, milliseconds: Lapse) -> Drift {
 
   (across, down) = wind.velocity()
   Drift {
-    x: (@x + across * milliseconds).floor_mod(field.width * fineness),
-    y: (@y + down * milliseconds).floor_mod(field.height * fineness),
+    x: (@x + across * milliseconds).floor_mod(lap_width),
+    y: (@y + down * milliseconds).floor_mod(lap_height),
   }
 }
-
-// The point of the sky that's now over this point of the ground.
-pub fn Drift.above(self, ground: Point) -> Point {
-  Point {
-    x: (ground.x - @x / fineness).floor_mod(field.width),
-    y: (ground.y - @y / fineness).floor_mod(field.height),
-  }
-}
-
-// The point of the ground that's now under this point of the sky.
-pub fn Drift.below(self, sky: Point) -> Point {
-  claim @above(result) == sky
-
-  Point {
-    x: (sky.x + @x / fineness).floor_mod(field.width),
-    y: (sky.y + @y / fineness).floor_mod(field.height),
-  }
-}
-
-// How far the sky has moved, in the scene's units.
-pub fn Drift.offset(self) -> (F64, F64) { (F64(@x) / F64(fineness), F64(@y) / F64(fineness)) }
 
 pub proof fn steps_add_up(drift: Drift, wind: Wind, first: Lapse, second: Lapse) {
   require -longest_lapse <= first + second <= longest_lapse
   claim drift.after(wind, first).after(wind, second) == drift.after(wind, first + second)
 }
 
+// A shift is a hundred times as fine as a drift, so that a percentage of a drift needs no rounding.
+const shift_fineness: Int = fineness * full_pace
+
+// How far one cloud's sky has slid over the ground. A lap of these is once round the sky.
+pub type Shift { x: Int, y: Int }
+  claim 0 <= @x < lap_width and 0 <= @y < lap_height
+
+pub Shift is Json
+pub Shift is Bytes
+
+pub fn Shift.new() -> Shift { Shift { x: 0, y: 0 } }
+
+pub fn Shift.after(self, drift: Drift, pace: Pace) -> Shift {
+  claim never panics
+
+  Shift { x: (@x + drift.x * pace) % lap_width, y: (@y + drift.y * pace) % lap_height }
+}
+
+// Where a cloud with that pace would have had to start, to be here by then.
+pub fn Shift.before(self, drift: Drift, pace: Pace) -> Shift {
+  claim result.after(drift, pace) == self
+
+  Shift {
+    x: (@x - drift.x * pace).floor_mod(lap_width),
+    y: (@y - drift.y * pace).floor_mod(lap_height),
+  }
+}
+
+// The point of the sky that's now over this point of the ground.
+pub fn Shift.above(self, ground: Point) -> Point {
+  Point {
+    x: (ground.x - @x / shift_fineness).floor_mod(field.width),
+    y: (ground.y - @y / shift_fineness).floor_mod(field.height),
+  }
+}
+
+// The point of the ground that's now under this point of the sky.
+pub fn Shift.below(self, sky: Point) -> Point {
+  claim @above(result) == sky
+
+  Point {
+    x: (sky.x + @x / shift_fineness).floor_mod(field.width),
+    y: (sky.y + @y / shift_fineness).floor_mod(field.height),
+  }
+}
+
+// How far the sky has moved, in the scene's units.
+pub fn Shift.offset(self) -> (F64, F64) {
+  (F64(@x) / F64(shift_fineness), F64(@y) / F64(shift_fineness))
+}
+
+fn blown(heading: Heading, strength: Strength, milliseconds: Lapse, pace: Pace = 100) -> Shift {
+  Shift().after(Drift().after(Wind { heading, strength }, milliseconds), pace)
+}
+
 test "the wind carries the sky the way that it's heading" {
-  expect Drift().after(Wind { heading: 90, strength: 5 }, 2000).offset() == (60.0, 0.0)
-  expect Drift().after(Wind { heading: 180, strength: 1 }, 1000).offset() == (0.0, 6.0)
-  expect Drift().after(Wind { heading: 270, strength: 5 }, 2000).offset() == (1340.0, 0.0)
+  expect blown(90, 5, 2000).offset() == (60.0, 0.0)
+  expect blown(180, 1, 1000).offset() == (0.0, 6.0)
+  expect blown(270, 5, 2000).offset() == (1340.0, 0.0)
+}
+
+test "a cloud goes its share of the way, however often the wind has been round" {
+  expect blown(90, 5, 2000, pace: 0).offset() == (0.0, 0.0)
+  expect blown(270, 5, 2000, pace: 5).offset() == (1397.0, 0.0)
+  expect blown(0, 5, 2000, pace: 200).offset() == (0.0, 580.0)
+  expect blown(90, 5, 50_000, pace: 50).offset() == (750.0, 0.0)
+
+  // In a day, 35% of 30 units a second is 648 times round.
+  expect blown(90, 5, 86_402_000, pace: 35).offset() == (21.0, 0.0)
 }
 
 test "a point of the ground is under sky that started upwind" {
-  drift = Drift().after(Wind { heading: 90, strength: 5 }, 2000)
-  expect drift.above(Point { x: 100, y: 50 }) == Point { x: 40, y: 50 }
-  expect drift.above(Point { x: 10, y: 50 }) == Point { x: 1350, y: 50 }
+  shift = blown(90, 5, 2000)
+  expect shift.above(Point { x: 100, y: 50 }) == Point { x: 40, y: 50 }
+  expect shift.above(Point { x: 10, y: 50 }) == Point { x: 1350, y: 50 }
 }
 
 expect Wind { heading: 345 }.compass_point() == "north"
