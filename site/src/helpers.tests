@@ -95,7 +95,7 @@ pub fn places(tab: BrowserTab) -> List<(Int, Int)> {
   for number in 1..=count {
     veil = ".veil:nth-child({number})"
     for layer in [".shadow:nth-child({number})", ".body:nth-child({count + number})"] {
-      expect tab.attribute(css(layer), "style") == tab.attribute(css(veil), "style")
+      expect slide_of(tab, layer) == slide_of(tab, veil)
     }
 
     found.push(place_on(tab, veil))
@@ -104,19 +104,22 @@ pub fn places(tab: BrowserTab) -> List<(Int, Int)> {
   found
 }
 
-// A sheet is 2,800 units wide and 1,400 high, and slides by a percentage of that.
 pub fn place_on(tab: BrowserTab, sheet: Str) -> (Int, Int) {
-  slide = numbers_in(tab, sheet, "style")
-  puff = "{sheet} > circle:first-child"
-  x = numbers_in(tab, puff, "cx")[0] + slide[0] * 28.0
-  y = numbers_in(tab, puff, "cy")[0] + (slide.get(1) else 0.0) * 14.0
-  (x.round().to_int_clamped().floor_mod(1400), y.round().to_int_clamped().floor_mod(700))
+  (across, down) = slide_of(tab, sheet)
+  puff = css("{sheet} circle:first-child")
+  x = tab.attribute(puff, "cx")?.to_int() else panic("a puff has no cx")
+  y = tab.attribute(puff, "cy")?.to_int() else panic("a puff has no cy")
+  ((x + across).floor_mod(1400), (y + down).floor_mod(700))
 }
 
-fn numbers_in(tab: BrowserTab, selector: Str, attribute: Str) -> List<F64> {
-  text = tab.attribute(css(selector), attribute) else panic("an attribute is missing")
-  text.replace(";", "").replace("%", "").words().list().filter_map(it => it.to_float())
+// In the scene's units. A sheet is 2,800 wide and 1,400 high, and slides by a percentage of that.
+pub fn slide_of(tab: BrowserTab, sheet: Str) -> (Int, Int) {
+  style = tab.attribute(css(sheet), "style") else panic("a sheet has no style")
+  percents = style.split('(').list().filter_map(it => it.cut('%').0.to_float())
+  (units(percents[0] * 28.0), units(percents[1] * 14.0))
 }
+
+fn units(length: F64) -> Int { length.round().to_int_clamped() }
 
 // The notes and the power, as in "G3 F4, 700 W".
 pub fn playing(tab: BrowserTab) -> Text {

@@ -10,7 +10,7 @@ const shadow_drop = 18
 pub view CloudsBelow() {
   <div class="sky" aria-hidden="true">
     for i, cloud in studio.garden.clouds key i {
-      <Sheet cloud={cloud} class="shadow {cloud.kind.name}">
+      <Sheet cloud={cloud} is_blurry={true} class="shadow {cloud.kind.name}">
         <g transform="translate(12 {shadow_drop})">
           <Puffs puffs={cloud.puffs} has_billows={false}/>
         </g>
@@ -27,7 +27,7 @@ pub view CloudsBelow() {
 pub view CloudsAbove() {
   <div class="sky veils" aria-hidden="true">
     for i, cloud in studio.garden.clouds key i {
-      <Sheet cloud={cloud} class="vapor veil {cloud.kind.name}">
+      <Sheet cloud={cloud} is_blurry={true} class="vapor veil {cloud.kind.name}">
         <Puffs puffs={cloud.puffs} has_billows={false}/>
       </Sheet>
     }
@@ -35,14 +35,17 @@ pub view CloudsAbove() {
 }
 
 // The sheet is two skies wide and two high, so that it covers the scene however far it has slid.
-view Sheet(cloud: Cloud, children: view(), ...svg) {
+view Sheet(cloud: Cloud, is_blurry: Bool = false, children: view(), ...svg) {
   live offset = cloud.shift(studio.drift).offset()
   live across = @offset.0 * 50.0 / F64(field.width)
   live down = @offset.1 * 50.0 / F64(field.height)
 
+  // A sheet that lies between pixels is much slower to show, and a blur looks no better for it.
+  live pixels = if is_blurry { 1.0 } else { 0.01 }
+
   <svg
     viewBox="{-field.width} {-field.height} {2 * field.width} {2 * field.height}"
-    style.translate="{@across}% {@down}%"
+    style.translate="round({@across}%, {@pixels}px) round({@down}%, {@pixels}px)"
     ...
   >
     children()

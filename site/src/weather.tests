@@ -1,16 +1,10 @@
 import test_tabs { BrowserTab, css, open_tab, wait }
-import ./helpers { open_garden, places, playing, two_storms }
+import ./helpers { open_garden, places, playing, slide_of, two_storms }
 
 with test_tabs
 
 // How many of the scene's units the first cloud is drawn to the right of where it began, and below.
-fn slide(tab: BrowserTab) -> (Int, Int) {
-  style = tab.attribute(css(".veil:first-child"), "style") else panic("the sky has no style")
-  percents = style.replace(";", "").replace("%", "").words().list().filter_map(it => it.to_float())
-  (units(percents[0] * 28.0), units((percents.get(1) else 0.0) * 14.0))
-}
-
-fn units(length: F64) -> Int { length.round().to_int_clamped() }
+fn slide(tab: BrowserTab) -> (Int, Int) { slide_of(tab, ".veil:first-child") }
 
 // Opens the page, and restarts the clock with a wind of 30 units a second.
 fn open_with_heading(heading: Str) -> BrowserTab {
