@@ -59,7 +59,7 @@ These hold for every input. Most speak only of calls that return, and it isn't p
 - **Shade never increases total power.** If no panel has more light than before, the total power is no higher. Adding a cloud or drawing it further never adds power, and erasing one never costs any. (garden.stet, cloud.stet) A cloud stops its kind's share of the light at the middle of a puff, never more than that, and none beyond its rim. The shares themselves, the distance to a puff, and how a cloud thins out are only tested.
 - **A cloud that's drawn is kept,** up to the eighth, and erasing a cloud removes that one and no other. Which cloud the eraser is on is only tested. (gesture.stet) Moving a garden's clouds to where a link starts them keeps the light on every plot. (garden.stet)
 - **The forecast's steps are the tones that the garden has once the wind has blown for that long,** and the sky ends up in the same place whether that time passes in one step or two. The forecast's chords cover its steps with no gap or overlap, and each is the chord of every step in it. (forecast.stet, wind.stet) The wind's speed and direction, keeping the forecast up to date, and drawing it are only tested.
-- **A change of wind begins a new step of Undo just when it should:** when the run was ended, or when the last change was 2 seconds or more ago and no drag that has changed the wind is still held. So a wind that's let go of and left for 2 seconds isn't joined to the next, and holding a drag still doesn't split it. (wind_run.stet) That the page reports each press, release and other change, that it uses the listener's clock, and that Undo then brings the wind and its clouds back are only tested.
+- **A change of wind begins a new step of Undo just when it should:** when the run was ended, or when the last change was 2 seconds or more ago and no drag that has changed the wind is still held. So a wind that's let go of and left for 2 seconds isn't joined to the next, and holding a drag still doesn't split it. (change_run.stet) That the page reports each press, release and other change, that it uses the listener's clock, and that Undo then brings the wind and its clouds back are only tested.
 
 The compiler also checks that only opening.stet, which asks first, can call `studio.open`. That it does ask is only tested.
 
@@ -83,7 +83,7 @@ The page is all in site/src, and test/ has the scripts that run it in Chromium.
 
 | | |
 |-|-|
-| Rules, with no vars or views | circuit, farm, field, cloud, wind, wind_run, garden, forecast, pitch, chord, voice, gesture, link, samples, chart_scale |
+| Rules, with no vars or views | circuit, farm, field, cloud, wind, change_run, garden, forecast, pitch, chord, voice, gesture, link, samples, chart_scale |
 | State | studio (the garden, Undo and saving), weather (the clock), outlook (the forecast), hand (the pointer and keys), commands |
 | Sound | listening, speaker, synth |
 | Views | app, and the rest, most with a style sheet beside it |

@@ -2,13 +2,13 @@
 import json { Json }
 import storage
 import extra/undo
+import ./change_run { ChangeRun, Control }
 import ./field { Point }
 import ./garden { Garden }
 import ./gesture { Gesture }
 import ./samples
 import ./weather
 import ./wind { Drift, Lapse, Wind }
-import ./wind_run { Control, WindRun }
 
 const most_undo_steps = 200
 
@@ -32,7 +32,7 @@ pub var drift = @saved.value.drift
 
 var history = undo.History<Version>.new(max_steps: most_undo_steps)
 
-var wind_run = WindRun()
+var change_run = ChangeRun()
 
 pub var gesture: Gesture? = none
 
@@ -58,7 +58,7 @@ pub fn cancel_gesture() { @gesture = none }
 fn replace_garden(next: Garden, next_drift: Drift) {
   @gesture = none
   if next == @settled and next_drift == @drift { return }
-  @wind_run.end()
+  @change_run.end()
   @history.record(present())
   save(next, next_drift)
 }
@@ -72,15 +72,15 @@ pub fn change(make_change: fn(edit Garden)) {
   replace_garden(next, @drift)
 }
 
-pub fn hold_wind(pointer: Int, control: Control) { @wind_run.press(pointer, control) }
+pub fn hold_control(pointer: Int, control: Control) { @change_run.press(pointer, control) }
 
-pub fn let_go_of_wind(pointer: Int) { @wind_run.release(pointer) }
+pub fn let_go_of_control(pointer: Int) { @change_run.release(pointer) }
 
 pub fn set_wind(control: Control, wind: Wind) {
   if wind == @settled.wind { return }
 
   // The weather's clock won't do here, since it stops for a pause and jumps for a skip.
-  if @wind_run.add_change(control, Clock.monotonic()) { @history.record(present()) }
+  if @change_run.add_change(control, Clock.monotonic()) { @history.record(present()) }
   save(Garden { ..@settled, wind }, @drift)
 }
 
@@ -104,7 +104,7 @@ fn present() -> Version {
 // Its clouds are where its own wind and paces would have taken them by now, whatever has blown
 // since.
 fn go_back_to(version: Version) {
-  @wind_run.end()
+  @change_run.end()
   save(version.garden, version.drift.after(version.garden.wind, weather.clock - version.left_at))
 }
 
@@ -117,6 +117,6 @@ fn save(next: Garden, next_drift: Drift) {
 fn follow_other_tab() {
   @drift = @saved.value.drift
   @history.clear()
-  @wind_run.end()
+  @change_run.end()
   @gesture = none
 }

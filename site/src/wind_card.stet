@@ -15,9 +15,9 @@ pub view WindCard() {
   <section
     class="bed wind"
     aria-label="Wind"
-    on.pointerup={studio.let_go_of_wind(event.id)}
-    on.pointercancel={studio.let_go_of_wind(event.id)}
-    on.lostpointercapture={studio.let_go_of_wind(event.id)}
+    on.pointerup={studio.let_go_of_control(event.id)}
+    on.pointercancel={studio.let_go_of_control(event.id)}
+    on.lostpointercapture={studio.let_go_of_control(event.id)}
   >
     <header>
       <h2>"Wind"</h2>
@@ -40,7 +40,7 @@ pub view WindCard() {
         min="0"
         max={wind.strongest}
         value={@strength}
-        on.pointerdown={if event.button == 0 { studio.hold_wind(event.id, :strength) }}
+        on.pointerdown={if event.button == 0 { studio.hold_control(event.id, :strength) }}
         on.input={studio.set_wind(:strength, Wind {
           ..@current,
           strength: Strength.of(value) else return,
@@ -56,7 +56,7 @@ pub view WindCard() {
         step={heading_step}
         aria-valuetext="{@heading} degrees, toward the {@current.compass_point()}"
         value={@heading}
-        on.pointerdown={if event.button == 0 { studio.hold_wind(event.id, :direction) }}
+        on.pointerdown={if event.button == 0 { studio.hold_control(event.id, :direction) }}
         on.input={studio.set_wind(:direction, Wind {
           ..@current,
           heading: Heading.of(value) else return,
@@ -83,7 +83,7 @@ view Vane(current: Wind) {
     on.pointerdown={
       if event.button != 0 { return }
       @is_held = true
-      studio.hold_wind(event.id, :vane)
+      studio.hold_control(event.id, :vane)
       aim(event)
     }
     on.pointermove={if @is_held { aim(event) }}

@@ -7,7 +7,7 @@ import ./helpers { as_it_stands, open_garden, open_paused, storm_at }
 import ./wind { Wind }
 
 test "two seconds is enough for a new step, and a millisecond less isn't" {
-  var run = WindRun()
+  var run = ChangeRun()
   start = Clock.monotonic()
   expect run.add_change(:vane, start)
   expect not run.add_change(:vane, start + 1999ms)

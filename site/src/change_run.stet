@@ -9,15 +9,15 @@ pub type Control = vane | strength | direction
 data Grip { control: Control, is_dragging: Bool = false }
 
 // The grips are by their pointers' ids. There's no last change once something has ended the run.
-pub type WindRun { last_change: MonotonicTime?, grips: Map<Int, Grip> }
+pub type ChangeRun { last_change: MonotonicTime?, grips: Map<Int, Grip> }
 
-pub fn WindRun.new() -> WindRun {
+pub fn ChangeRun.new() -> ChangeRun {
   claim result.last_change is none and result.grips.size == 0
 
-  WindRun { last_change: none, grips: Map() }
+  ChangeRun { last_change: none, grips: Map() }
 }
 
-pub fn WindRun.press(edit self, pointer: Int, control: Control) {
+pub fn ChangeRun.press(edit self, pointer: Int, control: Control) {
   claim @grips.get(pointer) == Grip { control, is_dragging: false }
   claim every other: Int {
     other == pointer or @grips.get(other) == old @grips.get(other)
@@ -28,7 +28,7 @@ pub fn WindRun.press(edit self, pointer: Int, control: Control) {
   @grips[pointer] = Grip { control }
 }
 
-pub fn WindRun.release(edit self, pointer: Int) {
+pub fn ChangeRun.release(edit self, pointer: Int) {
   claim not @grips.has(pointer)
   claim every other: Int {
     other == pointer or @grips.get(other) == old @grips.get(other)
@@ -40,7 +40,7 @@ pub fn WindRun.release(edit self, pointer: Int) {
 }
 
 // Returns true if this change begins a new step.
-pub fn WindRun.add_change(edit self, control: Control, now: MonotonicTime) -> Bool {
+pub fn ChangeRun.add_change(edit self, control: Control, now: MonotonicTime) -> Bool {
   spec is_let_go = every _, grip in old @grips { not grip.is_dragging }
   claim result == if old @last_change is some(last) { is_let_go and now - last >= 2s } else { true }
   claim @last_change == now
@@ -59,7 +59,7 @@ pub fn WindRun.add_change(edit self, control: Control, now: MonotonicTime) -> Bo
   not joins
 }
 
-pub fn WindRun.end(edit self) {
+pub fn ChangeRun.end(edit self) {
   claim @last_change is none and identical(@grips, old @grips)
 
   @last_change = none
@@ -68,7 +68,7 @@ pub fn WindRun.end(edit self) {
 // A pointer, the control that it's on, and when it changes the wind.
 data Touch { pointer: Int, control: Control, at: MonotonicTime }
 
-fn is_split_after_release(before: WindRun, first: Touch, next: Touch) -> Bool {
+fn is_split_after_release(before: ChangeRun, first: Touch, next: Touch) -> Bool {
   var run = before
   _ = run.add_change(first.control, first.at)
   run.release(first.pointer)
@@ -77,13 +77,13 @@ fn is_split_after_release(before: WindRun, first: Touch, next: Touch) -> Bool {
 }
 
 // Whatever came before, and whatever is pressed next, Undo can come back to that wind.
-pub proof fn a_wind_that_is_let_go_and_left_is_kept(before: WindRun, first: Touch, next: Touch) {
+pub proof fn a_wind_that_is_let_go_and_left_is_kept(before: ChangeRun, first: Touch, next: Touch) {
   require every pointer, _ in before.grips { pointer == first.pointer }
   require next.at - first.at >= 2s
   claim is_split_after_release(before, first, next)
 }
 
-fn is_split_in_drag(before: WindRun, drag: Touch, tap: Touch, later: MonotonicTime) -> Bool {
+fn is_split_in_drag(before: ChangeRun, drag: Touch, tap: Touch, later: MonotonicTime) -> Bool {
   var run = before
   run.press(drag.pointer, drag.control)
   _ = run.add_change(drag.control, drag.at)
@@ -95,7 +95,12 @@ fn is_split_in_drag(before: WindRun, drag: Touch, tap: Touch, later: MonotonicTi
 }
 
 // A drag stays whole however long it's held still, and even if another finger comes and goes.
-pub proof fn a_drag_is_never_split(before: WindRun, drag: Touch, tap: Touch, later: MonotonicTime) {
+pub proof fn a_drag_is_never_split(
+  before: ChangeRun,
+  drag: Touch,
+  tap: Touch,
+  later: MonotonicTime,
+) {
   require tap.pointer != drag.pointer
   claim if is_split_in_drag(before, drag, tap, later) returns is_split { not is_split }
 }
