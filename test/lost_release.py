@@ -1,5 +1,5 @@
 #!/usr/bin/env -S python3 -B
-"""Lets go of the wind's controls without telling the page, as when a menu takes the release."""
+"""Lets go of the wind's controls and a pace without telling the page, as when a menu takes the release."""
 import os
 import time
 import unittest
@@ -12,7 +12,9 @@ const sliders = () => [...document.querySelectorAll(".wind input")];
 
 function wind() { return sliders().map(slider => slider.value).join(" at "); }
 
-function focusStrength() { sliders()[0].focus(); }
+function pace() { return document.querySelector(".clouds input").value; }
+
+function focusOn(selector) { document.querySelector(selector).focus(); }
 
 async function leftEdgeOf(selector) {
   while (!document.querySelector(selector)) await sleep(50);
@@ -29,12 +31,13 @@ async function undo() {
 
 
 class LostReleaseTest(unittest.TestCase):
-    def test_undo_reaches_the_wind_that_was_let_go_of(self):
+    def test_undo_reaches_the_setting_that_was_let_go_of(self):
         browser = Chromium(os.environ["SITE"])
         self.addCleanup(browser.close)
-        for control, dragged, raised in [
-            (".wind input", "0 at 100", "1 at 100"),
-            (".vane", "4 at 270", "5 at 270"),
+        for control, slider, setting, dragged, raised in [
+            (".wind input", ".wind input", "wind", "0 at 100", "1 at 100"),
+            (".vane", ".wind input", "wind", "4 at 270", "5 at 270"),
+            (".clouds input", ".clouds input", "pace", "0", "5"),
         ]:
             with self.subTest(control=control):
                 tab = Tab(browser, HELPERS)
@@ -45,11 +48,11 @@ class LostReleaseTest(unittest.TestCase):
                 tab.call(mouse, type="mouseMoved", buttons=0, x=1, y=1)
                 time.sleep(2.5)
 
-                tab.run("focusStrength")
+                tab.run("focusOn", slider)
                 tab.call("Input.dispatchKeyEvent", type="keyDown", key="ArrowRight", windowsVirtualKeyCode=39)
-                self.assertEqual(tab.run("wind"), raised)
+                self.assertEqual(tab.run(setting), raised)
                 tab.run("undo")
-                self.assertEqual(tab.run("wind"), dragged)
+                self.assertEqual(tab.run(setting), dragged)
                 tab.close()
 
 

@@ -1,6 +1,7 @@
 import widgets/toasts
 import widgets/tooltips
 import ./chain_list { ChainList }
+import ./cloud_list { CloudList }
 import ./commands
 import ./listening
 import ./masthead { Masthead }
@@ -34,6 +35,7 @@ view Page() {
       <aside>
         <NowCard/>
         <WindCard/>
+        <CloudList/>
         <ChainList/>
       </aside>
     </main>

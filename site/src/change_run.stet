@@ -1,15 +1,23 @@
-// Which changes of wind are undone together. A slider sends many, so a run of them is one step.
+// Which changes to the wind, or to a cloud's pace, are undone together. A slider sends many, so a
+// run of them is one step.
 
-// A wind that's left alone for this long has been listened to.
+// A setting that's left alone for this long has been listened to.
 const settling_time = 2s
 
-pub type Control = vane | strength | direction
+pub type Control = vane | strength | direction | pace(cloud: Size)
 
-// A pointer that's down on a control. Until that changes the wind, it has no drag to keep whole.
+// The wind is one setting, and each cloud's pace is another.
+fn Control.sets_same_as(self, other: Control) -> Bool {
+  self == other or (self is not :pace(_) and other is not :pace(_))
+}
+
+data Change { control: Control, at: MonotonicTime }
+
+// A pointer that's down on a control. Until that changes something, it has no drag to keep whole.
 data Grip { control: Control, is_dragging: Bool = false }
 
 // The grips are by their pointers' ids. There's no last change once something has ended the run.
-pub type ChangeRun { last_change: MonotonicTime?, grips: Map<Int, Grip> }
+pub type ChangeRun { last_change: Change?, grips: Map<Int, Grip> }
 
 pub fn ChangeRun.new() -> ChangeRun {
   claim result.last_change is none and result.grips.size == 0
@@ -39,19 +47,42 @@ pub fn ChangeRun.release(edit self, pointer: Int) {
   _ = @grips.swap_remove(pointer)
 }
 
+// A slider that goes with its cloud, in the middle of a drag, never tells of its release.
+pub fn ChangeRun.release_missing_clouds(edit self, count: Size) {
+  claim every pointer, grip in @grips { old @grips.get(pointer) == grip }
+  claim every pointer, grip in old @grips {
+    @grips.has(pointer) == not (grip.control is :pace(cloud) and cloud >= count)
+  }
+
+  claim @last_change == old @last_change
+
+  @grips.retain((_, grip) => not (grip.control is :pace(cloud) and cloud >= count))
+}
+
 // Returns true if this change begins a new step.
 pub fn ChangeRun.add_change(edit self, control: Control, now: MonotonicTime) -> Bool {
-  spec is_let_go = every _, grip in old @grips { not grip.is_dragging }
-  claim result == if old @last_change is some(last) { is_let_go and now - last >= 2s } else { true }
-  claim @last_change == now
+  spec is_let_go = every _, grip in old @grips {
+    not (grip.is_dragging and grip.control.sets_same_as(control))
+  }
+
+  claim result
+    == if old @last_change is some(last) and last.control.sets_same_as(control) {
+      is_let_go and now - last.at >= 2s
+    } else {
+      true
+    }
+
+  claim @last_change == Change { control, at: now }
   claim every pointer: Int { @grips.has(pointer) == old @grips.has(pointer) }
   claim every pointer, grip in old @grips {
     @grips.get(pointer) == Grip { ..grip, is_dragging: grip.is_dragging or grip.control == control }
   }
 
-  is_mid_drag = @grips.any((_, grip) => grip.is_dragging)
-  joins = @last_change is some(last) and (is_mid_drag or now - last < settling_time)
-  @last_change = now
+  is_mid_drag = @grips.any((_, grip) => grip.is_dragging and grip.control.sets_same_as(control))
+  joins = @last_change is some(last)
+    and last.control.sets_same_as(control)
+    and (is_mid_drag or now - last.at < settling_time)
+  @last_change = Change { control, at: now }
   for _, edit grip in @grips {
     if grip.control == control { grip.is_dragging = true }
   }
@@ -65,7 +96,7 @@ pub fn ChangeRun.end(edit self) {
   @last_change = none
 }
 
-// A pointer, the control that it's on, and when it changes the wind.
+// A pointer, the control that it's on, and when it makes a change.
 data Touch { pointer: Int, control: Control, at: MonotonicTime }
 
 fn is_split_after_release(before: ChangeRun, first: Touch, next: Touch) -> Bool {
@@ -76,7 +107,7 @@ fn is_split_after_release(before: ChangeRun, first: Touch, next: Touch) -> Bool 
   run.add_change(next.control, next.at)
 }
 
-// Whatever came before, and whatever is pressed next, Undo can come back to that wind.
+// Whatever came before, and whatever is pressed next, Undo can come back to that wind or pace.
 pub proof fn a_wind_that_is_let_go_and_left_is_kept(before: ChangeRun, first: Touch, next: Touch) {
   require every pointer, _ in before.grips { pointer == first.pointer }
   require next.at - first.at >= 2s
@@ -94,7 +125,8 @@ fn is_split_in_drag(before: ChangeRun, drag: Touch, tap: Touch, later: Monotonic
   is_split_by_tap or is_split_later
 }
 
-// A drag stays whole however long it's held still, and even if another finger comes and goes.
+// A drag stays whole however long it's held still, and even if another finger comes and goes on
+// the same setting.
 pub proof fn a_drag_is_never_split(
   before: ChangeRun,
   drag: Touch,
@@ -102,5 +134,23 @@ pub proof fn a_drag_is_never_split(
   later: MonotonicTime,
 ) {
   require tap.pointer != drag.pointer
+  require tap.control == drag.control
+    or (tap.control is not :pace(_) and drag.control is not :pace(_))
   claim if is_split_in_drag(before, drag, tap, later) returns is_split { not is_split }
+}
+
+fn is_split_between(before: ChangeRun, first: Change, next: Change) -> Bool {
+  var run = before
+  _ = run.add_change(first.control, first.at)
+  run.add_change(next.control, next.at)
+}
+
+// However soon it comes, and whatever is being dragged.
+pub proof fn a_pace_shares_a_step_with_nothing_else(
+  before: ChangeRun,
+  first: Change,
+  next: Change,
+) {
+  require first.control != next.control and (first.control is :pace(_) or next.control is :pace(_))
+  claim if is_split_between(before, first, next) returns is_split { is_split }
 }

@@ -14,6 +14,16 @@ test "two seconds is enough for a new step, and a millisecond less isn't" {
   expect run.add_change(:vane, start + 3999ms)
 }
 
+test "a drag that's held on one setting joins nothing together on another" {
+  var run = ChangeRun()
+  start = Clock.monotonic()
+  run.press(1, :pace(0))
+  expect run.add_change(:pace(0), start)
+  for other in [Control.strength, :pace(1)] {
+    expect run.add_change(other, start) and run.add_change(other, start + 2s)
+  }
+}
+
 fn wind_of(tab: BrowserTab) -> Text { "{tab.value("Strength")} at {tab.value("Direction")}" }
 
 // Presses Undo or Redo until it's disabled, and lists the wind after each press.

@@ -48,6 +48,15 @@ pub fn Cloud.shade_on(self, ground: Point, drift: Drift) -> Percent {
   @shade_at(@above(ground, drift))
 }
 
+// It goes on from where it is.
+pub fn Cloud.set_pace(edit self, pace: Pace, drift: Drift) {
+  claim @pace == pace and @shift(drift) == (old self).shift(drift)
+  claim @kind == old @kind and @puffs == old @puffs
+
+  @start = @shift(drift).before(drift, pace)
+  @pace = pace
+}
+
 pub fn Cloud.is_full(self) -> Bool { @puffs.size == most_puffs }
 
 // Follows a stroke that has reached this point.

@@ -7,7 +7,7 @@ import ./cloud { Cloud, Puff }
 import ./farm { Farm, Flower }
 import ./field { Plot, Point }
 import ./pitch { Root }
-import ./wind { Drift, Shift, Wind }
+import ./wind { Drift, Pace, Shift, Wind }
 
 pub type Clouds = List<Cloud> where it.size <= cloud.most_clouds
 
@@ -46,6 +46,18 @@ pub fn Garden.remove_cloud(edit self, position: Size) {
   } by {
     losing_a_cloud_never_costs_power(old self, self, position, drift)
   }
+}
+
+pub fn Garden.set_pace(edit self, position: Size, pace: Pace, drift: Drift) {
+  require position < @clouds.size
+  claim @clouds[position].pace == pace
+  claim differs_only_in_motion(old self, self, position)
+
+  // Nothing jumps, so nothing is heard to.
+  claim every i, cloud in old @clouds { @clouds[i].shift(drift) == cloud.shift(drift) }
+  claim every plot: Plot { @light_on(plot, drift) == (old self).light_on(plot, drift) }
+
+  @clouds[position].set_pace(pace, drift)
 }
 
 // The garden that looks, when the sky is at `to`, as this one does when it's at `from`.
@@ -161,6 +173,17 @@ fn Garden.members(self, flower: Flower, drift: Drift) -> List<Member> {
 }
 
 // What follows are the rules that the code above is held to. None of it runs.
+
+// One cloud may have another place or pace, but it keeps its shape and its turn in the list. The
+// others are untouched, so they go just where they would have.
+pub spec fn differs_only_in_motion(before: Garden, after: Garden, position: Size) -> Bool {
+  identical(after.farm, before.farm)
+    and after.wind == before.wind
+    and after.clouds.size == before.clouds.size
+    and every i, cloud in before.clouds {
+      after.clouds[i].kind == cloud.kind and after.clouds[i].puffs == cloud.puffs and (i == position or after.clouds[i] == cloud)
+    }
+}
 
 // A chain's members are the panels that name it, in order. Each has its own bypass, and the light
 // that gets through the sky above its own middle.

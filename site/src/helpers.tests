@@ -125,3 +125,15 @@ fn units(length: F64) -> Int { length.round().to_int_clamped() }
 pub fn playing(tab: BrowserTab) -> Text {
   tab.texts(css(".now .notes, .now .power b")).reversed().join(", ")
 }
+
+// Each row of the Clouds card, as in "Storm 1 100%".
+pub fn rows(tab: BrowserTab) -> List<Text> {
+  figures = tab.texts(css(".clouds .pace"))
+  var found = List<Text>()
+  for i, name in tab.texts(css(".clouds .name")) {
+    expect "{tab.value("Pace of {name}")}%" == figures[i]
+    found.push("{name} {figures[i]}")
+  }
+
+  found
+}

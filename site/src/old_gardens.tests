@@ -40,6 +40,7 @@ fn expect_the_old_garden(tab: BrowserTab) {
   tab.click("Pause")
   expect tab.texts(css(".forecast li")).join(" ")
     == "A·C G·A·C A·C G·A·C A·C G·A·C A·C G·A·C A·C G·A·C A·C"
+  expect tab.texts(css(".clouds .pace")) == ["100%", "100%"]
   expect as_it_stands(tab).clouds
     == [Cloud(:storm, Point { x: 94, y: 197 }), Cloud(:haze, Point { x: 534, y: 2 })]
 }

@@ -8,7 +8,7 @@ import ./garden { Garden }
 import ./gesture { Gesture }
 import ./samples
 import ./weather
-import ./wind { Drift, Lapse, Wind }
+import ./wind { Drift, Lapse, Pace, Wind }
 
 const most_undo_steps = 200
 
@@ -38,6 +38,9 @@ pub var gesture: Gesture? = none
 
 // This is what's seen and heard, so it includes the gesture that's being made.
 pub live garden = if @gesture is some(gesture) { gesture.applied_to(@settled) } else { @settled }
+
+// These leave the gesture out, so each has the position that `set_pace` knows it by.
+pub live clouds = @settled.clouds
 
 pub live can_undo = @history.can_undo()
 pub live can_redo = @history.can_redo()
@@ -76,12 +79,26 @@ pub fn hold_control(pointer: Int, control: Control) { @change_run.press(pointer,
 
 pub fn let_go_of_control(pointer: Int) { @change_run.release(pointer) }
 
-pub fn set_wind(control: Control, wind: Wind) {
-  if wind == @settled.wind { return }
+task let_go_of_missing_clouds {
+  restart on @clouds.size
+
+  @change_run.release_missing_clouds(@clouds.size)
+}
+
+pub fn set_wind(control: Control, wind: Wind) { adjust(control, Garden { ..@settled, wind }) }
+
+pub fn set_pace(position: Size, pace: Pace) {
+  var next = copy @settled
+  next.set_pace(position, pace, @drift)
+  adjust(:pace(position), next)
+}
+
+fn adjust(control: Control, next: Garden) {
+  if next == @settled { return }
 
   // The weather's clock won't do here, since it stops for a pause and jumps for a skip.
   if @change_run.add_change(control, Clock.monotonic()) { @history.record(present()) }
-  save(Garden { ..@settled, wind }, @drift)
+  save(next, @drift)
 }
 
 // In the middle of a gesture, that's what is taken back.

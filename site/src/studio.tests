@@ -114,7 +114,7 @@ test "the garden can be changed even if it can't be saved" {
   expect panel_count(tab) == 28
 }
 
-type Move = open_sample | turn_wind | becalm | use_tool | undo | redo
+type Move = open_sample | turn_wind | becalm | change_pace | use_tool | undo | redo
 
 // The wind has time to move the clouds afterward.
 fn make_move(tab: BrowserTab, move: Move) {
@@ -126,6 +126,7 @@ fn make_move(tab: BrowserTab, move: Move) {
     }
     :turn_wind => tab.type("Direction", if tab.value("Direction") == "90" { "0" } else { "90" })
     :becalm => tab.type("Strength", if tab.value("Strength") == "0" { "10" } else { "0" })
+    :change_pace => tab.press_in("Pace of Storm 1", "pagedown")
     :use_tool => tab.press_in(css("#field"), "space")
     :undo => tab.press("ctrl+z")
     :redo => tab.press("ctrl+shift+z")

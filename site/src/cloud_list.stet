@@ -1,0 +1,54 @@
+// Each cloud's pace.
+import ./cloud { Kind }
+import ./studio
+import ./wind { Pace }
+
+const pace_step = 5
+
+pub view CloudList() {
+  // If a menu takes a pointer's release, the lost capture is all that tells of it.
+  <section
+    class="bed clouds"
+    aria-label="Clouds"
+    on.pointerup={studio.let_go_of_control(event.id)}
+    on.pointercancel={studio.let_go_of_control(event.id)}
+    on.lostpointercapture={studio.let_go_of_control(event.id)}
+  >
+    <header>
+      <h2>"Clouds"</h2>
+      <p class="summary">"Pace, as a share of the wind"</p>
+    </header>
+    if studio.clouds.is_empty() {
+      <p class="nothing">
+        "The sky is clear. Choose Haze, Cumulus or Storm, and draw on the field."
+      </p>
+    }
+    <ul tabindex="-1">
+      for i, cloud in studio.clouds key i {
+        <CloudRow position={i} kind={cloud.kind} pace={cloud.pace}/>
+      }
+    </ul>
+  </section>
+}
+
+view CloudRow(position: Size, kind: Kind, pace: Int) {
+  live name = "{kind.label} {position + 1}"
+
+  <li>
+    <label>
+      <span class="name">{@name}</span>
+      <input
+        type="range"
+        min="0"
+        max={wind.fastest_pace}
+        step={pace_step}
+        aria-label="Pace of {@name}"
+        aria-valuetext="{pace}%"
+        value={pace}
+        on.pointerdown={if event.button == 0 { studio.hold_control(event.id, :pace(position)) }}
+        on.input={studio.set_pace(position, Pace.of(value) else return)}
+      />
+      <span class="pace">"{pace}%"</span>
+    </label>
+  </li>
+}
