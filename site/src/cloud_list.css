@@ -1,5 +1,7 @@
 ul { margin: 0 -6px; padding: 0; list-style: none; outline: none }
 li { margin: 0; padding: 0 6px; border-radius: 6px }
+.marked { background: var(--edge) }
+.marked .name { color: var(--sun) }
 
 label { display: flex; align-items: center; gap: 8px; min-height: 28px; font-weight: 400 }
 input { flex: 1; min-width: 0; margin: 0 }

@@ -5,6 +5,20 @@ import ./wind { Pace }
 
 const pace_step = 5
 
+// The rows that the pointer is on, and that have the focus.
+var pointed: Size? = none
+var focused: Size? = none
+
+pub fn is_marked(position: Size) -> Bool { @pointed == position or @focused == position }
+
+// A row that's removed isn't told that the pointer or the focus has left it.
+task forget_missing_rows {
+  restart on studio.clouds.size
+
+  if @pointed is some(position) and position >= studio.clouds.size { @pointed = none }
+  if @focused is some(position) and position >= studio.clouds.size { @focused = none }
+}
+
 pub view CloudList() {
   // If a menu takes a pointer's release, the lost capture is all that tells of it.
   <section
@@ -34,7 +48,13 @@ pub view CloudList() {
 view CloudRow(position: Size, kind: Kind, pace: Int) {
   live name = "{kind.label} {position + 1}"
 
-  <li>
+  <li
+    class.marked={is_marked(position)}
+    on.pointerenter={@pointed = position}
+    on.pointerleave={if @pointed == position { @pointed = none }}
+    on.focusin={@focused = position}
+    on.focusout={@focused = none}
+  >
     <label>
       <span class="name">{@name}</span>
       <input

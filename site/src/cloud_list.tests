@@ -1,6 +1,6 @@
 import test_tabs { BrowserTab, css, open_tab, wait }
 import ./helpers {
-  drag_over, open_garden, open_paused, places, playing, point_at_plot, rows, two_storms,
+  drag_over, open_garden, open_paused, place_on, places, playing, point_at_plot, rows, two_storms,
 }
 
 with test_tabs
@@ -18,6 +18,33 @@ test "the clouds are listed in the order that they were drawn, and a new one has
   tab.click("Gardens")
   tab.click("Clear the sky")
   expect rows(tab).is_empty() and tab.has_text(css(".clouds"), "The sky is clear.")
+}
+
+test "pointing at a row, or focusing it, marks its cloud wherever that has got to" {
+  set_time_limit(120s)
+  tab = open_garden(two_storms())
+  expect tab.count(css(".sky .mark")) == 0
+  tab.hover(css(".clouds .name", text: "Storm 2"))
+  expect place_on(tab, ".sky .mark") == (125, 350)
+  set_pace(tab, 1, 50)
+  tab.focus("Pace of Storm 1")
+  tab.hover(css("#field"))
+  wait(2s)
+  expect place_on(tab, ".sky .mark") == (155, 130)
+  tab.focus(css("#field"))
+  expect tab.count(css(".sky .mark")) == 0
+}
+
+test "a row that's removed leaves no mark for the next cloud" {
+  tab = open_paused()
+  tab.click("Storm")
+  drag_over(tab, [(3, 1)])
+  tab.hover("Pace of Storm 4")
+  tab.focus("Pace of Storm 4")
+  expect tab.count(css(".sky .mark")) == 1
+  tab.press("ctrl+z")
+  drag_over(tab, [(3, 1)])
+  expect tab.count(css(".veil")) == 4 and tab.count(css(".sky .mark")) == 0
 }
 
 test "a storm at half pace falls behind" {

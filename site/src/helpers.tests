@@ -106,7 +106,7 @@ pub fn places(tab: BrowserTab) -> List<(Int, Int)> {
 
 pub fn place_on(tab: BrowserTab, sheet: Str) -> (Int, Int) {
   (across, down) = slide_of(tab, sheet)
-  puff = css("{sheet} circle:first-child")
+  puff = css("{sheet} circle:first-child:not(.inside *)")
   x = tab.attribute(puff, "cx")?.to_int() else panic("a puff has no cx")
   y = tab.attribute(puff, "cy")?.to_int() else panic("a puff has no cy")
   ((x + across).floor_mod(1400), (y + down).floor_mod(700))

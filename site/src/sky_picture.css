@@ -21,6 +21,10 @@
 .veil.haze { opacity: 0.6 }
 .body.haze { opacity: 0.36 }
 
+.mark rect { fill: var(--sun) }
+.outline { stroke: #fff; stroke-width: 14 }
+.inside { fill: #222 }
+
 .crown { stop-color: #fff }
 .flank { stop-color: #e9eff9; stop-opacity: 0.92 }
 .rim { stop-color: #b9c9e2; stop-opacity: 0 }

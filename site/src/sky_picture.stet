@@ -1,5 +1,6 @@
 // The clouds and their shadows. Each is drawn once, on sheets of its own that slide at its pace.
 import ./cloud { Cloud, Kind, Puff }
+import ./cloud_list
 import ./field
 import ./studio
 
@@ -29,6 +30,22 @@ pub view CloudsAbove() {
     for i, cloud in studio.garden.clouds key i {
       <Sheet cloud={cloud} is_blurry={true} class="vapor veil {cloud.kind.name}">
         <Puffs puffs={cloud.puffs} has_billows={false}/>
+      </Sheet>
+    }
+  </div>
+}
+
+// An outline round each cloud whose row is pointed at or has the focus.
+pub view CloudMarks() {
+  <div class="sky" aria-hidden="true">
+    for i, cloud in studio.garden.clouds key i {
+      if not cloud_list.is_marked(i) { continue }
+      <Sheet cloud={cloud} class="mark">
+        <mask id="mark-{i}">
+          <g class="outline"><Puffs puffs={cloud.puffs} has_billows={false}/></g>
+          <g class="inside"><Puffs puffs={cloud.puffs} has_billows={false}/></g>
+        </mask>
+        <rect x="-50%" y="-50%" width="100%" height="100%" mask="url(#mark-{i})"/>
       </Sheet>
     }
   </div>

@@ -3,7 +3,7 @@ import ./farm_picture { FarmPicture, Sheen }
 import ./field { Point }
 import ./hand
 import ./meadow { Meadow }
-import ./sky_picture { CloudParts, CloudsAbove, CloudsBelow }
+import ./sky_picture { CloudMarks, CloudParts, CloudsAbove, CloudsBelow }
 import ./studio
 
 pub view Stage() {
@@ -36,6 +36,7 @@ pub view Stage() {
       </g>
     </svg>
     <CloudsAbove/>
+    <CloudMarks/>
     <p class="sr-only" aria-live="polite">{describe(hand.cursor)}</p>
   </div>
 }
