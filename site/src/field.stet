@@ -17,6 +17,13 @@ pub data Point { x: X, y: Y }
 pub Point is Json
 pub Point is Bytes
 
+// Where the hand is, in the scene's units. In a drag, that may be outside the scene.
+pub data Spot { x: Int, y: Int }
+
+pub fn Point.spot(self) -> Spot { Spot { x: @x, y: @y } }
+
+pub fn Spot.nearest_point(self) -> Point { Point { x: @x.clamp(0, width - 1), y: @y.clamp(0, height - 1) } }
+
 pub type Column = Int where 0 <= it < columns
 pub type Row = Int where 0 <= it < rows
 

@@ -60,6 +60,28 @@ pub fn Garden.set_pace(edit self, position: Size, pace: Pace, drift: Drift) {
   @clouds[position].set_pace(pace, drift)
 }
 
+// If that's where the cloud is anyway, nothing changes, and so there's nothing to undo.
+pub fn Garden.move_cloud(edit self, position: Size, to: Shift, drift: Drift) {
+  require position < @clouds.size
+  claim @clouds[position].shift(drift).is_same_place(to)
+  claim @clouds[position].pace == old @clouds[position].pace
+  claim differs_only_in_motion(old self, self, position)
+  claim (@clouds == old @clouds) == (old @clouds)[position].shift(drift).is_same_place(to)
+
+  if @clouds[position].shift(drift).is_same_place(to) { return }
+  @clouds[position].start = to.before(drift, @clouds[position].pace)
+}
+
+// The last drawn of the clouds that shade this point.
+pub fn Garden.cloud_over(self, ground: Point, drift: Drift) -> Size? {
+  claim if result is some(top) { top < @clouds.size and @clouds[top].shade_on(ground, drift) > 0 }
+  claim every i, cloud in @clouds {
+    cloud.shade_on(ground, drift) == 0 or (result is some(top) and i <= top)
+  }
+
+  @clouds.find_last_where(it => it.shade_on(ground, drift) > 0)
+}
+
 // The garden that looks, when the sky is at `to`, as this one does when it's at `from`.
 pub fn Garden.carried(self, from: Drift, to: Drift) -> Garden {
   claim identical(result.farm, @farm) and result.wind == @wind

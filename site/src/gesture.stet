@@ -1,14 +1,15 @@
 // What a press and a drag do with each tool.
 //
-// A gesture only records where it has been, and is applied to the garden afresh whenever it grows.
-// So it can be heard while it's being made, and nothing has to be put back if it's abandoned.
+// A gesture only records where it has been, and is applied to the garden afresh whenever it grows,
+// or the wind blows. So it can be heard while it's being made, and nothing has to be put back if
+// it's abandoned.
 import ./cloud { Cloud, Kind }
 import ./farm { Farm, Flower }
-import ./field { Plot, Point }
-import ./garden { Garden }
+import ./field { Plot, Point, Spot }
+import ./garden { Garden, differs_only_in_motion }
 import ./wind { Drift, Shift }
 
-pub type Tool = wire | bypass | panel | cloud(Kind) | erase
+pub type Tool = wire | bypass | panel | cloud(Kind) | erase | carry
 
 pub type Gesture =
   | wiring(Wiring)
@@ -18,6 +19,7 @@ pub type Gesture =
   | drawing(Cloud)
   | erasing_panels(plots: List<Plot>)
   | erasing_cloud(position: Size)
+  | carrying(position: Size, held_at: Shift)
 
 // `path` is the whole chain as it will be. A mere click on a chain mustn't cut it short, so the
 // path counts only once it `has_changed`.
@@ -28,10 +30,21 @@ pub table Refusal | message: Str {
   no_panel        | "A bypass goes on a panel. Press on one."
   no_spare_flower | "All eight flowers have a chain. Extend one, or unwire one to make room."
   sky_is_full     | "The sky holds eight clouds. Erase one to make room."
+  no_cloud        | "There's only clear sky there. Press on a cloud to carry it."
 }
 
 pub fn Gesture.new(tool: Tool, garden: Garden, point: Point, drift: Drift) -> Gesture {
   claim if tool is :cloud(_) { succeeds == (garden.clouds.size < 8) }
+  claim if tool is :carry {
+    succeeds == any it in garden.clouds { it.shade_on(point, drift) > 0 }
+  }
+
+  // Picking a cloud up doesn't move it.
+  claim if tool is :carry and succeeds {
+    result is :carrying(position, held_at)
+      and garden.cloud_over(point, drift) == position
+      and held_at == garden.clouds[position].shift(drift)
+  }
 
   panel = if point.plot() is some(plot) { garden.farm.panel_at(plot) } else { none }
   match tool {
@@ -49,7 +62,7 @@ pub fn Gesture.new(tool: Tool, garden: Garden, point: Point, drift: Drift) -> Ge
       :drawing(Cloud(kind, Shift().after(drift, wind.full_pace).above(point)))
     }
     :erase => {
-      overhead = garden.clouds.find_last_where(it => it.shade_on(point, drift) > 0)
+      overhead = garden.cloud_over(point, drift)
 
       // The grass around a panel counts as the panel, unless there's a cloud on it.
       if panel is some(pressed) and (overhead is none or point.is_on_panel_at(pressed.plot)) {
@@ -57,6 +70,10 @@ pub fn Gesture.new(tool: Tool, garden: Garden, point: Point, drift: Drift) -> Ge
       }
 
       :erasing_cloud(overhead else return :erasing_panels([]))
+    }
+    :carry => {
+      position = garden.cloud_over(point, drift) else fail Refusal.no_cloud
+      :carrying(position, garden.clouds[position].shift(drift))
     }
   }
 }
@@ -73,9 +90,15 @@ fn start_wiring(farm: Farm, plot: Plot) -> Wiring {
   Wiring { flower, path: [plot], has_changed: true }
 }
 
-// A quick drag is reported in long jumps, so this visits the points in between.
-pub fn Gesture.drag(edit self, from: Point, to: Point, drift: Drift) {
-  for point in from.line_to(to) { @visit(point, drift) }
+pub fn Gesture.drag(edit self, from: Spot, to: Spot, drift: Drift) {
+  if edit self is :carrying(_, held_at) {
+    held_at = held_at.moved(to.x - from.x, to.y - from.y)
+    return
+  }
+
+  // The other tools slide along the scene's edge. A quick drag is reported in long jumps, so they
+  // visit the points in between.
+  for point in from.nearest_point().line_to(to.nearest_point()) { @visit(point, drift) }
 }
 
 fn Gesture.visit(edit self, point: Point, drift: Drift) {
@@ -90,7 +113,7 @@ fn Gesture.visit(edit self, point: Point, drift: Drift) {
       if not plots.has(plot) { plots.push(plot) }
     }
     :moving(_, to) => to = plot
-    :drawing(_) | :erasing_cloud(_) => {}
+    :drawing(_) | :erasing_cloud(_) | :carrying(_, _) => {}
   }
 }
 
@@ -105,9 +128,9 @@ fn Wiring.reach(edit self, plot: Plot) {
   }
 }
 
-pub fn Gesture.applied_to(self, take garden: Garden) -> Garden {
+pub fn Gesture.applied_to(self, take garden: Garden, drift: Drift) -> Garden {
   // The tools for the sky leave the farm alone, and the other way round.
-  claim if self is :drawing(_) | :erasing_cloud(_) {
+  claim if self is :drawing(_) | :erasing_cloud(_) | :carrying(_, _) {
     identical(result.farm, old garden.farm)
   } else {
     result.clouds == old garden.clouds
@@ -120,6 +143,13 @@ pub fn Gesture.applied_to(self, take garden: Garden) -> Garden {
 
   claim if self is :erasing_cloud(position) {
     result.clouds == (old garden.clouds)[..position] + (old garden.clouds)[position + 1..]
+  }
+
+  // However far the wind has blown, a cloud that's held is where the hand has it.
+  claim if self is :carrying(position, held_at) {
+    result.clouds[position].shift(drift).is_same_place(held_at)
+      and result.clouds[position].pace == (old garden.clouds)[position].pace
+      and differs_only_in_motion(old garden, result, position)
   }
 
   claim result.wind == old garden.wind
@@ -136,6 +166,7 @@ pub fn Gesture.applied_to(self, take garden: Garden) -> Garden {
     :drawing(drawn) => garden.add_cloud(drawn)
     :erasing_panels(plots) => for plot in plots { garden.farm.remove(plot) }
     :erasing_cloud(position) => garden.remove_cloud(position)
+    :carrying(position, held_at) => garden.move_cloud(position, held_at, drift)
   }
 
   garden

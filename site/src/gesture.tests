@@ -6,8 +6,11 @@ fn center(column: Column, row: Row) -> Point { Plot { column, row }.center() }
 fn drag_over(edit garden: Garden, tool: Tool, plots: [(Column, Row)]) {
   points = plots.map(((column, row)) => center(column, row))
   var gesture = Gesture(tool, garden, points[0], Drift())
-  for i in 1..points.size { gesture.drag(points[i - 1], points[i], Drift()) }
-  garden = gesture.applied_to(garden)
+  for i in 1..points.size {
+    gesture.drag(points[i - 1].spot(), points[i].spot(), Drift())
+  }
+
+  garden = gesture.applied_to(garden, Drift())
 }
 
 fn route(garden: Garden, flower: Flower) -> Text {
@@ -86,7 +89,7 @@ test "the eraser takes a cloud that's pressed between two panels" {
   var garden = four_in_a_row()
   between = Point { x: 370, y: 130 }
   garden.add_cloud(Cloud(:storm, between))
-  expect Gesture(:erase, garden, between, Drift()).applied_to(garden) == four_in_a_row()
+  expect Gesture(:erase, garden, between, Drift()).applied_to(garden, Drift()) == four_in_a_row()
 }
 
 // A panel is drawn 78 units wide and 58 high, with its frame.
@@ -105,7 +108,7 @@ test "wherever the eraser is pressed on a cloud, it takes just the thing that's 
         none => expected.clouds = []
       }
 
-      expect Gesture(:erase, cloudy, point, drift).applied_to(cloudy) == expected
+      expect Gesture(:erase, cloudy, point, drift).applied_to(cloudy, drift) == expected
     }
   }
 }
@@ -126,6 +129,36 @@ test "the eraser takes the newer of two clouds that are just alike" {
   expect garden.clouds.map(it => it.kind) == [:storm, :haze]
 }
 
+test "Carry takes the newest of the clouds that shade a point, even over a panel" {
+  var garden = four_in_a_row()
+  for kind in [Kind.storm, :haze] { drag_over(edit garden, :cloud(kind), [(1, 0)]) }
+  drag_over(edit garden, :cloud(:cumulus), [(8, 4)])
+  drag_over(edit garden, :carry, [(1, 0), (3, 2)])
+  expect garden.clouds.map(it => it.shift(Drift()).offset())
+    == [(0.0, 0.0), (220.0, 220.0), (0.0, 0.0)]
+  expect garden.farm == four_in_a_row().farm
+  expect drag_over(edit garden, :carry, [(6, 0)]) fails Refusal.no_cloud
+}
+
+test "a carry changes nothing if it ends within the unit that the wind would have reached" {
+  var garden = four_in_a_row()
+  drag_over(edit garden, :cloud(:storm), [(1, 0)])
+  var carry = Gesture(:carry, garden, center(1, 0), Drift())
+
+  // This wind goes 24 units a second, so the cloud would have gone 110.4.
+  later = Drift().after(garden.wind, 4600)
+  expect carry.applied_to(garden, later) != garden
+  carry.drag(center(1, 0).spot(), center(2, 0).spot(), later)
+  expect carry.applied_to(garden, later) == garden
+}
+
+test "the other tools slide along the edge when the hand leaves the scene" {
+  garden = four_in_a_row()
+  var stroke = Gesture(:cloud(:haze), garden, Point { x: 0, y: 100 }, Drift())
+  stroke.drag(Spot { x: 0, y: 100 }, Spot { x: -300, y: 150 }, Drift())
+  expect stroke is :drawing(drawn) and drawn.puffs.map(it => Int(it.center.x)) == [0, 0]
+}
+
 test "there's no ninth cloud" {
   var garden = four_in_a_row()
   for column in 0..8 { drag_over(edit garden, :cloud(:haze), [(column, 2)]) }
@@ -141,12 +174,12 @@ test "no gesture panics, and only the eraser loses a panel" (
     var gesture = Gesture(tool, garden, start, Drift()) catch _ { continue }
     var last = start
     for point in points {
-      gesture.drag(last, point, Drift())
+      gesture.drag(last.spot(), point.spot(), Drift())
       last = point
     }
 
     count_before = garden.farm.panels.size
-    garden = gesture.applied_to(garden)
+    garden = gesture.applied_to(garden, Drift())
     expect tool == :erase or garden.farm.panels.size >= count_before
   }
 }

@@ -1,11 +1,11 @@
 // Turns the pointer and the keys into gestures with the chosen tool.
-import ./field { Plot, Point }
+import ./field { Plot, Point, Spot }
 import ./gesture { Gesture, Refusal, Tool }
 import ./studio
 
 // Only what began a gesture can go on with it, so a second finger does no harm.
 type Holder = pointer(id: Int) | keyboard
-data Grip { holder: Holder, point: Point }
+data Grip { holder: Holder, spot: Spot }
 
 pub var tool = Tool.wire
 var grip: Grip? = none
@@ -30,10 +30,10 @@ pub fn choose(chosen: Tool) {
 }
 
 pub fn pointer_down(event: PointerEvent) {
-  if event.button == 0 { press(:pointer(event.id), point_of(event)) }
+  if event.button == 0 { press(:pointer(event.id), spot_of(event)) }
 }
 
-pub fn pointer_move(event: PointerEvent) { drag(:pointer(event.id), point_of(event)) }
+pub fn pointer_move(event: PointerEvent) { drag(:pointer(event.id), spot_of(event)) }
 
 pub fn pointer_up(event: PointerEvent) { release(:pointer(event.id)) }
 
@@ -49,7 +49,7 @@ pub fn key_down(event: KeyEvent) {
     "ArrowRight" => move_cursor(1, 0, event.shift)
     "ArrowUp" => move_cursor(0, -1, event.shift)
     "ArrowDown" => move_cursor(0, 1, event.shift)
-    " " | "Enter" => if not event.repeat { press(:keyboard, @cursor) }
+    " " | "Enter" => if not event.repeat { press(:keyboard, @cursor.spot()) }
     else => return
   }
 
@@ -73,26 +73,26 @@ fn move_cursor(across: Int, down: Int, is_nudge: Bool) {
   }
 
   @cursor = if is_nudge { moved } else { moved.nearest_plot().center() }
-  drag(:keyboard, @cursor)
+  drag(:keyboard, @cursor.spot())
 }
 
-fn press(holder: Holder, point: Point) {
+fn press(holder: Holder, spot: Spot) {
   if studio.gesture is not none { return }
   @refusal = none
-  begun = Gesture(@tool, studio.garden, point, studio.drift) catch refused {
+  begun = Gesture(@tool, studio.garden, spot.nearest_point(), studio.drift) catch refused {
     @refusal = refused
     return
   }
 
   studio.begin_gesture(begun)
-  @grip = Grip { holder, point }
+  @grip = Grip { holder, spot }
 }
 
-fn drag(holder: Holder, point: Point) {
+fn drag(holder: Holder, spot: Spot) {
   last = @grip else return
   if last.holder != holder { return }
-  studio.drag_gesture(last.point, point)
-  @grip = Grip { holder, point }
+  studio.drag_gesture(last.spot, spot)
+  @grip = Grip { holder, spot }
 }
 
 fn release(holder: Holder) {
@@ -101,11 +101,10 @@ fn release(holder: Holder) {
   studio.finish_gesture()
 }
 
-// A drag may leave the scene, and then it slides along the edge.
-fn point_of(event: PointerEvent) -> Point {
+fn spot_of(event: PointerEvent) -> Spot {
   scale = F64(field.width) / event.width
-  Point {
-    x: (event.x * scale).round().to_int_clamped(0, field.width - 1),
-    y: (event.y * scale).round().to_int_clamped(0, field.height - 1),
+  Spot {
+    x: (event.x * scale).round().to_int_clamped(),
+    y: (event.y * scale).round().to_int_clamped(),
   }
 }

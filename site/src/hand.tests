@@ -139,7 +139,7 @@ test "each tool does the same by the keys as by the pointer, on grass and out in
   nudge(by_keys, across, "left", "right")
   nudge(by_keys, down, "up", "down")
   by_pointer.point_at(css("#field"), F64(205 + 11 * across), F64(130 + 11 * down))
-  for digit in 1..=7 {
+  for digit in 1..=8 {
     for tab in [by_keys, by_pointer] { tab.press("{digit}") }
     by_keys.press("space")
     by_pointer.pointer_down()

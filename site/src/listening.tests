@@ -1,6 +1,6 @@
-import test_tabs { wait }
+import test_tabs { css, wait }
 import ./garden { Garden }
-import ./helpers { open_garden, storm_at, three_chains }
+import ./helpers { open_garden, storm_at, three_chains, two_storms }
 import ./voice { Voice }
 
 type FakeSpeaker { has_sound: Bool = true }
@@ -67,6 +67,17 @@ test "a step is heard even when no chain starts or stops" with test_tabs, Speake
   tab.click("Listen")
   wait(8s)
   expect pitches() == ["Poppy 196.2", "Marigold 174.4", "Cornflower 218.0"]
+}
+
+test "a cloud is heard as it's carried" with test_tabs, Speaker = FakeSpeaker {} {
+  tab = open_garden(two_storms())
+  tab.click("Listen")
+  tab.click("Carry")
+  tab.focus(css("#field"))
+  tab.key_down("space")
+  expect pitches() == ["Poppy 261.6", "Marigold 348.8"]
+  for _ in 0..3 { tab.press("right") }
+  expect pitches() == ["Poppy 196.2", "Marigold 348.8"]
 }
 
 test "a chain is heard from its side, at the chosen volume"

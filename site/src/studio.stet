@@ -3,7 +3,7 @@ import json { Json }
 import storage
 import extra/undo
 import ./change_run { ChangeRun, Control }
-import ./field { Point }
+import ./field { Spot }
 import ./garden { Garden }
 import ./gesture { Gesture }
 import ./samples
@@ -37,7 +37,7 @@ var change_run = ChangeRun()
 pub var gesture: Gesture? = none
 
 // This is what's seen and heard, so it includes the gesture that's being made.
-pub live garden = if @gesture is some(gesture) { gesture.applied_to(@settled) } else { @settled }
+pub live garden = if @gesture is some(gesture) { gesture.applied_to(@settled, @drift) } else { @settled }
 
 // These leave the gesture out, so each has the position that `set_pace` knows it by.
 pub live clouds = @settled.clouds
@@ -49,7 +49,7 @@ pub fn move_sky(milliseconds: Lapse) { @drift = @drift.after(@settled.wind, mill
 
 pub fn begin_gesture(begun: Gesture) { @gesture = begun }
 
-pub fn drag_gesture(from: Point, to: Point) {
+pub fn drag_gesture(from: Spot, to: Spot) {
   if edit @gesture is some(gesture) { gesture.drag(from, to, @drift) }
 }
 

@@ -4,7 +4,7 @@ import ./gesture { Tool }
 import ./hand
 
 pub const tools: List<Tool> = [
-  :wire, :bypass, :panel, :cloud(:haze), :cloud(:cumulus), :cloud(:storm), :erase,
+  :wire, :bypass, :panel, :cloud(:haze), :cloud(:cumulus), :cloud(:storm), :erase, :carry,
 ]
 
 pub table label(tool: Tool) -> Str {
@@ -13,6 +13,7 @@ pub table label(tool: Tool) -> Str {
   :panel       => "Panel"
   :cloud(kind) => kind.label
   :erase       => "Erase"
+  :carry => "Carry"
 }
 
 table hint(tool: Tool) -> Str {
@@ -23,6 +24,7 @@ table hint(tool: Tool) -> Str {
   :cloud(:cumulus) => "Draw a cumulus. It stops 80% of the light, which is enough to trip a bypass."
   :cloud(:storm)   => "Draw a storm. It stops all the light, and silences any chain that can't bypass it."
   :erase           => "Click or drag over panels to remove them. Click a cloud, clear of any panel, to remove that."
+  :carry => "Drag a cloud to carry it. The wind leaves it alone until you let go, and Escape puts it back."
 }
 
 pub view Toolbar() {
@@ -51,5 +53,6 @@ view ToolIcon(tool: Tool) {
     :cloud(:cumulus) => <Icon name={icons.cloud}/>
     :cloud(:storm) => <Icon name={icons.cloud_lightning}/>
     :erase => <Icon name={icons.eraser}/>
+    :carry => <Icon name={icons.hand}/>
   }
 }

@@ -103,6 +103,25 @@ pub fn Shift.before(self, drift: Drift, pace: Pace) -> Shift {
   }
 }
 
+// The distances are in the scene's units.
+pub fn Shift.moved(self, across: Int, down: Int) -> Shift {
+  claim every sky: Point {
+    result.below(sky).x == (@below(sky).x + across).floor_mod(field.width) and result.below(sky).y == (@below(sky).y + down).floor_mod(field.height)
+  }
+
+  Shift {
+    x: (@x + across.floor_mod(field.width) * shift_fineness) % lap_width,
+    y: (@y + down.floor_mod(field.height) * shift_fineness) % lap_height,
+  }
+}
+
+// Shade falls on whole units of the scene, so a fraction of one makes no difference.
+pub fn Shift.is_same_place(self, other: Shift) -> Bool {
+  claim result == every sky: Point { @below(sky) == other.below(sky) }
+
+  @x / shift_fineness == other.x / shift_fineness and @y / shift_fineness == other.y / shift_fineness
+}
+
 // The point of the sky that's now over this point of the ground.
 pub fn Shift.above(self, ground: Point) -> Point {
   Point {
