@@ -4,13 +4,14 @@ import ./farm { Farm, Flower }
 import ./field { Column, Plot, Point, Row, X, Y }
 import ./garden { Garden }
 import ./pitch { Root }
-import ./wind { Wind }
+import ./wind { Pace, Wind }
 
 pub table Sample | title: Str         | blurb: Str {
   first_light    | "First light"      | "A little of everything."
   three_wirings  | "Hole, step, fade" | "The same storm meets three kinds of wiring."
   staircase      | "Staircase"        | "One long chain walks down its overtones, and back."
   slow_tide      | "Slow tide"        | "Bands of haze roll over eight small chains."
+  long_afternoon | "Long afternoon"   | "A haze creeps along under a quicker storm."
   bare_field     | "Bare field"       | "Nothing yet. Plant your own."
 }
 
@@ -20,6 +21,7 @@ pub fn Sample.garden(self) -> Garden {
     :three_wirings => three_wirings()
     :staircase => staircase()
     :slow_tide => slow_tide()
+    :long_afternoon => long_afternoon()
     :bare_field => Garden { farm: Farm() }
   }
 }
@@ -85,6 +87,25 @@ fn slow_tide() -> Garden {
   Garden { farm, clouds, wind: Wind { heading: 160, strength: 2 } }
 }
 
+// The chains lie across the wind and well apart, so a cloud seldom changes two of them at once. No
+// storm comes down as far as Mint, which holds the bass.
+fn long_afternoon() -> Garden {
+  var farm = Farm()
+  plant(edit farm, :poppy, :c2, column(1, 0, 3), has_bypass: true)
+  plant(edit farm, :marigold, :f2, column(3, 0, 2), has_bypass: true)
+  plant(edit farm, :cornflower, :a1, column(5, 0, 3), has_bypass: true)
+  plant(edit farm, :lavender, :g2, column(7, 1, 3), has_bypass: true)
+  plant(edit farm, :foxglove, :c3, column(9, 0, 2), has_bypass: true)
+  plant(edit farm, :mint, :f1, row(4, 4, 5))
+  clouds: List<Cloud> = [
+    stroke(:haze, [(560, 590), (630, 570), (700, 585), (770, 565)], pace: 15),
+    stroke(:cumulus, [(690, 345), (740, 335), (790, 350)], pace: 30),
+    stroke(:cumulus, [(1080, 470), (1130, 455)], pace: 45),
+    stroke(:storm, [(55, 125), (105, 135), (150, 120)], pace: 105),
+  ]
+  Garden { farm, clouds, wind: Wind { heading: 90, strength: 2 } }
+}
+
 fn at(x: Column, y: Row) -> Plot { Plot { column: x, row: y } }
 
 fn row(number: Row, from: Column, to: Column) -> List<Plot> {
@@ -105,8 +126,8 @@ fn plant(edit farm: Farm, flower: Flower, root: Root, plots: [Plot], has_bypass:
   farm.set_chain_bypasses(flower, has_bypass)
 }
 
-fn stroke(kind: Kind, points: [(X, Y)]) -> Cloud {
+fn stroke(kind: Kind, points: [(X, Y)], pace: Pace = wind.full_pace) -> Cloud {
   var cloud = Cloud(kind, Point { x: points[0].0, y: points[0].1 })
   for (x, y) in points { cloud.draw_to(Point { x, y }) }
-  cloud
+  Cloud { ..cloud, pace }
 }
