@@ -46,6 +46,17 @@ h1, h2, h3 { font-family: var(--font-heading) }
 .bed h2 { font-size: 1.22em; font-weight: 400; letter-spacing: 0; white-space: nowrap }
 .bed .summary { flex: 1; color: var(--faint-ink); font-size: 0.9em }
 
+/* Long lists of clouds and chains scroll in their own beds, so that the field stays in sight. */
+@media screen and (width > 900px) {
+  aside {
+    grid-template-rows: max-content max-content repeat(2, minmax(0, max-content));
+    height: max(100dvh - 64px, 560px);
+  }
+
+  .bed.clouds, .bed.chains { display: flex; flex-direction: column }
+  .bed > ul { overflow-y: auto; scrollbar-width: thin }
+}
+
 @media (max-width: 900px) {
   .app { padding-inline: 8px }
   main { grid-template-columns: minmax(0, 1fr); gap: 8px }

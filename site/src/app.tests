@@ -1,4 +1,10 @@
 import test_tabs { css, open_blank_tab, open_tab }
+import ./cloud { Cloud }
+import ./field { Point }
+import ./garden { Garden }
+import ./helpers { open_garden }
+import ./samples { Sample }
+import ./toolbar
 
 with test_tabs
 
@@ -15,6 +21,49 @@ test "the page fits a phone, and the field and the forecast both fit a laptop" {
   expect forecast.y + forecast.height <= 800.0
   tab.resize(360, 740)
   expect not tab.overflows_horizontally(css("html"))
+}
+
+fn eight_chains_and_clouds() -> Garden {
+  clouds = List.filled_by(8, i => Cloud {
+    ..Cloud(:cumulus, Point { x: 170 * i, y: 80 * i }),
+    pace: 25 * i,
+  })
+
+  Garden { ..Sample.slow_tide.garden(), clouds }
+}
+
+test "with eight chains and eight clouds, the field and the forecast stay as they are on a laptop" {
+  set_time_limit(120s)
+  (width, height) = each((1280, 800), (1366, 650), (1024, 768))
+  full = open_garden(eight_chains_and_clouds())
+  bare = open_garden(Sample.bare_field.garden(), browser: "bare")
+  for tab in [full, bare] { tab.resize(width, height) }
+  for control in ["Pace of Cumulus 8", "Unwire Daisy"] { full.focus(control) }
+  for part in ["#field", ".forecast"] {
+    expect full.bounding_box(css(part)) == bare.bounding_box(css(part))
+  }
+
+  for control in ["Pace of Cumulus 8", "Unwire Daisy"] {
+    box = full.bounding_box(control)
+    expect box.y + box.height <= F64(height)
+  }
+}
+
+test "with eight chains and eight clouds, every tool and row can be reached on a phone" {
+  set_time_limit(120s)
+  tab = open_garden(eight_chains_and_clouds())
+  tab.resize(320, 640)
+  expect not tab.overflows_horizontally(css("html"))
+  for tool in toolbar.tools {
+    tab.tap(toolbar.label(tool))
+    expect tab.texts(css(".tools [aria-pressed=true]")) == [toolbar.label(tool)]
+    expect not tab.overflows_horizontally(toolbar.label(tool))
+  }
+
+  for number in 1..=8 { tab.tap("Pace of Cumulus {number}") }
+  expect tab.texts(css(".clouds .pace")) == List.filled(8, "100%")
+  tab.tap("Unwire Daisy")
+  expect tab.count(css(".chains li")) == 7
 }
 
 test "the clouds wait for someone who has asked for less motion" {

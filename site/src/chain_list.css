@@ -1,4 +1,4 @@
-ul { margin: 0; padding: 0; list-style: none; outline: none }
+ul { margin: 0 -6px; padding: 0 6px; list-style: none; outline: none }
 li { display: flex; align-items: center; gap: 3px; margin: 0; padding-block: 5px }
 li + li { border-top: 1px solid var(--edge) }
 li > svg { flex: none; width: 40px; margin-inline: -3px 3px }

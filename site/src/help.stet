@@ -44,6 +44,16 @@ pub view Help() {
         "The forecast shows the next 45 seconds. Each ribbon is a chain, as high as its pitch and "
         "as thick as its power. Clouds that leave the field come round again."
       </p>
+      <h3>"Pace and Carry"</h3>
+      <p>
+        "Each cloud goes the wind's way at its own pace, which you set under Clouds. At 100% it "
+        "keeps up with the wind, at 200% it goes twice as fast, and at 0 it's anchored. Clouds at "
+        "different paces keep meeting in new ways."
+      </p>
+      <p>
+        "With Carry, drag a cloud to where you want it. The wind leaves it alone while you hold it, "
+        "and the forecast shows what would come if you let go. Escape puts it where it would have been."
+      </p>
       <h3>"Keys"</h3>
       <p>
         "On the field, the arrows move, in small steps with Shift, and Space uses the tool. Hold "

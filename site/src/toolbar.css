@@ -6,7 +6,7 @@
   background: var(--bed);
 }
 
-.tools button { flex: 1; min-width: 0; padding-inline: 0 }
+.tools button { flex: auto; min-width: 0; padding-inline: 0 }
 .tools button[aria-pressed="true"] { background: var(--sun); color: var(--dusk) }
 
 .hint { margin: -2px 0; color: var(--faint-ink); font-size: 0.93em; text-align: center }
