@@ -12,7 +12,7 @@ It's written in Stet, whose pages are experimental. It has only been tried in Ch
 
 ## Playing it
 
-Press **Listen**. Under **Gardens**, "Hole, step, fade" shows the whole idea in a minute.
+Press **Listen**. Under **Gardens**, "Hole, step, fade" shows the whole idea in a minute, and "Long afternoon" takes its time.
 
 - **Wire** makes a chain of the plots that you drag across. Each chain feeds a flower, which has a petal for each active panel. Choose its root note in the list of chains.
 - **Bypass** lets a panel drop out of its chain. **Panel** moves panels, or lays loose ones.
@@ -57,24 +57,28 @@ These hold for every input. Most speak only of calls that return, and it isn't p
 - **Each chain has exactly one tone, and separate chains add together.** The tone is chosen in that way from the chain's own panels, each with its own bypass and light. The total is the chains' sum, and under a clear sky that's 100 W for each wired panel. The chord has the notes of just the chains that have power. (garden.stet) Where a panel and the sky above it are, and which note is nearest to a pitch, are only tested.
 - **A chain's overtone number is its count of active panels.** Each chain that has power has exactly one voice, and no other chain has one. Its pitch is its root's times that count, and lies between 40 and 1,600 Hz. (voice.stet, pitch.stet) Whenever the page sends the speaker anything, it's those voices for the open garden and the present sky, or none while it's muted. (listening.stet, app.stet) That last proof assumes Stet's experimental model of a page. The roots' own pitches, how loud a voice is, that the speaker is told of every change, and the sound that it then makes are only tested.
 - **Shade never increases total power.** If no panel has more light than before, the total power is no higher. Adding a cloud or drawing it further never adds power, and erasing one never costs any. (garden.stet, cloud.stet) A cloud stops its kind's share of the light at the middle of a puff, never more than that, and none beyond its rim. The shares themselves, the distance to a puff, and how a cloud thins out are only tested.
-- **A cloud that's drawn is kept,** up to the eighth, and erasing a cloud removes that one and no other. Which cloud the eraser is on is only tested. (gesture.stet) Moving a garden's clouds to where a link starts them keeps the light on every plot. (garden.stet)
-- **The forecast's steps are the tones that the garden has once the wind has blown for that long,** and the sky ends up in the same place whether that time passes in one step or two. The forecast's chords cover its steps with no gap or overlap, and each is the chord of every step in it. (forecast.stet, wind.stet) The wind's speed and direction, keeping the forecast up to date, and drawing it are only tested.
-- **A change of wind begins a new step of Undo just when it should:** when the run was ended, or when the last change was 2 seconds or more ago and no drag that has changed the wind is still held. So a wind that's let go of and left for 2 seconds isn't joined to the next, and holding a drag still doesn't split it. (change_run.stet) That the page reports each press, release and other change, that it uses the listener's clock, and that Undo then brings the wind and its clouds back are only tested.
+- **A cloud that's drawn is kept,** up to the eighth, and erasing a cloud removes that one, and leaves the others as they were, in order. Which cloud the eraser is on is only tested. (gesture.stet) Moving a garden's clouds to where a link starts them keeps their paces, and the light on every plot. (garden.stet)
+- **A cloud goes the wind's way at exactly its pace's share of the wind's speed,** so at 0 it stays put. (wind.stet) **Changing a pace leaves every cloud where it is,** and the light on every plot. It changes no other cloud, and nor does a carry. (garden.stet) That each slider sets its own cloud's pace, and that the picture follows each cloud, are only tested.
+- **Carry takes the last drawn of the clouds that shade the point,** and refuses just when there's none. The cloud moves as far as the hand does and wraps at the edges, and is on the unit where the hand has it however far the wind has blown. It keeps its shape, its pace and its place in the list. The garden is unchanged just when the cloud would have been on that unit anyway. (gesture.stet, garden.stet, wind.stet) Where the hand is, Escape, and that a carry is one step of Undo are only tested.
+- **The forecast's steps are the tones that the garden has once the wind has blown for that long,** whatever the paces, and the sky ends up in the same place whether that time passes in one step or two. The forecast's chords cover its steps with no gap or overlap, and each is the chord of every step in it. (forecast.stet, wind.stet) The wind's speed and direction, keeping the forecast up to date, and drawing it are only tested.
+- **A change of wind or of a pace begins a new step of Undo just when it should:** when the run was ended, when the last change was to something else, or when it was 2 seconds or more ago and no drag that has changed the same thing is still held. So a wind or a pace that's let go of and left for 2 seconds isn't joined to the next, holding a drag still doesn't split it, and a pace shares a step with neither the wind nor another pace. (change_run.stet) That the page reports each press, release and other change, that it uses the listener's clock, and that Undo then brings the wind, the paces and the clouds back are only tested.
 
 The compiler also checks that only opening.stet, which asks first, can call `studio.open`. That it does ask is only tested.
 
 ### Checked as the page runs
 
-A garden from storage or a link is refused if it has two panels on a plot, a chain of more than 12, more than 8 clouds, or a plot, a puff or a wind that's out of range. forgery.tests writes 13 gardens that each break one rule, as links and as saved JSON, beside one that's at every limit and is accepted.
+A garden from storage or a link is refused if it has two panels on a plot, a chain of more than 12, more than 8 clouds, or a plot, a puff, a cloud's place, a pace or a wind that's out of range. A handwritten pace between two steps of 5 is accepted, as such a direction is. forgery.tests writes 16 gardens that each break one rule, as links and as saved JSON, beside one that's at every limit and is accepted.
 
 ### Only tested
 
 - **The sound.** test/sound.py runs the built page in Chromium, and measures the samples that it gives the speakers. It hears the pitches of chains and chords, a step, a sudden hole, a fade, Mute, the volume and the two sides, and that a full field doesn't clip. test/hidden_tab.py hears the music keep time while the timers are held up. The page's audio is rendered to memory there, so no test covers a real sound device, or a browser's rule that sound needs a click. Nobody has judged the timbre by ear.
 - The way from panels and clouds to tones, against a plain model that tries every combination of bypasses.
 - That the forecast is up to date, which the page tests check at its near and far ends after each event, and that its ribbons have each chain's pitch and power, and fit on the chart.
-- That a garden comes out of its link the same.
+- That a garden comes out of its link the same, and that a save, a link and the samples from before there were paces play as they did. (old_gardens.tests)
+- That the first ten minutes of "Long afternoon" are never silent, and have 30 chords or more, at least half of which last 5 seconds.
+- That eight chains and eight clouds fit a laptop, where their lists scroll, and a phone. How smoothly the clouds move was measured by hand, and no test holds it.
 - The names of notes and chords, the tools, their keys and saving. Undo is compared with a garden that nobody touched, and two tabs with each other.
-- Undo's steps for the wind, by keys, mouse and fingers, in a pause, across a skip and back to the 200th. test/lost_release.py checks that a drag ends even if the page never hears its release.
+- Undo's steps for the wind, by keys, mouse and fingers, in a pause, across a skip and back to the 200th, and its steps for paces and carries. test/lost_release.py checks that a drag ends even if the page never hears its release.
 - What the page shows. Page tests compare its figures, wires, flowers and chart with answers that were worked out by hand.
 
 ## The code
@@ -90,6 +94,6 @@ The page is all in site/src, and test/ has the scripts that run it in Chromium.
 
 It uses Stet's look, icons, dialog, menus, toasts, tooltips, shortcuts and extra/undo. It leaves these:
 
-- extra/data_table, since the chains are a short list of controls, with no columns to sort or filter.
+- extra/data_table, since the chains and the clouds are short lists of controls, with no columns to sort or filter.
 - extra/gestures and extra/zoomable, since the field is always in full view, and a drag on it draws.
 - `dialog.confirm` for opening a garden, since it declined by itself when a link was opened in a tab that already had the page. That question is an `AlertDialog`.

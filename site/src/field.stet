@@ -22,7 +22,9 @@ pub data Spot { x: Int, y: Int }
 
 pub fn Point.spot(self) -> Spot { Spot { x: @x, y: @y } }
 
-pub fn Spot.nearest_point(self) -> Point { Point { x: @x.clamp(0, width - 1), y: @y.clamp(0, height - 1) } }
+pub fn Spot.nearest_point(self) -> Point {
+  Point { x: @x.clamp(0, width - 1), y: @y.clamp(0, height - 1) }
+}
 
 pub type Column = Int where 0 <= it < columns
 pub type Row = Int where 0 <= it < rows

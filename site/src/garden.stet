@@ -74,7 +74,10 @@ pub fn Garden.move_cloud(edit self, position: Size, to: Shift, drift: Drift) {
 
 // The last drawn of the clouds that shade this point.
 pub fn Garden.cloud_over(self, ground: Point, drift: Drift) -> Size? {
-  claim if result is some(top) { top < @clouds.size and @clouds[top].shade_on(ground, drift) > 0 }
+  claim if result is some(top) {
+    top < @clouds.size and @clouds[top].shade_on(ground, drift) > 0
+  }
+
   claim every i, cloud in @clouds {
     cloud.shade_on(ground, drift) == 0 or (result is some(top) and i <= top)
   }
@@ -86,6 +89,8 @@ pub fn Garden.cloud_over(self, ground: Point, drift: Drift) -> Size? {
 pub fn Garden.carried(self, from: Drift, to: Drift) -> Garden {
   claim identical(result.farm, @farm) and result.wind == @wind
   claim every plot: Plot { result.light_on(plot, to) == @light_on(plot, from) }
+  claim result.clouds.size == @clouds.size
+    and every i, it in @clouds { result.clouds[i].pace == it.pace }
 
   clouds = @clouds.map(it => redrawn(it, from, to))
   prove every plot: Plot {
@@ -98,9 +103,23 @@ pub fn Garden.carried(self, from: Drift, to: Drift) -> Garden {
 }
 
 fn redrawn(drawn: Cloud, from: Drift, to: Drift) -> Cloud {
+  claim result.pace == drawn.pace
+  claim every ground: Point {
+    cloud.looks_alike(result, result.above(ground, to), drawn, drawn.above(ground, from))
+  }
+
   here = drawn.shift(from)
   there = Shift().after(to, drawn.pace)
   puffs = drawn.puffs.map(puff => Puff { ..puff, center: there.above(here.below(puff.center)) })
+  prove every ground: Point {
+    every center: Point {
+      cloud.squared_distance(there.above(here.below(center)), there.above(ground))
+        == cloud.squared_distance(center, here.above(ground))
+    }
+  } by {
+    carrying_keeps_distances(here, there, ground)
+  }
+
   Cloud { ..drawn, puffs, start: Shift() }
 }
 
@@ -203,7 +222,9 @@ pub spec fn differs_only_in_motion(before: Garden, after: Garden, position: Size
     and after.wind == before.wind
     and after.clouds.size == before.clouds.size
     and every i, cloud in before.clouds {
-      after.clouds[i].kind == cloud.kind and after.clouds[i].puffs == cloud.puffs and (i == position or after.clouds[i] == cloud)
+      after.clouds[i].kind == cloud.kind
+        and after.clouds[i].puffs == cloud.puffs
+        and (i == position or after.clouds[i] == cloud)
     }
 }
 

@@ -91,6 +91,10 @@ fn start_wiring(farm: Farm, plot: Plot) -> Wiring {
 }
 
 pub fn Gesture.drag(edit self, from: Spot, to: Spot, drift: Drift) {
+  claim if old self is :carrying(position, held_at) {
+    self == :carrying(position, held_at.moved(to.x - from.x, to.y - from.y))
+  }
+
   if edit self is :carrying(_, held_at) {
     held_at = held_at.moved(to.x - from.x, to.y - from.y)
     return

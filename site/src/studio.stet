@@ -37,7 +37,11 @@ var change_run = ChangeRun()
 pub var gesture: Gesture? = none
 
 // This is what's seen and heard, so it includes the gesture that's being made.
-pub live garden = if @gesture is some(gesture) { gesture.applied_to(@settled, @drift) } else { @settled }
+pub live garden = if @gesture is some(gesture) {
+  gesture.applied_to(@settled, @drift)
+} else {
+  @settled
+}
 
 // These leave the gesture out, so each has the position that `set_pace` knows it by.
 pub live clouds = @settled.clouds

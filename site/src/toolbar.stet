@@ -13,7 +13,7 @@ pub table label(tool: Tool) -> Str {
   :panel       => "Panel"
   :cloud(kind) => kind.label
   :erase       => "Erase"
-  :carry => "Carry"
+  :carry       => "Carry"
 }
 
 table hint(tool: Tool) -> Str {
@@ -24,7 +24,7 @@ table hint(tool: Tool) -> Str {
   :cloud(:cumulus) => "Draw a cumulus. It stops 80% of the light, which is enough to trip a bypass."
   :cloud(:storm)   => "Draw a storm. It stops all the light, and silences any chain that can't bypass it."
   :erase           => "Click or drag over panels to remove them. Click a cloud, clear of any panel, to remove that."
-  :carry => "Drag a cloud to carry it. The wind leaves it alone until you let go. Escape abandons it."
+  :carry           => "Drag a cloud to carry it. The wind leaves it alone until you let go. Escape abandons it."
 }
 
 pub view Toolbar() {

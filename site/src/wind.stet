@@ -93,6 +93,22 @@ pub fn Shift.after(self, drift: Drift, pace: Pace) -> Shift {
   Shift { x: (@x + drift.x * pace) % lap_width, y: (@y + drift.y * pace) % lap_height }
 }
 
+// Wherever it is, a cloud goes the wind's way by exactly its share. It doesn't jump when the drift
+// wraps round.
+pub proof fn a_cloud_goes_its_share_of_the_wind(
+  start: Shift,
+  pace: Pace,
+  drift: Drift,
+  wind: Wind,
+  milliseconds: Lapse,
+) {
+  spec now = start.after(drift, pace)
+  spec later = start.after(drift.after(wind, milliseconds), pace)
+  claim later.x == (now.x + wind.velocity().0 * milliseconds * pace).floor_mod(lap_width)
+  claim later.y == (now.y + wind.velocity().1 * milliseconds * pace).floor_mod(lap_height)
+  claim if pace == 0 { later == now }
+}
+
 // Where a cloud with that pace would have had to start, to be here by then.
 pub fn Shift.before(self, drift: Drift, pace: Pace) -> Shift {
   claim result.after(drift, pace) == self
@@ -106,7 +122,8 @@ pub fn Shift.before(self, drift: Drift, pace: Pace) -> Shift {
 // The distances are in the scene's units.
 pub fn Shift.moved(self, across: Int, down: Int) -> Shift {
   claim every sky: Point {
-    result.below(sky).x == (@below(sky).x + across).floor_mod(field.width) and result.below(sky).y == (@below(sky).y + down).floor_mod(field.height)
+    result.below(sky).x == (@below(sky).x + across).floor_mod(field.width)
+      and result.below(sky).y == (@below(sky).y + down).floor_mod(field.height)
   }
 
   Shift {
@@ -117,9 +134,10 @@ pub fn Shift.moved(self, across: Int, down: Int) -> Shift {
 
 // Shade falls on whole units of the scene, so a fraction of one makes no difference.
 pub fn Shift.is_same_place(self, other: Shift) -> Bool {
-  claim result == every sky: Point { @below(sky) == other.below(sky) }
+  claim every sky: Point { result == (@below(sky) == other.below(sky)) }
 
-  @x / shift_fineness == other.x / shift_fineness and @y / shift_fineness == other.y / shift_fineness
+  @x / shift_fineness == other.x / shift_fineness
+    and @y / shift_fineness == other.y / shift_fineness
 }
 
 // The point of the sky that's now over this point of the ground.
