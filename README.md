@@ -10,6 +10,10 @@ A web page for slow ambient music. You wire solar panels into chains that hum, d
 
 It's written in Stet, whose pages are experimental. It has only been tried in Chromium.
 
+## An open question
+
+**With Blend on, what should the thin edge of a cloud do over a thicker one of its kind?** The ticket asks for the top cloud's shade. But then a cumulus that's drawn with its rim over another's core would lift a chain from 80 W to nearly 400 W, and the brief says that shade never increases total power. So the brief wins just there, and the thicker cloud's shade stays. Wherever the top cloud is at least as thick as those under it, it gives the shade, as the ticket asks.
+
 ## Playing it
 
 Press **Listen**. Under **Gardens**, "Hole, step, fade" shows the whole idea in a minute, and "Long afternoon" takes its time.
@@ -18,6 +22,7 @@ Press **Listen**. Under **Gardens**, "Hole, step, fade" shows the whole idea in 
 - **Bypass** lets a panel drop out of its chain. **Panel** moves panels, or lays loose ones.
 - **Haze**, **Cumulus** and **Storm** draw clouds that stop 40%, 80% and all of the light. A cloud that leaves by one edge comes back by the other.
 - Each cloud has a **pace**, from 0 to 200% of the wind's speed, which is set in the **Clouds** card. At 0 it's anchored. Pointing at a row, or focusing it, marks its cloud on the field.
+- With **Blend** on, in the **Clouds** card, clouds of one kind don't pile up their shade, so a haze that crosses a haze stays a haze. Different kinds still stack.
 - **Carry** drags a cloud, which the wind leaves alone while it's held. The forecast then shows what would come if you let go, and Escape puts the cloud where it would have been.
 - The **forecast** shows the next 45 seconds. Each ribbon is a chain, as high as its pitch and as thick as its power. Click it to skip ahead, or read along it with the arrows and press Enter.
 - The garden is saved in the browser, and **Share** copies a link that holds it. The **?** button lists the keys.
@@ -29,7 +34,10 @@ A chain's power, in watts, is its number of active panels times the percentage o
 Where the brief is silent:
 
 - If two bypass combinations give the same power, the one with more panels wins. So a chain that's evenly shaded keeps its pitch, and a chain can step back *up* as a cloud covers the last of it.
-- A panel's light is taken at its middle. Where clouds overlap, each stops its share of what the others let through. Light is rounded down to a whole percent after each cloud, so three cumulus on a panel make a hole.
+- A panel's light is taken at its middle. Where clouds overlap with Blend off, each stops its share of what the others let through. Light is rounded down to a whole percent after each cloud, so three cumulus on a panel make a hole.
+- With Blend on, each kind shades a panel once, by as much as its thickest cloud there. So any number of hazes stop at most 40% of the light, and any number of cumulus at most 80%. The kinds are taken in the order haze, cumulus, storm, and light is rounded down after each.
+- Blend belongs to the whole garden, so saving, other tabs and links keep it, and so does clearing the sky. It's off in every sample, and in gardens and links from before there was Blend. Each cloud keeps its look, its row and its pace, and is carried and erased by itself.
+- Each press of Blend is one step of Undo, and moves no cloud. A cloud that's being drawn or carried stays in the hand.
 - There are 50 plots, and at most 8 chains of 12 panels, and 8 clouds.
 - Wiring a panel takes it from any other chain, whose wire closes around the gap.
 - The forecast looks at every quarter of a second, so it can miss a chord that's shorter than that.
