@@ -1,13 +1,14 @@
-// What the page wrote and played before clouds had paces. All of it was copied from that build.
+// What earlier builds of the page wrote and played. All of it was copied from those builds.
 import test_tabs { BrowserTab, css, open_blank_tab }
 import ./cloud { Cloud }
 import ./field { Point }
 import ./forecast { Forecast }
 import ./garden
-import ./helpers { as_it_stands }
+import ./helpers { as_it_stands, rows }
 import ./samples { Sample }
 import ./wind { Drift }
 
+// This is from before clouds had paces.
 const old_save = `{"garden":{"farm":{"panels":[`
   + `{"plot":{"column":3,"row":1},"has_bypass":true,"chain":"poppy"},`
   + `{"plot":{"column":4,"row":1},"has_bypass":true,"chain":"poppy"},`
@@ -59,12 +60,55 @@ test "an old link opens with its clouds and its forecast as they were" with test
   expect_the_old_garden(tab)
 }
 
+// This is from before there was Blend. One cumulus overtakes another, over Poppy.
+const paced_save = `{"garden":{"farm":{"panels":[`
+  + `{"plot":{"column":2,"row":0},"has_bypass":false,"chain":"poppy"},`
+  + `{"plot":{"column":3,"row":0},"has_bypass":false,"chain":"poppy"},`
+  + `{"plot":{"column":4,"row":0},"has_bypass":false,"chain":"poppy"},`
+  + `{"plot":{"column":5,"row":0},"has_bypass":false,"chain":"poppy"},`
+  + `{"plot":{"column":2,"row":3},"has_bypass":true,"chain":"marigold"},`
+  + `{"plot":{"column":4,"row":3},"has_bypass":true,"chain":"marigold"}],"roots":[]},`
+  + `"clouds":[{"kind":"cumulus","puffs":[{"center":{"x":235,"y":130},"radius":92}],`
+  + `"pace":100,"start":{"x":0,"y":0}},`
+  + `{"kind":"cumulus","puffs":[{"center":{"x":535,"y":130},"radius":92}],`
+  + `"pace":0,"start":{"x":0,"y":0}}],`
+  + `"wind":{"heading":90,"strength":5}},"drift":{"x":0,"y":0}}`
+
+// This was shared from that garden.
+const paced_link =
+  "/#g8ssqdQT5aIEuSJQO_Rh94AYZMA2Q4KLrfiyAAChAghBCUGCi634shjrGIIYXADANkOCi634sgAAoQIIQQlBgout"
+    + "-LIZFwIYghhcglMTX3umA2cHYsPN3YLfJ3VZAgDAPwkAgt8ndVkDAMA_CQCC3yd1WQQAwD8JAILfJ3VZBQDAPwkAgt"
+    + "8ndVkCA8ACjgGC3yd1WQQDwAKOAWCCXYjK-BhaBQ"
+
+const paced_power = "0,20 0,10.67 27,10.67 28,10.8 29,11.33 30,11.73 31,12.13 32,12.4 33,12.8 "
+  + "47,12.8 48,12.4 49,12.13 50,11.73 51,11.33 52,10.8 53,10.67 192,10.67 192,20"
+
+fn expect_the_paced_garden(tab: BrowserTab) {
+  expect rows(tab) == ["Cumulus 1 100%", "Cumulus 2 0%"]
+  expect tab.texts(css(".forecast li")) == ["F fifth"]
+  expect tab.attribute(css(".total"), "points") == paced_power
+}
+
+test "a save from before Blend opens with its paces and its forecast" with test_tabs {
+  tab = open_blank_tab()
+  tab.store(:local, "garden", paced_save)
+  tab.visit("/")
+  expect_the_paced_garden(tab)
+}
+
+test "a link from before Blend opens with its paces and its forecast" with test_tabs {
+  tab = open_blank_tab()
+  tab.visit(paced_link)
+  expect_the_paced_garden(tab)
+}
+
 test "the old samples have as many chords and as much power as they had" {
   (sample, chords, watts) = each(
     (Sample.first_light, 146, 2_111_544),
     (Sample.three_wirings, 77, 1_160_097),
     (Sample.staircase, 66, 1_052_281),
     (Sample.slow_tide, 199, 1_877_143),
+    (Sample.long_afternoon, 29, 1_630_928),
   )
 
   played = Forecast(sample.garden(), Drift(), 0, 1000)
