@@ -132,6 +132,27 @@ spec fn light_left(clouds: [Cloud], ground: Point, drift: Drift) -> Int {
   light_left(clouds[..clouds.size - 1], ground, drift) * (100 - last.shade_on(ground, drift)) / 100
 }
 
+// With Blend on, each kind stops its share of the light that the kinds before it let through.
+pub fn blended_light_through(clouds: [Cloud], ground: Point, drift: Drift) -> Light {
+  var light: Light = full_sun
+  for kind in Kind.all {
+    light = light * (100 - blended_shade(clouds, kind, ground, drift)) / 100
+  }
+
+  light
+}
+
+// The top cloud gives its kind's shade, unless it's thinner there than one under it. If it gave the
+// shade even then, drawing a cloud's rim over another's core would add power.
+fn blended_shade(clouds: [Cloud], kind: Kind, ground: Point, drift: Drift) -> Percent {
+  var shade: Percent = 0
+  for cloud in clouds {
+    if cloud.kind == kind { shade = max(shade, cloud.shade_on(ground, drift)) }
+  }
+
+  shade
+}
+
 pub proof fn a_cloud_never_brightens(
   clouds: [Cloud],
   more: [Cloud],

@@ -22,6 +22,28 @@ test "two clouds are darker than one" {
   expect light_through([Cloud(:haze, at(500)), Cloud(:haze, at(500))], at(500), Drift()) == 36
 }
 
+// At 500, a haze at 580 stops 25% of the light, and a cumulus at 570 stops 48%.
+test "blended clouds of one kind give the top one's shade, unless one under it is thicker" {
+  (kind, xs, light) = each(
+    (Kind.haze, [500, 500, 500], 60),
+    (Kind.haze, [900, 580, 500], 60),
+    (Kind.haze, [580, 420, 900], 75),
+    (Kind.haze, [900, 500, 580], 60),
+    (Kind.cumulus, [570, 430, 570], 52),
+    (Kind.cumulus, [570, 500, 570], 20),
+    (Kind.storm, [575, 425, 900], 49),
+  )
+
+  expect blended_light_through(xs.map(x => Cloud(kind, at(field.X(x)))), at(500), Drift()) == light
+}
+
+// They let through 75%, 52% and 49%. With the storm taken any sooner, 18% would be left.
+test "blended kinds stack as haze, cumulus and storm, whatever order they were drawn in" {
+  drawn = [Cloud(:haze, at(580)), Cloud(:cumulus, at(570)), Cloud(:storm, at(575))]
+  order = each([0, 1, 2], [0, 2, 1], [1, 0, 2], [1, 2, 0], [2, 0, 1], [2, 1, 0])
+  expect blended_light_through(order.map(i => drawn[i]), at(500), Drift()) == 19
+}
+
 test "a cloud hangs over the edges of the sky" {
   expect light_through([Cloud(:storm, at(10, y: 690))], at(1390, y: 10), Drift()) == 0
 }

@@ -11,7 +11,7 @@ import ./wind { Drift, Pace, Shift, Wind }
 
 pub type Clouds = List<Cloud> where it.size <= cloud.most_clouds
 
-pub data Garden { farm: Farm, clouds: Clouds = [], wind: Wind = Wind {} }
+pub data Garden { farm: Farm, clouds: Clouds = [], wind: Wind = Wind {}, is_blended: Bool = false }
 pub Garden is Json
 pub Garden is Bytes
 
@@ -172,7 +172,11 @@ pub fn watts_in_full_sun(tones: [Tone]) -> Int {
 }
 
 pub fn Garden.light_on(self, plot: Plot, drift: Drift) -> Light {
-  cloud.light_through(@clouds, plot.center(), drift)
+  if @is_blended {
+    cloud.blended_light_through(@clouds, plot.center(), drift)
+  } else {
+    cloud.light_through(@clouds, plot.center(), drift)
+  }
 }
 
 // There's one tone for each chain, even one that's in the dark, and there are no others.
@@ -232,7 +236,11 @@ pub spec fn differs_only_in_motion(before: Garden, after: Garden, position: Size
 // that gets through the sky above its own middle.
 pub spec fn Garden.own_members(self, flower: Flower, drift: Drift) -> [Member] {
   @farm.panels.filter(panel => panel.chain == flower).map(panel => Member {
-    light: cloud.light_through(@clouds, panel.plot.center(), drift),
+    light: if @is_blended {
+      cloud.blended_light_through(@clouds, panel.plot.center(), drift)
+    } else {
+      cloud.light_through(@clouds, panel.plot.center(), drift)
+    },
     has_bypass: panel.has_bypass,
   })
 }

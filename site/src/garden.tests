@@ -1,4 +1,5 @@
 import ./cloud { Kind }
+import ./helpers { over_poppy }
 
 fn at(column: field.Column) -> Plot { Plot { column, row: 2 } }
 
@@ -39,6 +40,18 @@ test "a loose panel gives nothing" {
   expect Garden { farm }.tones(Drift()).is_empty()
 }
 
+// The cumulus at 616 stops 25% of the light at 535, and the other stops 80%.
+test "with Blend on, drawing a rim over a core adds no power, and erasing it costs none" {
+  var garden = over_poppy([:cumulus], is_blended: true)
+  rim = Cloud(:cumulus, Point { x: 616, y: 130 })
+  expect rim.shade_on(Point { x: 535, y: 130 }, Drift()) == 25
+  garden.add_cloud(rim)
+  expect garden.light_on(Plot { column: 3, row: 0 }, Drift()) == 20
+  expect total_watts(garden.tones(Drift())) == 280
+  garden.remove_cloud(1)
+  expect total_watts(garden.tones(Drift())) == 280
+}
+
 // This is small enough that chains and clouds often meet.
 type Across = Int where 0 <= it < 4
 type Down = Int where 0 <= it < 3
@@ -60,9 +73,17 @@ fn model_light(shadows: [Shadow], planting: Planting) -> Light {
   light
 }
 
+// With Blend on, only the top cloud of each kind counts. Over one plot, they're all as thick.
+fn model_blend(shadows: [Shadow], planting: Planting) -> List<Shadow> {
+  [Kind.haze, :cumulus, :storm].filter_map(kind => shadows.last_where(it => {
+    it.kind == kind and (it.across, it.down) == (planting.across, planting.down)
+  }))
+}
+
 test "a garden agrees with a plain list of panels and shadows" (
   plantings: List<Planting>,
   drawn: List<Shadow>,
+  is_blended: Bool,
 ) {
   var farm = Farm(), model = List<Planting>()
   for planting in plantings {
@@ -76,7 +97,7 @@ test "a garden agrees with a plain list of panels and shadows" (
 
   // Each cloud is narrower than a plot, and starts its share of 300 units upwind of its own.
   shadows = drawn[..min(drawn.size, 8)]
-  var garden = Garden { farm }
+  var garden = Garden { farm, is_blended }
   for shadow in shadows {
     center = Point {
       x: (205 + 110 * shadow.across - 3 * shadow.pace).floor_mod(1400),
@@ -92,9 +113,11 @@ test "a garden agrees with a plain list of panels and shadows" (
 
   var expected = List<(Flower, Int, Int)>()
   for flower in Flower.all {
-    members = model
-      .filter(it => it.chain == flower)
-      .map(it => Member { light: model_light(shadows, it), has_bypass: it.has_bypass })
+    members = model.filter(it => it.chain == flower).map(it => Member {
+      light: model_light(if is_blended { model_blend(shadows, it) } else { shadows }, it),
+      has_bypass: it.has_bypass,
+    })
+
     (watts, overtone) = circuit.best_by_trying_all(members)
     if not members.is_empty() { expected.push((flower, watts, overtone)) }
   }
@@ -109,6 +132,7 @@ test "a garden that's carried to a link's start keeps each cloud's pace and plac
   from: Drift,
 ) {
   shared = garden.carried(from, Drift())
+  expect shared.is_blended == garden.is_blended
   for i, cloud in garden.clouds {
     expect shared.clouds[i].pace == cloud.pace and shared.clouds[i].shift(Drift()) == Shift()
     expect shared.clouds[i].puffs.map(it => it.center)

@@ -1,6 +1,6 @@
 import json
 import test_tabs { BrowserTab, css, open_blank_tab, open_tab }
-import ./cloud { Cloud }
+import ./cloud { Cloud, Kind }
 import ./farm { Farm }
 import ./field { Plot, Point }
 import ./garden { Garden }
@@ -41,6 +41,18 @@ pub fn two_storms() -> Garden {
     Cloud(:storm, Point { x: 125, y: 350 }),
   ]
   Garden { farm, clouds, wind: Wind { heading: 90, strength: 5 } }
+}
+
+// Poppy (C2, with no bypasses) has four panels from (425, 130), and these clouds are anchored over
+// its second. Marigold (F2, with bypasses) has two, at (425, 460) and (645, 460).
+pub fn over_poppy(kinds: [Kind], is_blended: Bool = false) -> Garden {
+  var farm = Farm()
+  for column in 2..6 { farm.wire(Plot { column, row: 0 }, :poppy) }
+  farm.wire(Plot { column: 2, row: 3 }, :marigold)
+  farm.wire(Plot { column: 4, row: 3 }, :marigold)
+  farm.set_chain_bypasses(:marigold, true)
+  clouds = kinds.map(kind => Cloud { ..Cloud(kind, Point { x: 535, y: 130 }), pace: 0 })
+  Garden { farm, clouds, wind: Wind { heading: 90, strength: 5 }, is_blended }
 }
 
 pub fn open_garden(garden: Garden, browser: Str = "tab") -> BrowserTab {

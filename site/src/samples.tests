@@ -3,6 +3,8 @@ import ./wind { Drift }
 
 fn first_minute(sample: Sample) -> Forecast { Forecast(sample.garden(), Drift(), 0, 240) }
 
+expect Sample.all.all(sample => not sample.garden().is_blended)
+
 test "the three wirings give a hole, steps and a fade" {
   minute = first_minute(:three_wirings)
   unbypassed = minute.ribbons(:poppy)
