@@ -12,7 +12,7 @@ const sliders = () => [...document.querySelectorAll(".wind input")];
 
 function wind() { return sliders().map(slider => slider.value).join(" at "); }
 
-function pace() { return document.querySelector(".clouds input").value; }
+function pace() { return document.querySelector(".clouds li input").value; }
 
 function focusOn(selector) { document.querySelector(selector).focus(); }
 
@@ -37,7 +37,7 @@ class LostReleaseTest(unittest.TestCase):
         for control, slider, setting, dragged, raised in [
             (".wind input", ".wind input", "wind", "0 at 100", "1 at 100"),
             (".vane", ".wind input", "wind", "4 at 270", "5 at 270"),
-            (".clouds input", ".clouds input", "pace", "0", "5"),
+            (".clouds li input", ".clouds li input", "pace", "0", "5"),
         ]:
             with self.subTest(control=control):
                 tab = Tab(browser, HELPERS)

@@ -1,4 +1,4 @@
-// Each cloud's pace.
+// Each cloud's pace, and whether the clouds blend.
 import ./cloud { Kind }
 import ./studio
 import ./wind { Pace }
@@ -31,6 +31,7 @@ pub view CloudList() {
     <header>
       <h2>"Clouds"</h2>
       <p class="summary">"Pace, as a share of the wind"</p>
+      <BlendSwitch/>
     </header>
     if studio.clouds.is_empty() {
       <p class="nothing">
@@ -43,6 +44,18 @@ pub view CloudList() {
       }
     </ul>
   </section>
+}
+
+view BlendSwitch() {
+  <label class="blend">
+    "Blend"
+    <input
+      type="checkbox"
+      role="switch"
+      checked={studio.garden.is_blended}
+      on.change={studio.toggle_blend()}
+    />
+  </label>
 }
 
 view CloudRow(position: Size, kind: Kind, pace: Int) {

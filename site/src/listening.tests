@@ -1,6 +1,6 @@
 import test_tabs { css, wait }
 import ./garden { Garden }
-import ./helpers { open_garden, storm_at, three_chains, two_storms }
+import ./helpers { open_garden, over_poppy, storm_at, three_chains, two_storms }
 import ./voice { Voice }
 
 type FakeSpeaker { has_sound: Bool = true }
@@ -103,4 +103,13 @@ test "the real synthesizer gets through a step, a hole and a restart" with test_
   tab.click("Mute")
   tab.click("Listen")
   expect tab.is_visible("Mute")
+}
+
+test "Blend is heard at once" with test_tabs, Speaker = FakeSpeaker {} {
+  tab = open_garden(over_poppy([:cumulus, :cumulus, :cumulus]))
+  tab.click("Pause")
+  tab.click("Listen")
+  expect pitches() == ["Marigold 174.4"]
+  tab.click("Blend")
+  expect pitches() == ["Poppy 261.6", "Marigold 174.4"]
 }

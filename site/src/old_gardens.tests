@@ -84,19 +84,19 @@ const paced_power = "0,20 0,10.67 27,10.67 28,10.8 29,11.33 30,11.73 31,12.13 32
   + "47,12.8 48,12.4 49,12.13 50,11.73 51,11.33 52,10.8 53,10.67 192,10.67 192,20"
 
 fn expect_the_paced_garden(tab: BrowserTab) {
-  expect rows(tab) == ["Cumulus 1 100%", "Cumulus 2 0%"]
+  expect not tab.is_checked("Blend") and rows(tab) == ["Cumulus 1 100%", "Cumulus 2 0%"]
   expect tab.texts(css(".forecast li")) == ["F fifth"]
   expect tab.attribute(css(".total"), "points") == paced_power
 }
 
-test "a save from before Blend opens with its paces and its forecast" with test_tabs {
+test "a save from before Blend opens with it off, and plays as it did" with test_tabs {
   tab = open_blank_tab()
   tab.store(:local, "garden", paced_save)
   tab.visit("/")
   expect_the_paced_garden(tab)
 }
 
-test "a link from before Blend opens with its paces and its forecast" with test_tabs {
+test "a link from before Blend opens with it off, and plays as it did" with test_tabs {
   tab = open_blank_tab()
   tab.visit(paced_link)
   expect_the_paced_garden(tab)

@@ -105,6 +105,13 @@ fn adjust(control: Control, next: Garden) {
   save(next, @drift)
 }
 
+// Unlike `change`, this lets a gesture go on, since a cloud that was being carried would jump back.
+pub fn toggle_blend() {
+  @change_run.end()
+  @history.record(present())
+  save(Garden { ..@settled, is_blended: not @settled.is_blended }, @drift)
+}
+
 // In the middle of a gesture, that's what is taken back.
 pub fn undo_change() {
   if @gesture is not none { return cancel_gesture() }
