@@ -154,3 +154,81 @@ test "a cloud blends while it's drawn or carried, and is still carried and erase
   tab.pointer_up()
   expect places(tab) == [(535, 130)] and rows(tab) == ["Cumulus 1 0%"] and tab.is_checked("Blend")
 }
+
+type Way = keys_and_switch | keys_and_word | mouse_and_finger | two_fingers | finger_and_keys
+
+// Drags from the first plot to Poppy's second panel, and presses Blend without letting go.
+fn press_in_mid_drag(tab: BrowserTab, way: Way) {
+  field = css("#field")
+  match way {
+    :keys_and_switch | :keys_and_word => {
+      tab.focus(field)
+      tab.key_down("space")
+      for _ in 0..3 { tab.press("right") }
+    }
+    :mouse_and_finger => {
+      tab.point_at(field, 205.0, 130.0)
+      tab.pointer_down()
+      tab.point_at(field, 535.0, 130.0)
+    }
+    :two_fingers | :finger_and_keys => {
+      tab.focus("Blend")
+      tab.finger_down(field, 205.0, 130.0)
+      tab.finger_move(field, 535.0, 130.0)
+    }
+  }
+
+  match way {
+    :keys_and_switch => tab.click("Blend")
+    :keys_and_word => {
+      tab.point_at(css(".blend"), 8.0, 14.0)
+      tab.pointer_down()
+      tab.pointer_up()
+    }
+    :mouse_and_finger | :two_fingers => {
+      tab.finger_down("Blend", 8.0, 8.0, finger: 2)
+      tab.finger_up(finger: 2)
+    }
+    :finger_and_keys => tab.press("space")
+  }
+}
+
+fn let_go(tab: BrowserTab, way: Way) {
+  match way {
+    :keys_and_switch | :keys_and_word => tab.key_up("space")
+    :mouse_and_finger => tab.pointer_up()
+    :two_fingers | :finger_and_keys => tab.finger_up()
+  }
+}
+
+test "a press in the middle of a carry leaves the cloud in the hand" {
+  set_time_limit(120s)
+  way = each(Way.all)
+  var garden = two_cumulus()
+  garden.clouds[1] = Cloud { ..Cloud(:cumulus, Point { x: 205, y: 130 }), pace: 0 }
+  tab = open_garden(garden)
+  tab.click("Carry")
+  press_in_mid_drag(tab, way)
+  expect places(tab) == [(535, 130), (535, 130)]
+  expect tab.is_checked("Blend") and poppy_watts(tab) == 80
+  let_go(tab, way)
+  tab.click("Undo")
+  expect tab.is_checked("Blend") and places(tab) == [(535, 130), (205, 130)]
+  tab.click("Undo")
+  expect not tab.is_checked("Blend") and tab.is_disabled("Undo")
+}
+
+test "a press in the middle of a stroke keeps the stroke, and the switch works as usual afterward" {
+  set_time_limit(120s)
+  way = each(Way.keys_and_switch, Way.two_fingers)
+  tab = open_garden(over_poppy([:storm]))
+  tab.click("Pause")
+  tab.click("Haze")
+  press_in_mid_drag(tab, way)
+  let_go(tab, way)
+  expect tab.is_checked("Blend") and rows(tab) == ["Storm 1 0%", "Haze 2 100%"]
+  tab.press_in("Blend", "space")
+  expect not tab.is_checked("Blend")
+  tab.click("Blend")
+  expect tab.is_checked("Blend")
+}

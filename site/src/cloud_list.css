@@ -7,7 +7,7 @@ label { display: flex; align-items: center; gap: 8px; min-height: 28px; font-wei
 li input { flex: 1; min-width: 0; margin: 0 }
 
 .summary { line-height: 1.1 }
-.blend { flex: none; gap: 6px }
+.blend { flex: none }
 
 .name { flex: none; width: 5.4em; white-space: nowrap }
 .pace { flex: none; width: 2.9em; color: var(--faint-ink); font-variant-numeric: tabular-nums; text-align: end }

@@ -47,15 +47,34 @@ pub view CloudList() {
 }
 
 view BlendSwitch() {
-  <label class="blend">
-    "Blend"
-    <input
-      type="checkbox"
-      role="switch"
-      checked={studio.garden.is_blended}
-      on.change={studio.toggle_blend()}
-    />
-  </label>
+  var is_press_taken = false
+
+  // A click would take the focus from the field, which abandons a gesture, and a second finger
+  // makes no click at all. So in the middle of a gesture, the press itself turns the switch.
+  fn press(event: PointerEvent) {
+    @is_press_taken = event.button == 0 and studio.gesture is not none
+    if not @is_press_taken { return }
+    event.prevent_default()
+    studio.toggle_blend()
+  }
+
+  // A click that comes from the keys has a count of 0, and belongs to no press.
+  <div
+    class="blend"
+    role="presentation"
+    on.pointerdown={press(event)}
+    on.click={if @is_press_taken and event.click_count > 0 { event.prevent_default() }}
+  >
+    <label>
+      "Blend"
+      <input
+        type="checkbox"
+        role="switch"
+        checked={studio.garden.is_blended}
+        on.change={studio.toggle_blend()}
+      />
+    </label>
+  </div>
 }
 
 view CloudRow(position: Size, kind: Kind, pace: Int) {
