@@ -1,4 +1,4 @@
-import test_tabs { css, open_blank_tab, open_tab }
+import test_tabs { css, open_blank_tab, open_tab, wait }
 import ./cloud { Cloud }
 import ./field { Point }
 import ./garden { Garden }
@@ -43,7 +43,7 @@ test "with eight chains and eight clouds, the field and the forecast stay as the
     expect full.bounding_box(css(part)) == bare.bounding_box(css(part))
   }
 
-  for control in ["Pace of Cumulus 8", "Unwire Daisy"] {
+  for control in ["Blend", "Pace of Cumulus 8", "Unwire Daisy"] {
     box = full.bounding_box(control)
     expect box.y + box.height <= F64(height)
   }
@@ -60,8 +60,13 @@ test "with eight chains and eight clouds, every tool and row can be reached on a
     expect not tab.overflows_horizontally(toolbar.label(tool))
   }
 
+  tab.tap("Blend")
+  expect tab.is_checked("Blend")
   for number in 1..=8 { tab.tap("Pace of Cumulus {number}") }
   expect tab.texts(css(".clouds .pace")) == List.filled(8, "100%")
+
+  // Scrolling puts this where Blend was, and a tap there at once would be dropped as a double one.
+  wait(600ms)
   tab.tap("Unwire Daisy")
   expect tab.count(css(".chains li")) == 7
 }

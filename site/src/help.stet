@@ -44,11 +44,15 @@ pub view Help() {
         "The forecast shows the next 45 seconds. Each ribbon is a chain, as high as its pitch and "
         "as thick as its power. Clouds that leave the field come round again."
       </p>
-      <h3>"Pace and Carry"</h3>
+      <h3>"Pace, Blend and Carry"</h3>
       <p>
         "Each cloud goes the wind's way at its own pace, which you set under Clouds. At 100% it "
         "keeps up with the wind, at 200% it goes twice as fast, and at 0 it's anchored. Clouds at "
         "different paces keep meeting in new ways."
+      </p>
+      <p>
+        "With Blend on, clouds of one kind that cross give only the shade of the thickest, so a "
+        "haze over a haze stays a haze, while different kinds still stack."
       </p>
       <p>
         "With Carry, drag a cloud to where you want it. The wind leaves it alone while you hold it, "

@@ -9,10 +9,11 @@ test "the help compares the three wirings, and Escape closes it" with test_tabs 
   expect tab.count(role(:dialog)) == 0
 }
 
-test "the help explains pace and Carry, and gives Carry's key" with test_tabs {
+test "the help explains pace, Blend and Carry, and gives Carry's key" with test_tabs {
   tab = open_tab("/")
   tab.click("How it works")
   expect tab.has_text(role(:dialog), "at 0 it's anchored")
+    and tab.has_text(role(:dialog), "With Blend on, clouds of one kind")
     and tab.has_text(role(:dialog), "With Carry, drag a cloud")
   expect tab.has_text(css(".keys"), "Carry") and tab.has_text(css(".keys"), "8")
 }
