@@ -64,7 +64,8 @@ These hold for every input. Most speak only of calls that return, and it isn't p
 - **A chain chooses the bypass combination that gives the most power.** Its choice leaves out only panels that have bypasses, and its power is what the model gives for that choice. No other combination gives more, or gives as much with more panels. A panel with no bypass limits its chain, and a chain with a bypass on every panel has power while any of them is lit. (circuit.stet)
 - **Each chain has exactly one tone, and separate chains add together.** The tone is chosen in that way from the chain's own panels, each with its own bypass and light. The total is the chains' sum, and under a clear sky that's 100 W for each wired panel. The chord has the notes of just the chains that have power. (garden.stet) Where a panel and the sky above it are, and which note is nearest to a pitch, are only tested.
 - **A chain's overtone number is its count of active panels.** Each chain that has power has exactly one voice, and no other chain has one. Its pitch is its root's times that count, and lies between 40 and 1,600 Hz. (voice.stet, pitch.stet) Whenever the page sends the speaker anything, it's those voices for the open garden and the present sky, or none while it's muted. (listening.stet, app.stet) That last proof assumes Stet's experimental model of a page. The roots' own pitches, how loud a voice is, that the speaker is told of every change, and the sound that it then makes are only tested.
-- **Shade never increases total power.** If no panel has more light than before, the total power is no higher. Adding a cloud or drawing it further never adds power, and erasing one never costs any. (garden.stet, cloud.stet) A cloud stops its kind's share of the light at the middle of a puff, never more than that, and none beyond its rim. The shares themselves, the distance to a puff, and how a cloud thins out are only tested.
+- **Shade never increases total power.** If no panel has more light than before, the total power is no higher. Adding a cloud or drawing it further never adds power, and erasing one never costs any, with Blend on or off. (garden.stet, cloud.stet) A cloud stops its kind's share of the light at the middle of a puff, never more than that, and none beyond its rim. The shares themselves, the distance to a puff, and how a cloud thins out are only tested.
+- **With Blend on, any number of hazes stop at most 40% of a panel's light, and any number of cumulus at most 80%,** where no other kind shades that panel too. Each kind's shade is that of its thickest cloud there, and the kinds stack in the order haze, cumulus, storm, rounded down after each. With Blend off, every cloud stacks, in the order of drawing. (cloud.stet, garden.stet) No tool, pace or move to a link's start changes Blend. (gesture.stet, garden.stet) The switch itself, that it moves no cloud, its steps of Undo, and that saves and links keep it are only tested.
 - **A cloud that's drawn is kept,** up to the eighth, and erasing a cloud removes that one, and leaves the others as they were, in order. Which cloud the eraser is on is only tested. (gesture.stet) Moving a garden's clouds to where a link starts them keeps their paces, and the light on every plot. (garden.stet)
 - **A cloud goes the wind's way at exactly its pace's share of the wind's speed,** so at 0 it stays put. (wind.stet) **Changing a pace leaves every cloud where it is,** and the light on every plot. It changes no other cloud, and nor does a carry. (garden.stet) That each slider sets its own cloud's pace, and that the picture follows each cloud, are only tested.
 - **Carry takes the last drawn of the clouds that shade the point,** and refuses just when there's none. The cloud moves as far as the hand does and wraps at the edges, and is on the unit where the hand has it however far the wind has blown. It keeps its shape, its pace and its place in the list. The garden is unchanged just when the cloud would have been on that unit anyway. (gesture.stet, garden.stet, wind.stet) Where the hand is, Escape, and that a carry is one step of Undo are only tested.
@@ -80,13 +81,13 @@ A garden from storage or a link is refused if it has two panels on a plot, a cha
 ### Only tested
 
 - **The sound.** test/sound.py runs the built page in Chromium, and measures the samples that it gives the speakers. It hears the pitches of chains and chords, a step, a sudden hole, a fade, Mute, the volume and the two sides, and that a full field doesn't clip. test/hidden_tab.py hears the music keep time while the timers are held up. The page's audio is rendered to memory there, so no test covers a real sound device, or a browser's rule that sound needs a click. Nobody has judged the timbre by ear.
-- The way from panels and clouds to tones, against a plain model that tries every combination of bypasses.
+- The way from panels and clouds to tones, with Blend on and off, against a plain model that tries every combination of bypasses.
 - That the forecast is up to date, which the page tests check at its near and far ends after each event, and that its ribbons have each chain's pitch and power, and fit on the chart.
-- That a garden comes out of its link the same, and that a save, a link and the samples from before there were paces play as they did. (old_gardens.tests)
+- That a garden comes out of its link the same, and that a save, a link and the samples from before there were paces, or Blend, play as they did. (old_gardens.tests)
 - That the first ten minutes of "Long afternoon" are never silent, and have 30 chords or more, at least half of which last 5 seconds.
 - That eight chains and eight clouds fit a laptop, where their lists scroll, and a phone. How smoothly the clouds move was measured by hand, and no test holds it.
 - The names of notes and chords, the tools, their keys and saving. Undo is compared with a garden that nobody touched, and two tabs with each other.
-- Undo's steps for the wind, by keys, mouse and fingers, in a pause, across a skip and back to the 200th, and its steps for paces and carries. test/lost_release.py checks that a drag ends even if the page never hears its release.
+- Undo's steps for the wind, by keys, mouse and fingers, in a pause, across a skip and back to the 200th, and its steps for paces, carries and Blend. Blend is also pressed in the middle of a drag, by the mouse, the keys and a second finger. test/lost_release.py checks that a drag ends even if the page never hears its release.
 - What the page shows. Page tests compare its figures, wires, flowers and chart with answers that were worked out by hand.
 
 ## The code

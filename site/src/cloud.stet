@@ -63,7 +63,7 @@ pub fn Cloud.is_full(self) -> Bool { @puffs.size == most_puffs }
 pub fn Cloud.draw_to(edit self, point: Point) {
   // A cloud only grows.
   claim every place: Point { @shade_at(place) >= (old self).shade_at(place) }
-  claim @pace == old @pace and @start == old @start
+  claim @kind == old @kind and @pace == old @pace and @start == old @start
 
   // It keeps up with the stroke, until it's full.
   claim @puffs.size == most_puffs or any puff in @puffs {
@@ -134,6 +134,10 @@ spec fn light_left(clouds: [Cloud], ground: Point, drift: Drift) -> Int {
 
 // With Blend on, each kind stops its share of the light that the kinds before it let through.
 pub fn blended_light_through(clouds: [Cloud], ground: Point, drift: Drift) -> Light {
+  spec after_haze = 100 - blended_shade(clouds, :haze, ground, drift)
+  spec after_cumulus = after_haze * (100 - blended_shade(clouds, :cumulus, ground, drift)) / 100
+  claim result == after_cumulus * (100 - blended_shade(clouds, :storm, ground, drift)) / 100
+
   var light: Light = full_sun
   for kind in Kind.all {
     light = light * (100 - blended_shade(clouds, kind, ground, drift)) / 100
@@ -145,6 +149,15 @@ pub fn blended_light_through(clouds: [Cloud], ground: Point, drift: Drift) -> Li
 // The top cloud gives its kind's shade, unless it's thinner there than one under it. If it gave the
 // shade even then, drawing a cloud's rim over another's core would add power.
 fn blended_shade(clouds: [Cloud], kind: Kind, ground: Point, drift: Drift) -> Percent {
+  claim result <= kind.thickness
+  claim every cloud in clouds {
+    cloud.kind != kind or cloud.shade_on(ground, drift) <= result
+  }
+
+  claim result == 0 or any cloud in clouds {
+    cloud.kind == kind and cloud.shade_on(ground, drift) == result
+  }
+
   var shade: Percent = 0
   for cloud in clouds {
     if cloud.kind == kind { shade = max(shade, cloud.shade_on(ground, drift)) }
@@ -180,6 +193,27 @@ pub proof fn a_thicker_cloud_never_brightens(
   if thin.is_empty() { return }
   last = thin.size - 1
   a_thicker_cloud_never_brightens(thick[..last], thin[..last], ground, drift)
+}
+
+// Blended, a sky is at least as dark as another if it has a match for each of that one's clouds.
+pub proof fn a_matched_sky_is_no_darker(
+  dark: [Cloud],
+  now: Drift,
+  bright: [Cloud],
+  then: Drift,
+  ground: Point,
+) {
+  require every thin in bright {
+    any thick in dark {
+      thick.kind == thin.kind and thick.shade_on(ground, now) >= thin.shade_on(ground, then)
+    }
+  }
+
+  claim blended_light_through(dark, ground, now) <= blended_light_through(bright, ground, then)
+
+  prove every kind: Kind {
+    blended_shade(dark, kind, ground, now) >= blended_shade(bright, kind, ground, then)
+  }
 }
 
 pub proof fn losing_a_cloud_never_darkens(
@@ -227,6 +261,9 @@ pub proof fn alike_skies_light_alike(
   }
 
   claim light_through(near, ground, now) == light_through(far, ground, then)
+  claim every i in 0..near.size {
+    near[i].shade_on(ground, now) == far[i].shade_on(ground, then)
+  }
 
   if near.is_empty() { return }
   last = near.size - 1

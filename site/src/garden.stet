@@ -3,7 +3,7 @@ import bytes { Bytes }
 import json { Json }
 import ./chord { Chord }
 import ./circuit { Arrangement, Light, Member }
-import ./cloud { Cloud, Puff }
+import ./cloud { Cloud, Kind, Puff }
 import ./farm { Farm, Flower }
 import ./field { Plot, Point }
 import ./pitch { Root }
@@ -18,7 +18,7 @@ pub Garden is Bytes
 // Nothing happens if the sky is full.
 pub fn Garden.add_cloud(edit self, added: Cloud) {
   claim @clouds == if old @clouds.size < 8 { old @clouds + [added] } else { old @clouds }
-  claim identical(@farm, old @farm) and @wind == old @wind
+  claim identical(@farm, old @farm) and @wind == old @wind and @is_blended == old @is_blended
   claim every drift: Drift {
     total_watts(@tones(drift)) <= total_watts((old self).tones(drift))
   }
@@ -35,7 +35,7 @@ pub fn Garden.add_cloud(edit self, added: Cloud) {
 pub fn Garden.remove_cloud(edit self, position: Size) {
   require position < @clouds.size
   claim @clouds == (old @clouds)[..position] + (old @clouds)[position + 1..]
-  claim identical(@farm, old @farm) and @wind == old @wind
+  claim identical(@farm, old @farm) and @wind == old @wind and @is_blended == old @is_blended
   claim every drift: Drift {
     total_watts(@tones(drift)) >= total_watts((old self).tones(drift))
   }
@@ -87,19 +87,19 @@ pub fn Garden.cloud_over(self, ground: Point, drift: Drift) -> Size? {
 
 // The garden that looks, when the sky is at `to`, as this one does when it's at `from`.
 pub fn Garden.carried(self, from: Drift, to: Drift) -> Garden {
-  claim identical(result.farm, @farm) and result.wind == @wind
+  claim identical(result.farm, @farm) and result.wind == @wind and result.is_blended == @is_blended
   claim every plot: Plot { result.light_on(plot, to) == @light_on(plot, from) }
   claim result.clouds.size == @clouds.size
     and every i, it in @clouds { result.clouds[i].pace == it.pace }
 
-  clouds = @clouds.map(it => redrawn(it, from, to))
-  prove every plot: Plot {
-    cloud.light_through(clouds, plot.center(), to) == @light_on(plot, from)
-  } by {
-    cloud.alike_skies_light_alike(clouds, to, @clouds, from, plot.center())
+  moved = Garden { ..self, clouds: @clouds.map(it => redrawn(it, from, to)) }
+  prove every plot: Plot { moved.light_on(plot, to) == @light_on(plot, from) } by {
+    cloud.alike_skies_light_alike(moved.clouds, to, @clouds, from, plot.center())
+    cloud.a_matched_sky_is_no_darker(moved.clouds, to, @clouds, from, plot.center())
+    cloud.a_matched_sky_is_no_darker(@clouds, from, moved.clouds, to, plot.center())
   }
 
-  Garden { ..self, clouds }
+  moved
 }
 
 fn redrawn(drawn: Cloud, from: Drift, to: Drift) -> Cloud {
@@ -224,6 +224,7 @@ fn Garden.members(self, flower: Flower, drift: Drift) -> List<Member> {
 pub spec fn differs_only_in_motion(before: Garden, after: Garden, position: Size) -> Bool {
   identical(after.farm, before.farm)
     and after.wind == before.wind
+    and after.is_blended == before.is_blended
     and after.clouds.size == before.clouds.size
     and every i, cloud in before.clouds {
       after.clouds[i].kind == cloud.kind
@@ -236,13 +237,14 @@ pub spec fn differs_only_in_motion(before: Garden, after: Garden, position: Size
 // that gets through the sky above its own middle.
 pub spec fn Garden.own_members(self, flower: Flower, drift: Drift) -> [Member] {
   @farm.panels.filter(panel => panel.chain == flower).map(panel => Member {
-    light: if @is_blended {
-      cloud.blended_light_through(@clouds, panel.plot.center(), drift)
-    } else {
-      cloud.light_through(@clouds, panel.plot.center(), drift)
-    },
+    light: @light_under_sky(panel.plot.center(), drift),
     has_bypass: panel.has_bypass,
   })
+}
+
+pub spec fn Garden.light_under_sky(self, ground: Point, drift: Drift) -> Light {
+  if not @is_blended { return cloud.light_through(@clouds, ground, drift) }
+  cloud.blended_light_through(@clouds, ground, drift)
 }
 
 pub spec fn Garden.chain_watts(self, flower: Flower, drift: Drift) -> Int {
@@ -298,6 +300,11 @@ pub proof fn shade_never_increases_total_power(
 
   claim total_watts(shaded.tones(shaded_drift)) <= total_watts(sunny.tones(sunny_drift))
 
+  prove every panel in sunny.farm.panels {
+    shaded.light_under_sky(panel.plot.center(), shaded_drift)
+      <= sunny.light_under_sky(panel.plot.center(), sunny_drift)
+  }
+
   // No chain gains, so their sum doesn't.
   prove every flower in Flower.all {
     shaded.chain_watts(flower, shaded_drift) <= sunny.chain_watts(flower, sunny_drift)
@@ -319,6 +326,7 @@ pub proof fn a_new_cloud_never_adds_power(
   drift: Drift,
 ) {
   require identical(after.farm, before.farm) and after.clouds == before.clouds + [added]
+  require after.is_blended == before.is_blended
   claim total_watts(after.tones(drift)) <= total_watts(before.tones(drift))
 
   // The new cloud brightens no panel, so the rule above applies.
@@ -327,6 +335,7 @@ pub proof fn a_new_cloud_never_adds_power(
   } by {
     // That's so at every point of the ground, and so at this panel's middle.
     cloud.a_cloud_never_brightens(before.clouds, after.clouds, added, panel.plot.center(), drift)
+    cloud.a_matched_sky_is_no_darker(after.clouds, drift, before.clouds, drift, panel.plot.center())
   }
 
   shade_never_increases_total_power(after, drift, before, drift)
@@ -335,6 +344,11 @@ pub proof fn a_new_cloud_never_adds_power(
 // A stroke that goes on makes its cloud thicker, and nowhere thinner (Cloud.draw_to).
 pub proof fn thicker_clouds_never_add_power(thick: Garden, thin: Garden, drift: Drift) {
   require identical(thick.farm, thin.farm) and thick.clouds.size == thin.clouds.size
+  require thick.is_blended == thin.is_blended
+  require if thin.is_blended {
+    every i in 0..thin.clouds.size { thick.clouds[i].kind == thin.clouds[i].kind }
+  }
+
   require every i in 0..thin.clouds.size {
     every point: Point {
       thick.clouds[i].shade_on(point, drift) >= thin.clouds[i].shade_on(point, drift)
@@ -347,6 +361,9 @@ pub proof fn thicker_clouds_never_add_power(thick: Garden, thin: Garden, drift: 
     thick.light_on(panel.plot, drift) <= thin.light_on(panel.plot, drift)
   } by {
     cloud.a_thicker_cloud_never_brightens(thick.clouds, thin.clouds, panel.plot.center(), drift)
+    if thin.is_blended {
+      cloud.a_matched_sky_is_no_darker(thick.clouds, drift, thin.clouds, drift, panel.plot.center())
+    }
   }
 
   shade_never_increases_total_power(thick, drift, thin, drift)
@@ -355,6 +372,7 @@ pub proof fn thicker_clouds_never_add_power(thick: Garden, thin: Garden, drift: 
 proof fn losing_a_cloud_never_costs_power(before: Garden, after: Garden, lost: Size, drift: Drift) {
   require identical(after.farm, before.farm) and lost < before.clouds.size
   require after.clouds == before.clouds[..lost] + before.clouds[lost + 1..]
+  require after.is_blended == before.is_blended
   claim total_watts(after.tones(drift)) >= total_watts(before.tones(drift))
 
   prove every panel in before.farm.panels {
@@ -367,7 +385,16 @@ proof fn losing_a_cloud_never_costs_power(before: Garden, after: Garden, lost: S
       panel.plot.center(),
       drift,
     )
+    cloud.a_matched_sky_is_no_darker(before.clouds, drift, after.clouds, drift, panel.plot.center())
   }
 
   shade_never_increases_total_power(before, drift, after, drift)
+}
+
+// Clouds of other kinds may be anywhere else in the sky.
+pub proof fn a_blended_kind_never_piles_up(garden: Garden, kind: Kind, plot: Plot, drift: Drift) {
+  require garden.is_blended
+  require every it in garden.clouds { it.kind == kind or it.shade_on(plot.center(), drift) == 0 }
+  claim if kind == :haze { garden.light_on(plot, drift) >= 60 }
+  claim if kind == :cumulus { garden.light_on(plot, drift) >= 20 }
 }

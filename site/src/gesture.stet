@@ -156,7 +156,7 @@ pub fn Gesture.applied_to(self, take garden: Garden, drift: Drift) -> Garden {
       and differs_only_in_motion(old garden, result, position)
   }
 
-  claim result.wind == old garden.wind
+  claim result.wind == old garden.wind and result.is_blended == old garden.is_blended
   claim every flower: Flower { result.farm.root(flower) == (old garden).farm.root(flower) }
 
   match self {
