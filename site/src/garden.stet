@@ -300,11 +300,6 @@ pub proof fn shade_never_increases_total_power(
 
   claim total_watts(shaded.tones(shaded_drift)) <= total_watts(sunny.tones(sunny_drift))
 
-  prove every panel in sunny.farm.panels {
-    shaded.light_under_sky(panel.plot.center(), shaded_drift)
-      <= sunny.light_under_sky(panel.plot.center(), sunny_drift)
-  }
-
   // No chain gains, so their sum doesn't.
   prove every flower in Flower.all {
     shaded.chain_watts(flower, shaded_drift) <= sunny.chain_watts(flower, sunny_drift)
