@@ -58,21 +58,25 @@ Where the brief is silent:
 
 ### Proved
 
-These hold for every input. Most speak only of calls that return, and it isn't proved that the page never panics.
+These rules are proved for every garden, in the code that works out the answers. The page around that code is only tested: which tool a press or a key uses, where it lands, what's drawn, and Undo, saving and links. Nor is it proved that the page never stops with an error.
 
-- **Each panel belongs to at most one chain.** No plot has two panels, and no chain has more than 12. Laying, moving, removing, wiring or bypassing a panel changes that panel and no other, and the same goes for a whole chain's controls. (farm.stet) The cloud tools leave the farm alone, and the other tools leave the clouds alone. (gesture.stet) Which plots a drag picks, and that each of the farm's tools makes the right change to them, are only tested.
-- **A chain chooses the bypass combination that gives the most power.** Its choice leaves out only panels that have bypasses, and its power is what the model gives for that choice. No other combination gives more, or gives as much with more panels. A panel with no bypass limits its chain, and a chain with a bypass on every panel has power while any of them is lit. (circuit.stet)
-- **Each chain has exactly one tone, and separate chains add together.** The tone is chosen in that way from the chain's own panels, each with its own bypass and light. The total is the chains' sum, and under a clear sky that's 100 W for each wired panel. The chord has the notes of just the chains that have power. (garden.stet) Where a panel and the sky above it are, and which note is nearest to a pitch, are only tested.
-- **A chain's overtone number is its count of active panels.** Each chain that has power has exactly one voice, and no other chain has one. Its pitch is its root's times that count, and lies between 40 and 1,600 Hz. (voice.stet, pitch.stet) Whenever the page sends the speaker anything, it's those voices for the open garden and the present sky, or none while it's muted. (listening.stet, app.stet) That last proof assumes Stet's experimental model of a page. The roots' own pitches, how loud a voice is, that the speaker is told of every change, and the sound that it then makes are only tested.
-- **Shade never increases total power.** If no panel has more light than before, the total power is no higher. Adding a cloud or drawing it further never adds power, and erasing one never costs any, with Blend on or off. (garden.stet, cloud.stet) A cloud stops its kind's share of the light at the middle of a puff, never more than that, and none beyond its rim. The shares themselves, the distance to a puff, and how a cloud thins out are only tested.
-- **With Blend on, any number of hazes stop at most 40% of a panel's light, and any number of cumulus at most 80%,** where no other kind shades that panel too. Each kind's shade is that of its thickest cloud there, and the kinds stack in the order haze, cumulus, storm, rounded down after each. With Blend off, every cloud stacks, in the order of drawing. (cloud.stet, garden.stet) No tool, pace or move to a link's start changes Blend. (gesture.stet, garden.stet) The switch itself, that it moves no cloud, its steps of Undo, and that saves and links keep it are only tested.
-- **A cloud that's drawn is kept,** up to the eighth, and erasing a cloud removes that one, and leaves the others as they were, in order. Which cloud the eraser is on is only tested. (gesture.stet) Moving a garden's clouds to where a link starts them keeps their paces, and the light on every plot. (garden.stet)
-- **A cloud goes the wind's way at exactly its pace's share of the wind's speed,** so at 0 it stays put. (wind.stet) **Changing a pace leaves every cloud where it is,** and the light on every plot. It changes no other cloud, and nor does a carry. (garden.stet) That each slider sets its own cloud's pace, and that the picture follows each cloud, are only tested.
-- **Carry takes the last drawn of the clouds that shade the point,** and refuses just when there's none. The cloud moves as far as the hand does and wraps at the edges, and is on the unit where the hand has it however far the wind has blown. It keeps its shape, its pace and its place in the list. The garden is unchanged just when the cloud would have been on that unit anyway. (gesture.stet, garden.stet, wind.stet) Where the hand is, Escape, and that a carry is one step of Undo are only tested.
-- **The forecast's steps are the tones that the garden has once the wind has blown for that long,** whatever the paces, and the sky ends up in the same place whether that time passes in one step or two. The forecast's chords cover its steps with no gap or overlap, and each is the chord of every step in it. (forecast.stet, wind.stet) The wind's speed and direction, keeping the forecast up to date, and drawing it are only tested.
-- **A change of wind or of a pace begins a new step of Undo just when it should:** when the run was ended, when the last change was to something else, or when it was 2 seconds or more ago and no drag that has changed the same thing is still held. So a wind or a pace that's let go of and left for 2 seconds isn't joined to the next, holding a drag still doesn't split it, and a pace shares a step with neither the wind nor another pace. (change_run.stet) That the page reports each press, release and other change, that it uses the listener's clock, and that Undo then brings the wind, the paces and the clouds back are only tested.
+- **Each panel belongs to at most one chain.** No plot has two panels, and no chain has more than 12. (farm.stet)
+- **A change to one panel leaves the others alone,** whether it's laid, moved, removed, wired or bypassed. A chain's controls change only that chain, and no drag changes both panels and clouds. Which panels a drag changes, and how, is only tested, and it can change ones that it never touches: a wire that's picked up before a chain's last panel leaves the rest of that chain loose. (farm.stet, gesture.stet)
+- **A chain chooses the bypass combination that gives the most power,** and in a tie, the one with the most panels. Only a panel that has a bypass can drop out, so one that has none limits its chain. A chain with a bypass on every panel has power while any of them is lit. (circuit.stet)
+- **Each chain has exactly one tone, and separate chains add together.** The tone comes from that chain's own panels, bypasses and light. Under a clear sky, the total is 100 W for each wired panel. The chord has the notes of just the chains that have power. Where each panel stands under the sky, and which note is nearest to a pitch, are only tested. (garden.stet)
+- **A chain's overtone number is its count of active panels.** A chain that has power has one voice, at its root's pitch times that count, which is between 40 and 1,600 Hz. Other chains have none. The page sends the speaker only those voices, and none while it's muted, if Stet's experimental model of a page is right. The roots' pitches, loudness, that the speaker is told of every change, and the sound itself are only tested. (voice.stet, pitch.stet, listening.stet, app.stet)
+- **Shade never increases total power.** If no panel has more light than before, the total is no higher. With Blend on or off, adding a cloud or a puff never adds power, and erasing a cloud never costs any. (garden.stet, cloud.stet)
+- **A cloud stops its kind's share of the light at the middle of each puff,** never more than that, and none beyond its rim. The shares themselves, the distance to a puff, and how a cloud thins out are only tested. (cloud.stet)
+- **With Blend on, any number of hazes stop at most 40% of a panel's light, and any number of cumulus at most 80%,** where no other kind shades that panel. Each kind gives the shade of its thickest cloud there, and the kinds stack in the order haze, cumulus, storm, rounded down after each. With Blend off, every cloud stacks, in the order of drawing. Using a tool or changing a pace leaves Blend as it is. The switch itself, and that it moves no cloud, are only tested. (cloud.stet, garden.stet, gesture.stet)
+- **A new cloud is kept, up to the eighth, and erasing one leaves the others as they were.** That a stroke makes the cloud that you drew, and which cloud the eraser is on, are only tested. (gesture.stet)
+- **A cloud goes the wind's way at exactly its pace's share of the wind's speed,** so at 0 it stays put. The wind's own speed and direction are only tested. (wind.stet)
+- **Changing a pace moves no cloud,** and changes neither the light on any plot nor any other cloud's pace. (garden.stet)
+- **Carry takes the last drawn of the clouds that shade the point,** and refuses only when there's none. That cloud moves as far as the hand does, whatever the wind, and wraps at the edges. It keeps its shape, its pace and its place in the list, and no other cloud changes. A carry that ends where the cloud would have been anyway changes nothing. Escape is only tested. (gesture.stet, garden.stet, wind.stet)
+- **The garden that Share puts in a link starts with the same light on every plot,** and has the same panels, wind, paces and Blend. The light is proved only for that first moment: its clouds start on whole units of the scene, so their shade may later come a little sooner or later than yours. (garden.stet)
+- **The forecast has the tones and the chord that the garden will play at each quarter of a second,** if nobody touches it. Skipping ahead takes the clouds just where waiting would. The chords' names, and that the forecast is kept up to date, are only tested. (forecast.stet, wind.stet)
+- **Changes of wind or pace are gathered into steps of Undo by the rules under "The model".** A setting that's let go of and left for 2 seconds isn't joined to the next. Holding a drag still doesn't split it. A pace shares a step with neither the wind nor another pace. That the page notices each press, release and other change, and which clock it goes by, are only tested. (change_run.stet)
 
-The compiler also checks that only opening.stet, which asks first, can call `studio.open`. That it does ask is only tested.
+That the page asks before a sample or a link replaces your garden is only tested. The compiler just checks that `studio.open` is called from nowhere but opening.stet, which has that question.
 
 ### Checked as the page runs
 
