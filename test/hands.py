@@ -1,0 +1,92 @@
+"""A mouse and fingers on the built page, which can do what a page test's can't."""
+import os
+import unittest
+
+from chromium import Chromium, Tab
+
+HELPERS = """
+const sleep = milliseconds => new Promise(wake => setTimeout(wake, milliseconds));
+const frame = () => new Promise(requestAnimationFrame);
+const all = selector => [...document.querySelectorAll(selector)];
+
+async function find(selector) {
+  while (!document.querySelector(selector)) await sleep(50);
+  return document.querySelector(selector);
+}
+
+async function box(selector) { return (await find(selector)).getBoundingClientRect().toJSON(); }
+
+async function property(selector, name) { await frame(); return (await find(selector))[name]; }
+
+async function count(selector) { await frame(); return all(selector).length; }
+
+async function saved() { await frame(); return JSON.parse(localStorage.getItem("garden")); }
+
+async function press(name) {
+  await find("#field");
+  all("button").find(it => (it.ariaLabel ?? it.textContent) == name).click();
+  await frame();
+}
+"""
+
+UNDO = "[aria-label=Undo]"
+REDO = "[aria-label=Redo]"
+STRENGTH = ".wind label:nth-of-type(1) input"
+DIRECTION = ".wind label:nth-of-type(2) input"
+
+
+class Page(Tab):
+    """"First light", with the wind paused. Points are in pixels on the screen."""
+
+    def __init__(self, browser, width, height):
+        super().__init__(browser, HELPERS)
+        self.call("Emulation.setDeviceMetricsOverride", width=width, height=height, deviceScaleFactor=1, mobile=False)
+        self.run("find", "#field")
+
+    def on(self, selector, across, down):
+        """The point that's those shares of the way across and down an element."""
+        box = self.run("box", selector)
+        return box["x"] + across * box["width"], box["y"] + down * box["height"]
+
+    def on_field(self, x, y):
+        return self.on("#field", x / 1400, y / 700)
+
+    def value(self, selector):
+        return self.run("property", selector, "value")
+
+    def is_enabled(self, selector):
+        return not self.run("property", selector, "disabled")
+
+    def mouse(self, kind, point, **details):
+        self.call("Input.dispatchMouseEvent", type=kind, x=point[0], y=point[1], **details)
+
+    def hold(self, first, *others):
+        """Presses on the first point and drags to the others, without letting go."""
+        self.hover(first)
+        self.mouse("mousePressed", first, button="left", clickCount=1)
+        for point in others:
+            self.mouse("mouseMoved", point, button="left", buttons=1)
+
+    def let_go(self, point):
+        self.mouse("mouseReleased", point, button="left", clickCount=1)
+
+    def click(self, point):
+        self.hold(point)
+        self.let_go(point)
+
+    def hover(self, *points):
+        """After `hold`, this is a lost release."""
+        for point in points:
+            self.mouse("mouseMoved", point, buttons=0)
+
+
+class PageTest(unittest.TestCase):
+    @classmethod
+    def setUpClass(cls):
+        cls.browser = Chromium(os.environ["SITE"])
+        cls.addClassCleanup(cls.browser.close)
+
+    def open(self, width=1280, height=800):
+        page = Page(self.browser, width, height)
+        self.addCleanup(page.close)
+        return page
