@@ -22,6 +22,12 @@ async function count(selector) { await frame(); return all(selector).length; }
 
 async function saved() { await frame(); return JSON.parse(localStorage.getItem("garden")); }
 
+async function allThatIsSet() {
+  const garden = await saved();
+  const sliders = all("[type=range]").map(it => it.value);
+  return { garden, sliders, drawn: all("#field, .veil").map(it => it.outerHTML) };
+}
+
 async function press(name) {
   await find("#field");
   all("button").find(it => (it.ariaLabel ?? it.textContent) == name).click();
@@ -57,6 +63,10 @@ class Page(Tab):
     def is_enabled(self, selector):
         return not self.run("property", selector, "disabled")
 
+    def all_that_is_set(self):
+        """What's saved, every slider, and what's drawn on the field."""
+        return self.run("allThatIsSet")
+
     def mouse(self, kind, point, **details):
         self.call("Input.dispatchMouseEvent", type=kind, x=point[0], y=point[1], **details)
 
@@ -78,6 +88,9 @@ class Page(Tab):
         """After `hold`, this is a lost release."""
         for point in points:
             self.mouse("mouseMoved", point, buttons=0)
+
+    def touch(self, kind, *points):
+        self.call("Input.dispatchTouchEvent", type=kind, touchPoints=[{"x": x, "y": y} for x, y in points])
 
 
 class PageTest(unittest.TestCase):

@@ -1,9 +1,14 @@
 #!/usr/bin/env -S python3 -B
 """A mouse with no button down never changes the garden, even if the page missed its release."""
+import itertools
+import random
 import time
 import unittest
 
-from hands import DIRECTION, REDO, UNDO, PageTest
+from hands import DIRECTION, REDO, STRENGTH, UNDO, PageTest
+
+TOOLS = ["Wire", "Bypass", "Panel", "Haze", "Cumulus", "Storm", "Erase", "Carry"]
+CONTROLS = [".vane", STRENGTH, DIRECTION, ".clouds li input", "[aria-label=Volume]"]
 
 
 class HoveringTest(PageTest):
@@ -47,6 +52,45 @@ class HoveringTest(PageTest):
         self.assertTrue(page.is_enabled(REDO))
         page.run("press", "Redo")
         self.assertEqual((page.value(DIRECTION), page.run("count", ".veil.haze")), ("270", 2))
+
+    def test_losing_a_release_is_the_same_as_letting_go(self):
+        """Two pages get the same drags, and only one hears their releases."""
+        draw = random.Random(1)
+        heard, lost = self.open(), self.open()
+
+        def anywhere(selector):
+            return heard.on(selector, draw.uniform(0.2, 0.8), draw.uniform(0.2, 0.8))
+
+        for tool, surface in [(it, "#field") for it in TOOLS] + [("Wire", it) for it in CONTROLS]:
+            for moves, goes_to in itertools.product([0, 2], [surface, "h1"]):
+                case = f"{tool} on {surface}, {moves} moves, and then to {goes_to}"
+
+                # There's a panel under the storm there, so every tool has something to take.
+                start = heard.on_field(645, 570) if surface == "#field" else anywhere(surface)
+                drag = [start] + [anywhere(surface) for _ in range(moves)]
+                for page in [heard, lost]:
+                    page.run("press", tool)
+                    page.hold(*drag)
+                heard.let_go(drag[-1])
+                expected = heard.all_that_is_set()
+                for tour in [[goes_to], ["#field", draw.choice(CONTROLS), surface]]:
+                    lost.hover(*map(anywhere, tour))
+                    self.assertEqual(lost.all_that_is_set(), expected, case)
+                for page in [heard, lost]:
+                    page.run("press", "Undo")
+
+    def test_a_mouse_that_passes_over_a_finger_leaves_its_drag_alone(self):
+        alone, passed = self.open(), self.open()
+        for surface in ["#field", *CONTROLS]:
+            for page in [alone, passed]:
+                page.touch("touchStart", page.on(surface, 0.2, 0.35))
+                page.touch("touchMove", page.on(surface, 0.5, 0.35))
+            passed.hover(passed.on(surface, 0.3, 0.8), passed.on("h1", 0.5, 0.5))
+            self.assertEqual(passed.all_that_is_set(), alone.all_that_is_set(), surface)
+            for page in [alone, passed]:
+                page.touch("touchMove", page.on(surface, 0.8, 0.35))
+                page.touch("touchEnd")
+            self.assertEqual(passed.all_that_is_set(), alone.all_that_is_set(), surface)
 
 
 if __name__ == "__main__":
