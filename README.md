@@ -40,6 +40,7 @@ Where the brief is silent:
 - Each press of Blend is one step of Undo, and moves no cloud. A cloud that's being drawn or carried stays in the hand.
 - There are 50 plots, and at most 8 chains of 12 panels, and 8 clouds.
 - Wiring a panel takes it from any other chain, whose wire closes around the gap.
+- A mouse with no button down never changes the garden. If a drag's release is lost, as when a menu takes it, the drag ends where the button was last down, as if you had let go there.
 - The forecast looks at every quarter of a second, so it can miss a chord that's shorter than that.
 - The music keeps time in a hidden tab. If that tab is muted, the browser may slow its wind. The wind starts paused for someone who has asked for reduced motion.
 - A new cloud has a pace of 100%. Changing a pace leaves every cloud where it is, and nothing that's done to one cloud changes where another goes. Gardens and links from before there were paces open with every pace at 100%.
@@ -91,7 +92,8 @@ A garden from storage or a link is refused if it has two panels on a plot, a cha
 - That the first ten minutes of "Long afternoon" are never silent, and have 30 chords or more, at least half of which last 5 seconds.
 - That eight chains and eight clouds fit a laptop, where their lists scroll, and a phone. How smoothly the clouds move was measured by hand, and no test holds it.
 - The names of notes and chords, the tools, their keys and saving. Undo is compared with a garden that nobody touched, and two tabs with each other.
-- Undo's steps for the wind, by keys, mouse and fingers, in a pause, across a skip and back to the 200th, and its steps for paces, carries and Blend. Blend is also pressed in the middle of a drag, by the mouse, the keys and a second finger. test/lost_release.py checks that a drag ends even if the page never hears its release.
+- Undo's steps for the wind, by keys, mouse and fingers, in a pause, across a skip and back to the 200th, and its steps for paces, carries and Blend. Blend is also pressed in the middle of a drag, by the mouse, the keys and a second finger. test/lost_release.py checks that a drag's step ends even if the page never hears its release.
+- That hovering changes nothing. With every tool, the vane and each slider, test/hovering.py compares a drag whose release is lost with one that's let go.
 - What the page shows. Page tests compare its figures, wires, flowers and chart with answers that were worked out by hand.
 
 ## The code
@@ -101,7 +103,7 @@ The page is all in site/src, and test/ has the scripts that run it in Chromium.
 | | |
 |-|-|
 | Rules, with no vars or views | circuit, farm, field, cloud, wind, change_run, garden, forecast, pitch, chord, voice, gesture, link, samples, chart_scale |
-| State | studio (the garden, Undo and saving), weather (the clock), outlook (the forecast), hand (the pointer and keys), commands |
+| State | studio (the garden, Undo and saving), weather (the clock), outlook (the forecast), hand (the pointer and keys), pointer (whether its button is down), commands |
 | Sound | listening, speaker, synth |
 | Views | app, and the rest, most with a style sheet beside it |
 

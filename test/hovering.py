@@ -53,6 +53,26 @@ class HoveringTest(PageTest):
         page.run("press", "Redo")
         self.assertEqual((page.value(DIRECTION), page.run("count", ".veil.haze")), ("270", 2))
 
+    def test_a_press_that_follows_a_lost_release_at_once_begins_a_new_drag(self):
+        page = self.open()
+        page.run("press", "Erase")
+        page.hold(page.on_field(205, 130), page.on_field(205, 130))
+        page.mouse("mousePressed", page.on_field(755, 130), button="left", clickCount=1)
+        page.let_go(page.on_field(755, 130))
+        self.assert_panels(page, 24)
+        page.run("press", "Undo")
+        self.assert_panels(page, 25)
+
+    def test_a_drag_outlasts_a_turn_of_the_wheel(self):
+        page = self.open(800, 600)
+        page.hold(page.on_field(315, 240), page.on_field(425, 240))
+        page.mouse("mouseWheel", page.on_field(425, 240), deltaX=0, deltaY=10, buttons=1)
+        while page.run("property", "html", "scrollTop") < 10:
+            time.sleep(0.05)
+        page.mouse("mouseMoved", page.on_field(535, 240), button="left", buttons=1)
+        page.let_go(page.on_field(535, 240))
+        self.assert_panels(page, 29)
+
     def test_losing_a_release_is_the_same_as_letting_go(self):
         """Two pages get the same drags, and only one hears their releases."""
         draw = random.Random(1)

@@ -47,6 +47,8 @@ pub fn ChangeRun.release(edit self, pointer: Int) {
   _ = @grips.swap_remove(pointer)
 }
 
+pub fn ChangeRun.control_under(self, pointer: Int) -> Control? { @grips.get(pointer)?.control }
+
 // A slider that goes with its cloud, in the middle of a drag, never tells of its release.
 pub fn ChangeRun.release_missing_clouds(edit self, count: Size) {
   claim every pointer, grip in @grips { old @grips.get(pointer) == grip }

@@ -1,6 +1,7 @@
 // Turns the pointer and the keys into gestures with the chosen tool.
 import ./field { Plot, Point, Spot }
 import ./gesture { Gesture, Refusal, Tool }
+import ./pointer
 import ./studio
 
 // Only what began a gesture can go on with it, so a second finger does no harm.
@@ -30,10 +31,14 @@ pub fn choose(chosen: Tool) {
 }
 
 pub fn pointer_down(event: PointerEvent) {
+  // If this pointer still has a grip, its release was lost.
+  release(:pointer(event.id))
   if event.button == 0 { press(:pointer(event.id), spot_of(event)) }
 }
 
-pub fn pointer_move(event: PointerEvent) { drag(:pointer(event.id), spot_of(event)) }
+pub fn pointer_move(event: PointerEvent) {
+  if pointer.is_down(event) { drag(:pointer(event.id), spot_of(event)) } else { pointer_up(event) }
+}
 
 pub fn pointer_up(event: PointerEvent) { release(:pointer(event.id)) }
 

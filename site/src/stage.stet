@@ -18,6 +18,7 @@ pub view Stage() {
       tabindex="0"
       on.pointerdown={hand.pointer_down(event)}
       on.pointermove={hand.pointer_move(event)}
+      on.pointerleave={hand.pointer_move(event)}
       on.pointerup={hand.pointer_up(event)}
       on.pointercancel={hand.pointer_cancel(event)}
       on.keydown={hand.key_down(event)}

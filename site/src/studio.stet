@@ -83,6 +83,10 @@ pub fn hold_control(pointer: Int, control: Control) { @change_run.press(pointer,
 
 pub fn let_go_of_control(pointer: Int) { @change_run.release(pointer) }
 
+pub fn is_holding(pointer: Int, control: Control) -> Bool {
+  @change_run.control_under(pointer) == control
+}
+
 task let_go_of_missing_clouds {
   restart on @clouds.size
 

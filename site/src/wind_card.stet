@@ -1,5 +1,6 @@
 // The controls for the wind.
 import icons { Icon }
+import ./pointer
 import ./studio
 import ./weather
 import ./wind { Heading, Strength, Wind }
@@ -68,12 +69,15 @@ pub view WindCard() {
 
 // A quicker way for a pointer to do what the Direction slider does.
 view Vane(current: Wind) {
-  var is_held = false
-
   fn aim(event: PointerEvent) {
     degrees = (event.x - event.width / 2.0).atan2(event.height / 2.0 - event.y).to_degrees()
     steps = (degrees / F64(heading_step)).round().to_int() else return
     studio.set_wind(:vane, Wind { ..current, heading: (steps * heading_step).floor_mod(360) })
+  }
+
+  fn follow(event: PointerEvent) {
+    if not pointer.is_down(event) { studio.let_go_of_control(event.id) }
+    if studio.is_holding(event.id, :vane) { aim(event) }
   }
 
   <svg
@@ -82,13 +86,11 @@ view Vane(current: Wind) {
     aria-hidden="true"
     on.pointerdown={
       if event.button != 0 { return }
-      @is_held = true
       studio.hold_control(event.id, :vane)
       aim(event)
     }
-    on.pointermove={if @is_held { aim(event) }}
-    on.pointerup={@is_held = false}
-    on.pointercancel={@is_held = false}
+    on.pointermove={follow(event)}
+    on.pointerleave={follow(event)}
   >
     <circle class="dial" r="48"/>
     for mark in 0..8 {
