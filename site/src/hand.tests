@@ -28,6 +28,38 @@ test "Escape abandons a drag, and gives back the panel that it took" {
   expect wire_of(tab, "poppy") == poppy and tab.count(css(".panel")) == 26
 }
 
+fn is_loose(tab: BrowserTab, plot: Str) -> Bool {
+  tab.count(css(".loose[data-plot='{plot}']")) == 1
+}
+
+test "a drag back over a gap in the wire shortens the chain, and a drag forward fills the gap" {
+  set_time_limit(120s)
+  tab = open_paused()
+  tab.click("Erase")
+  drag_over(tab, [(4, 0)])
+  tab.click("Wire")
+  drag_over(tab, [(5, 0), (2, 0)])
+  expect wire_of(tab, "poppy") == "205,130 315,130 425,130"
+  expect is_loose(tab, "3,0") and is_loose(tab, "5,0") and tab.count(css(".panel")) == 25
+  tab.click("Undo")
+  drag_over(tab, [(5, 0), (3, 0)])
+  expect wire_of(tab, "poppy") == "205,130 315,130 425,130 535,130"
+  tab.click("Undo")
+  drag_over(tab, [(3, 0), (5, 0)])
+  expect wire_of(tab, "poppy") == "205,130 315,130 425,130 535,130 645,130 755,130"
+}
+
+test "a drag back along a wire that crosses another chain leaves that chain alone" {
+  tab = open_paused()
+  tab.click("Panel")
+  drag_over(tab, [(5, 0), (5, 3)])
+  tab.click("Wire")
+  drag_over(tab, [(5, 3), (4, 0)])
+  expect wire_of(tab, "poppy") == "205,130 315,130 425,130 535,130 645,130"
+  expect wire_of(tab, "marigold") == "425,350 535,350 645,350 755,350 865,350"
+  expect is_loose(tab, "5,3") and tab.count(css(".panel")) == 26
+}
+
 test "a second finger is ignored, and an interrupted touch leaves nothing" {
   tab = open_paused()
   tab.finger_down(css("#field"), 315.0, 240.0)
