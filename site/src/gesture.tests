@@ -1,3 +1,4 @@
+import random
 import ./field { Column, Row }
 
 fn center(column: Column, row: Row) -> Point { Plot { column, row }.center() }
@@ -49,6 +50,71 @@ test "a wire takes a panel from another chain, and gives it back if it retreats"
   expect route(crossed, :poppy) == "0,0 1,0 3,0" and route(crossed, :marigold) == "2,2 2,1 2,0"
   drag_over(edit retreated, :wire, [(2, 2), (2, 0), (2, 1)])
   expect route(retreated, :poppy) == "0,0 1,0 2,0 3,0" and route(retreated, :marigold) == "2,2 2,1"
+}
+
+// Poppy runs through plots that are anywhere, or crowded into a corner, so its wire has gaps, and
+// passes over its own panels, Marigold's, loose ones and bare plots.
+fn tangle(edit rng: random.Rng) -> Garden {
+  columns = rng.between(4, 10)
+  var plots = List.filled_by(columns * 5, i => Plot { column: i % columns, row: i / columns })
+  rng.shuffle(edit plots)
+  var farm = Farm()
+  for plot in plots[..rng.between(2, 12)] { farm.wire(plot, :poppy) }
+  for plot in plots[12..17] { farm.wire(plot, :marigold) }
+  for plot in plots[17..19] { farm.lay(plot) }
+  Garden { farm }
+}
+
+// No hand is exact, so this is anywhere on the panel.
+fn somewhere_on(plot: Plot, edit rng: random.Rng) -> Point {
+  Point { x: plot.center().x + rng.between(-39, 39), y: plot.center().y + rng.between(-29, 29) }
+}
+
+fn expect_poppy_to_end_at(position: Size, before: Garden, after: Garden) {
+  var expected = copy before.farm
+  for panel in before.farm.chain(:poppy)[position + 1..] { expected.unwire(panel.plot) }
+  for flower in Flower.all { expect after.farm.chain(flower) == expected.chain(flower) }
+  expect after.farm.panels.size == expected.panels.size
+  expect expected.panels.all(it => after.farm.panels.has(it))
+}
+
+test "going back along any wire ends its chain at that panel, and changes nothing else" (seed: u8) {
+  var rng = random.new(seed)
+  for _ in 0..20 {
+    garden = tangle(edit rng)
+    points = garden.farm.chain(:poppy).map(it => somewhere_on(it.plot, edit rng))
+    pressed = 1 + rng.below(points.size - 1)
+    var gesture = Gesture(:wire, garden, points[pressed], Drift())
+    for earlier in reverse 0..pressed {
+      gesture.drag(points[earlier + 1].spot(), points[earlier].spot(), Drift())
+      expect_poppy_to_end_at(earlier, garden, gesture.applied_to(garden, Drift()))
+    }
+  }
+}
+
+test "going back can also end on an earlier panel that the wire passes over" {
+  (first, last) = each((2, 0), (3, 0), (4, 1))
+  var garden = Garden { farm: Farm() }
+  for column in [first, 5, 8, last] { garden.farm.wire(Plot { column, row: 2 }, :poppy) }
+  for position, column in [first, 5] {
+    var shortened = copy garden
+    drag_over(edit shortened, :wire, [(last, 2), (column, 2)])
+    expect_poppy_to_end_at(position, garden, shortened)
+  }
+}
+
+test "a drag that isn't along the wire can cross its own chain, or close a ring" {
+  var ring = four_in_a_row(), crossed = four_in_a_row()
+  drag_over(edit ring, :wire, [(3, 0), (3, 1), (2, 1), (2, 0)])
+  expect route(ring, :poppy) == "0,0 1,0 2,0 3,0 3,1 2,1"
+  drag_over(edit crossed, :wire, [(0, 2), (2, 2), (2, 3), (1, 3), (1, 1)])
+  expect route(crossed, :marigold) == "0,2 1,2 2,2 2,3 1,3 1,1"
+}
+
+test "a corner that was cut can be taken up, and gone round" {
+  var garden = four_in_a_row()
+  drag_over(edit garden, :wire, [(3, 0), (4, 1), (3, 0), (4, 0), (4, 1)])
+  expect route(garden, :poppy) == "0,0 1,0 2,0 3,0 4,0 4,1"
 }
 
 test "a wire stops at twelve panels, and there's no ninth chain" {
