@@ -40,6 +40,7 @@ Where the brief is silent:
 - Each press of Blend is one step of Undo, and moves no cloud. A cloud that's being drawn or carried stays in the hand.
 - There are 50 plots, and at most 8 chains of 12 panels, and 8 clouds.
 - Wiring a panel takes it from any other chain, whose wire closes around the gap.
+- A drag that goes back along a chain's wire to one of its earlier panels leaves the chain ending there. It lays no panel and changes no other chain, whatever the wire passes over. Any other drag from a chain's end makes it longer, so one that's let go in a gap adds the plots that it has crossed. A plot is along the wire if its middle is less than a plot's width from it.
 - A mouse with no button down never changes the garden. If a drag's release is lost, as when a menu takes it, the drag ends where the button was last down, as if you had let go there.
 - The forecast looks at every quarter of a second, so it can miss a chord that's shorter than that.
 - The music keeps time in a hidden tab. If that tab is muted, the browser may slow its wind. The wind starts paused for someone who has asked for reduced motion.
@@ -93,6 +94,7 @@ A garden from storage or a link is refused if it has two panels on a plot, a cha
 - That eight chains and eight clouds fit a laptop, where their lists scroll, and a phone. How smoothly the clouds move was measured by hand, and no test holds it.
 - The names of notes and chords, the tools, their keys and saving. Undo is compared with a garden that nobody touched, and two tabs with each other.
 - Undo's steps for the wind, by keys, mouse and fingers, in a pause, across a skip and back to the 200th, and its steps for paces, carries and Blend. Blend is also pressed in the middle of a drag, by the mouse, the keys and a second finger. test/lost_release.py checks that a drag's step ends even if the page never hears its release.
+- Going back along a wire, on chains that are drawn at random, with a hand that lands anywhere on each panel.
 - That hovering changes nothing. With every tool, the vane and each slider, test/hovering.py compares a drag whose release is lost with one that's let go.
 - What the page shows. Page tests compare its figures, wires, flowers and chart with answers that were worked out by hand.
 

@@ -42,6 +42,16 @@ pub fn Plot.center(self) -> Point {
   Point { x: left + @column * plot_size + plot_size / 2, y: top + @row * plot_size + plot_size / 2 }
 }
 
+// Whether its middle is less than a plot's width from the line that joins the other two, as that of
+// every plot is that a hand crosses when it follows that line.
+pub fn Plot.is_between(self, from: Plot, to: Plot) -> Bool {
+  (across, down) = (to.column - from.column, to.row - from.row)
+  area = across * (@row - from.row) - down * (@column - from.column)
+  min(from.column, to.column) <= @column <= max(from.column, to.column)
+    and min(from.row, to.row) <= @row <= max(from.row, to.row)
+    and area * area < across * across + down * down
+}
+
 // The plot that this point is in, if it isn't out in the meadow.
 pub fn Point.plot(self) -> Plot? {
   plot_at((@x - left).floor_div(plot_size), (@y - top).floor_div(plot_size))

@@ -22,8 +22,9 @@ pub type Gesture =
   | carrying(position: Size, held_at: Shift)
 
 // `path` is the whole chain as it will be. A mere click on a chain mustn't cut it short, so the
-// path counts only once it `has_changed`.
-pub data Wiring { flower: Flower, path: List<Plot>, has_changed: Bool }
+// path counts only once it `has_changed`. `wire` is the path as it was before the hand began to go
+// along it.
+pub data Wiring { flower: Flower, path: List<Plot>, wire: List<Plot>, has_changed: Bool }
 
 pub table Refusal | message: Str {
   off_the_plots   | "Panels go on the mown plots. Start on one of those."
@@ -83,11 +84,12 @@ fn start_wiring(farm: Farm, plot: Plot) -> Wiring {
   if farm.panel_at(plot)?.chain is some(flower) {
     plots = farm.chain(flower).map(panel => panel.plot)
     position = plots.find(plot) else panic("a wired panel is in its chain")
-    return Wiring { flower, path: plots[..position + 1], has_changed: false }
+    path = plots[..position + 1]
+    return Wiring { flower, path, wire: path, has_changed: false }
   }
 
   flower = farm.spare_flower() else fail Refusal.no_spare_flower
-  Wiring { flower, path: [plot], has_changed: true }
+  Wiring { flower, path: [plot], wire: [plot], has_changed: true }
 }
 
 pub fn Gesture.drag(edit self, from: Spot, to: Spot, drift: Drift) {
@@ -121,14 +123,32 @@ fn Gesture.visit(edit self, point: Point, drift: Drift) {
   }
 }
 
-// Going back along the wire takes it up again.
+// Going back along the wire takes it up again, with whatever was picked up in its gaps.
 fn Wiring.reach(edit self, plot: Plot) {
-  if @path.size >= 2 and @path[@path.size - 2] == plot {
+  end = @path.last() else panic("a path keeps its first plot")
+  if plot == end { return }
+  is_along_wire = is_along(@wire, end, plot)
+  if is_along_wire and @wire.find(plot) is some(position) {
+    @path = @wire[..position + 1]
+    @has_changed = true
+
+    // The wire may only be passing over any other panel, on its way to this one.
+    if position == @wire.size - 2 { _ = @wire.pop() }
+  } else if @path.size >= 2 and @path[@path.size - 2] == plot {
     _ = @path.pop()
     @has_changed = true
   } else if not @path.has(plot) and @path.size < farm.longest_chain {
     @path.push(plot)
     @has_changed = true
+  }
+
+  if not is_along_wire { @wire = @path }
+}
+
+// Whether one stretch of the wire, from a panel to the next, passes by both plots.
+fn is_along(wire: [Plot], from: Plot, to: Plot) -> Bool {
+  any i in 1..wire.size {
+    from.is_between(wire[i - 1], wire[i]) and to.is_between(wire[i - 1], wire[i])
   }
 }
 
