@@ -64,6 +64,7 @@ These rules are proved for every garden, in the code that works out the answers.
 
 - **Each panel belongs to at most one chain.** No plot has two panels, and no chain has more than 12. (farm.stet)
 - **A change to one panel leaves the others alone,** whether it's laid, moved, removed, wired or bypassed. A chain's controls change only that chain, and no drag changes both panels and clouds. Which panels a drag changes, and how, is only tested, and it can change ones that it never touches: a wire that's picked up before a chain's last panel leaves the rest of that chain loose. (farm.stet, gesture.stet)
+- **Going back along a wire takes it up.** Whatever plots a drag crosses along the last stretch of a wire, when it reaches the panel at the other end, the chain is to be just the wire up to there. Which plots are along a wire, and that the garden then gets that chain, with no panel laid and no other chain changed, are only tested. (gesture.stet)
 - **A chain chooses the bypass combination that gives the most power,** and in a tie, the one with the most panels. Only a panel that has a bypass can drop out, so one that has none limits its chain. A chain with a bypass on every panel has power while any of them is lit. (circuit.stet)
 - **Each chain has exactly one tone, and separate chains add together.** The tone comes from that chain's own panels, bypasses and light. Under a clear sky, the total is 100 W for each wired panel. The chord has the notes of just the chains that have power. Where each panel stands under the sky, and which note is nearest to a pitch, are only tested. (garden.stet)
 - **A chain's overtone number is its count of active panels.** A chain that has power has one voice, at its root's pitch times that count, which is between 40 and 1,600 Hz. Other chains have none. The page sends the speaker only those voices, and none while it's muted, if Stet's experimental model of a page is right. The roots' pitches, loudness, that the speaker is told of every change, and the sound itself are only tested. (voice.stet, pitch.stet, listening.stet, app.stet)

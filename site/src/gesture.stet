@@ -125,6 +125,19 @@ fn Gesture.visit(edit self, point: Point, drift: Drift) {
 
 // Going back along the wire takes it up again, with whatever was picked up in its gaps.
 fn Wiring.reach(edit self, plot: Plot) {
+  // While the hand keeps to the wire's last stretch, that wire isn't forgotten, whatever is
+  // crossed. At the stretch's other end, the chain is just the wire up to there.
+  spec wire = old @wire
+  claim if is_on_last_stretch(wire, old @path)
+      and is_on_last_stretch(wire, [plot])
+      and old @path.last() != plot {
+    if wire.find(plot) == wire.size - 2 {
+      @path == wire[..wire.size - 1] and @wire == @path and @has_changed
+    } else {
+      @wire == wire and is_on_last_stretch(wire, @path)
+    }
+  }
+
   end = @path.last() else panic("a path keeps its first plot")
   if plot == end { return }
   is_along_wire = is_along(@wire, end, plot)
@@ -143,6 +156,12 @@ fn Wiring.reach(edit self, plot: Plot) {
   }
 
   if not is_along_wire { @wire = @path }
+}
+
+spec fn is_on_last_stretch(wire: [Plot], path: [Plot]) -> Bool {
+  wire.size >= 2
+    and path.last() is some(end)
+    and end.is_between(wire[wire.size - 2], wire[wire.size - 1])
 }
 
 // Whether one stretch of the wire, from a panel to the next, passes by both plots.
