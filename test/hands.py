@@ -1,5 +1,6 @@
 """A mouse and fingers on the built page, which can do what a page test's can't."""
 import os
+import time
 import unittest
 
 from chromium import Chromium, Tab
@@ -28,6 +29,12 @@ async function allThatIsSet() {
   return { garden, sliders, drawn: all("#field, .veil").map(it => it.outerHTML) };
 }
 
+async function scrollToMiddleOf(selector) {
+  (await find(selector)).scrollIntoView({ block: "center" });
+  await frame();
+  await frame();
+}
+
 async function press(name) {
   await find("#field");
   all("button").find(it => (it.ariaLabel ?? it.textContent) == name).click();
@@ -44,10 +51,16 @@ DIRECTION = ".wind label:nth-of-type(2) input"
 class Page(Tab):
     """"First light", with the wind paused. Points are in pixels on the screen."""
 
-    def __init__(self, browser, width, height):
+    def __init__(self, browser, width, height, is_phone):
         super().__init__(browser, HELPERS)
-        self.call("Emulation.setDeviceMetricsOverride", width=width, height=height, deviceScaleFactor=1, mobile=False)
-        self.run("find", "#field")
+        self.is_phone = is_phone
+        self.call("Emulation.setTouchEmulationEnabled", enabled=is_phone, maxTouchPoints=5)
+        self.resize(width, height)
+
+    def resize(self, width, height):
+        self.width, self.height = width, height
+        self.call("Emulation.setDeviceMetricsOverride", width=width, height=height, deviceScaleFactor=1, mobile=self.is_phone)
+        self.run("scrollToMiddleOf", "h1")
 
     def on(self, selector, across, down):
         """The point that's those shares of the way across and down an element."""
@@ -62,6 +75,13 @@ class Page(Tab):
 
     def is_enabled(self, selector):
         return not self.run("property", selector, "disabled")
+
+    def scroll(self):
+        return self.run("property", "html", "scrollTop")
+
+    def is_in_view(self, selector):
+        box = self.run("box", selector)
+        return box["top"] >= 0 and box["left"] >= 0 and box["bottom"] <= self.height and box["right"] <= self.width
 
     def all_that_is_set(self):
         """What's saved, every slider, and what's drawn on the field."""
@@ -90,7 +110,16 @@ class Page(Tab):
             self.mouse("mouseMoved", point, buttons=0)
 
     def touch(self, kind, *points):
-        self.call("Input.dispatchTouchEvent", type=kind, touchPoints=[{"x": x, "y": y} for x, y in points])
+        fingertips = [{"x": x, "y": y, "radiusX": 15, "radiusY": 15} for x, y in points]
+        self.call("Input.dispatchTouchEvent", type=kind, touchPoints=fingertips)
+
+    def swipe(self, start, across, down):
+        """The finger rests before it lifts, so there's no flick."""
+        self.touch("touchStart", start)
+        for step in range(1, 6):
+            self.touch("touchMove", (start[0] + across * step / 5, start[1] + down * step / 5))
+        time.sleep(0.15)
+        self.touch("touchEnd")
 
 
 class PageTest(unittest.TestCase):
@@ -99,7 +128,7 @@ class PageTest(unittest.TestCase):
         cls.browser = Chromium(os.environ["SITE"])
         cls.addClassCleanup(cls.browser.close)
 
-    def open(self, width=1280, height=800):
-        page = Page(self.browser, width, height)
+    def open(self, width=1280, height=800, is_phone=False):
+        page = Page(self.browser, width, height, is_phone)
         self.addCleanup(page.close)
         return page
