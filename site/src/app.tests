@@ -23,6 +23,15 @@ test "the page fits a phone, and the field and the forecast both fit a laptop" {
   expect not tab.overflows_horizontally(css("html"))
 }
 
+test "the field fills its column on a laptop and on an upright phone" {
+  (width, height, filled) =
+    each((1280, 800, 876.0), (1366, 650, 614.0), (390, 844, 374.0), (320, 568, 304.0))
+  tab = open_tab("/")
+  tab.resize(width, height)
+  box = tab.bounding_box(css("#field"))
+  expect (box.width, box.height) == (filled, filled / 2.0)
+}
+
 fn eight_chains_and_clouds() -> Garden {
   clouds = List.filled_by(8, i => Cloud {
     ..Cloud(:cumulus, Point { x: 170 * i, y: 80 * i }),
