@@ -14,7 +14,7 @@ class SwipingTest(PageTest):
                 for goal, start, down in [(".chains li:last-child", height - 20, -150), (UNDO, 20, 150)]:
                     while not page.is_in_view(goal):
                         before = page.scroll()
-                        page.swipe((22, start), 0, down)
+                        page.swipe((width - 2, start), 0, down)
                         self.assertNotEqual(page.scroll(), before)
                 self.assertFalse(page.is_enabled(UNDO))
 
