@@ -46,6 +46,8 @@ UNDO = "[aria-label=Undo]"
 REDO = "[aria-label=Redo]"
 STRENGTH = ".wind label:nth-of-type(1) input"
 DIRECTION = ".wind label:nth-of-type(2) input"
+STORM = "[aria-label='Pace of Storm 2']"
+VOLUME = "[aria-label=Volume]"
 
 
 class Page(Tab):
@@ -69,6 +71,12 @@ class Page(Tab):
 
     def on_field(self, x, y):
         return self.on("#field", x / 1400, y / 700)
+
+    def on_thumb(self, slider):
+        """A thumb is 16 pixels wide."""
+        box = self.run("box", slider)
+        share = int(self.value(slider)) / int(self.run("property", slider, "max"))
+        return box["x"] + 8 + share * (box["width"] - 16), box["y"] + box["height"] / 2
 
     def value(self, selector):
         return self.run("property", selector, "value")

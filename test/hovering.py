@@ -5,10 +5,10 @@ import random
 import time
 import unittest
 
-from hands import DIRECTION, REDO, STRENGTH, UNDO, PageTest
+from hands import DIRECTION, REDO, STORM, STRENGTH, UNDO, VOLUME, PageTest
 
 TOOLS = ["Wire", "Bypass", "Panel", "Haze", "Cumulus", "Storm", "Erase", "Carry"]
-CONTROLS = [".vane", STRENGTH, DIRECTION, ".clouds li input", "[aria-label=Volume]"]
+CONTROLS = [".vane", STRENGTH, DIRECTION, STORM, VOLUME]
 
 
 class HoveringTest(PageTest):

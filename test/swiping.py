@@ -1,5 +1,5 @@
 #!/usr/bin/env -S python3 -B
-"""A finger can always scroll the page, and a swipe that scrolls never changes the garden."""
+"""A finger can always scroll the page, however the field lies on the screen."""
 import random
 import unittest
 
