@@ -35,6 +35,8 @@ async function scrollToMiddleOf(selector) {
   await frame();
 }
 
+async function focusOn(selector) { (await find(selector)).focus(); }
+
 async function press(name) {
   await find("#field");
   all("button").find(it => (it.ariaLabel ?? it.textContent) == name).click();
@@ -122,10 +124,13 @@ class Page(Tab):
         self.call("Input.dispatchTouchEvent", type=kind, touchPoints=fingertips)
 
     def swipe(self, start, across, down):
+        self.trace(start, [(across * step / 4, down * step / 4) for step in range(1, 5)])
+
+    def trace(self, start, offsets):
         """The finger rests before it lifts, so there's no flick."""
         self.touch("touchStart", start)
-        for step in range(1, 6):
-            self.touch("touchMove", (start[0] + across * step / 5, start[1] + down * step / 5))
+        for across, down in offsets:
+            self.touch("touchMove", (start[0] + across, start[1] + down))
         time.sleep(0.15)
         self.touch("touchEnd")
 

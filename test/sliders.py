@@ -1,5 +1,6 @@
 #!/usr/bin/env -S python3 -B
 """A finger sets a slider by going sideways, and a swipe that scrolls never changes the garden."""
+import random
 import unittest
 
 from hands import DIRECTION, REDO, STORM, STRENGTH, UNDO, VOLUME, PageTest
@@ -33,6 +34,57 @@ class SlidersTest(PageTest):
         self.assertEqual(page.value(STORM), "0")
         page.run("press", "Undo")
         self.assertEqual((page.value(STORM), page.is_enabled(UNDO)), ("100", False))
+
+    def test_no_swipe_that_scrolls_changes_anything(self):
+        """Each wavers at first, leans by up to 45 degrees, and may then turn sideways."""
+        draw = random.Random(1)
+        page = self.open_with_something_to_redo()
+        before = page.all_that_is_set()
+        others = [".blend", ".forecast .window", ".chains select", ".chains button"]
+        for control, lean in [(it, lean) for it in SLIDERS for lean in [1, -1, 0.7, -0.3]] + [(it, 0) for it in others]:
+            page.run("scrollToMiddleOf", control)
+            scroll = page.scroll()
+            down = 20 if scroll > 0 else -20
+            start = page.on(control, draw.uniform(0.2, 0.8), 0.5)
+            waver = [(draw.randint(-9, 9), draw.randint(-3, 3))]
+            way = [(round(lean * down * step), down * step) for step in [1, 2, 3]]
+            page.trace(start, waver + way + [(draw.randint(-70, 70), 3 * down)])
+            case = f"{control} from {start}, by {waver + way}"
+            self.assertNotEqual(page.scroll(), scroll, case)
+            self.assertEqual(page.all_that_is_set(), before, case)
+            self.assertEqual((page.is_enabled(UNDO), page.is_enabled(REDO)), (False, True), case)
+
+    def test_a_swipe_from_blend_does_not_both_scroll_and_turn_it_in_the_middle_of_a_drag(self):
+        page = self.open(390, 844, is_phone=True)
+        page.run("focusOn", "#field")
+        page.call("Input.dispatchKeyEvent", type="keyDown", key=" ")
+        page.run("scrollToMiddleOf", ".blend")
+        scroll = page.scroll()
+        page.swipe(page.on(".blend", 0.5, 0.5), 0, 100)
+        self.assertFalse(page.scroll() != scroll and page.run("property", ".blend input", "checked"))
+
+    def test_a_finger_that_goes_sideways_sets_each_slider_before_it_lifts(self):
+        page = self.open(390, 844, is_phone=True)
+        for slider in SLIDERS:
+            page.run("scrollToMiddleOf", slider)
+            x, y = page.on_thumb(slider)
+            page.touch("touchStart", (x, y))
+            page.touch("touchMove", (x - 20, y + 5))
+            page.touch("touchMove", (page.on(slider, 0, 0)[0], y + 30))
+            self.assertEqual(page.value(slider), "0")
+            page.touch("touchMove", (page.on(slider, 1, 0)[0], y - 200))
+            page.touch("touchEnd")
+            self.assertEqual(page.value(slider), page.run("property", slider, "max"))
+
+    def test_the_keys_and_the_mouse_go_on_from_where_a_swipe_left_a_slider(self):
+        page = self.open(390, 844, is_phone=True)
+        page.run("scrollToMiddleOf", STORM)
+        page.swipe(page.on(STORM, 0.08, 0.5), 0, 100)
+        page.run("focusOn", STORM)
+        page.call("Input.dispatchKeyEvent", type="keyDown", key="ArrowRight", windowsVirtualKeyCode=39)
+        self.assertEqual(page.value(STORM), "105")
+        page.click(page.on(STORM, 0.01, 0.5))
+        self.assertEqual(page.run("saved")["garden"]["clouds"][1]["pace"], 0)
 
 
 if __name__ == "__main__":
