@@ -43,6 +43,7 @@ Where the brief is silent:
 - A drag that goes back along a chain's wire to one of its earlier panels leaves the chain ending there. It lays no panel and changes no other chain, whatever the wire passes over. Any other drag from a chain's end makes it longer, so one that's let go in a gap adds the plots that it has crossed. A plot is along the wire if its middle is less than a plot's width from it.
 - A mouse with no button down never changes the garden. If a drag's release is lost, as when a menu takes it, the drag ends where the button was last down, as if you had let go there.
 - A finger on the field uses the tool. So on a low screen, such as a phone that's held sideways, the field shrinks until it all fits, and leaves at least 44 pixels to scroll by.
+- A swipe that scrolls the page never changes the garden. A finger sets a slider by going sideways, or by a tap, which counts when it lifts. A swipe up or down leaves every slider, Undo and Redo as they were. The vane follows a finger in any direction, so the page doesn't scroll from there.
 - The forecast looks at every quarter of a second, so it can miss a chord that's shorter than that.
 - The music keeps time in a hidden tab. If that tab is muted, the browser may slow its wind. The wind starts paused for someone who has asked for reduced motion.
 - A new cloud has a pace of 100%. Changing a pace leaves every cloud where it is, and nothing that's done to one cloud changes where another goes. Gardens and links from before there were paces open with every pace at 100%.
@@ -93,7 +94,7 @@ A garden from storage or a link is refused if it has two panels on a plot, a cha
 - That the forecast is up to date, which the page tests check at its near and far ends after each event, and that its ribbons have each chain's pitch and power, and fit on the chart.
 - That a garden comes out of its link the same, and that a save, a link and the samples from before there were paces, or Blend, play as they did. (old_gardens.tests)
 - That the first ten minutes of "Long afternoon" are never silent, and have 30 chords or more, at least half of which last 5 seconds.
-- That the field fits screens of many shapes, and that a finger can scroll past it. test/swiping.py uses Chromium's emulated touch, and no real phone has been tried.
+- That the field fits screens of many shapes, and that a finger can scroll past it. That a swipe from a slider or another control only scrolls. test/swiping.py and test/sliders.py use Chromium's emulated touch, and no real phone has been tried.
 - That eight chains and eight clouds fit a laptop, where their lists scroll, and a phone. How smoothly the clouds move was measured by hand, and no test holds it.
 - The names of notes and chords, the tools, their keys and saving. Undo is compared with a garden that nobody touched, and two tabs with each other.
 - Undo's steps for the wind, by keys, mouse and fingers, in a pause, across a skip and back to the 200th, and its steps for paces, carries and Blend. Blend is also pressed in the middle of a drag, by the mouse, the keys and a second finger. test/lost_release.py checks that a drag's step ends even if the page never hears its release.
@@ -116,4 +117,5 @@ It uses Stet's look, icons, dialog, menus, toasts, tooltips, shortcuts and extra
 
 - extra/data_table, since the chains and the clouds are short lists of controls, with no columns to sort or filter.
 - extra/gestures and extra/zoomable, since the field is always in full view, and a drag on it draws.
+- widgets/range_slider, which has two thumbs. Each slider is the browser's own, in slider.stet, which holds back a finger's changes until it goes sideways.
 - `dialog.confirm` for opening a garden, since it declined by itself when a link was opened in a tab that already had the page. That question is an `AlertDialog`.

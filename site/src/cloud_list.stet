@@ -1,5 +1,6 @@
 // Each cloud's pace, and whether the clouds blend.
 import ./cloud { Kind }
+import ./slider { Slider }
 import ./studio
 import ./wind { Pace }
 
@@ -61,6 +62,7 @@ view BlendSwitch() {
   // A click that comes from the keys has a count of 0, and belongs to no press.
   <div
     class="blend"
+    class.mid-gesture={studio.gesture is not none}
     role="presentation"
     on.pointerdown={press(event)}
     on.click={if @is_press_taken and event.click_count > 0 { event.prevent_default() }}
@@ -89,16 +91,15 @@ view CloudRow(position: Size, kind: Kind, pace: Int) {
   >
     <label>
       <span class="name">{@name}</span>
-      <input
-        type="range"
+      <Slider
         min="0"
         max={wind.fastest_pace}
         step={pace_step}
         aria-label="Pace of {@name}"
         aria-valuetext="{pace}%"
-        value={pace}
+        setting={pace}
         on.pointerdown={if event.button == 0 { studio.hold_control(event.id, :pace(position)) }}
-        on.input={studio.set_pace(position, Pace.of(value) else return)}
+        on.set={studio.set_pace(position, Pace.of(value) else return)}
       />
       <span class="pace">"{pace}%"</span>
     </label>

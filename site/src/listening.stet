@@ -1,6 +1,7 @@
 // Turns the sound on and off, and keeps it in step with the garden.
 import icons { Icon }
 import widgets/toasts
+import ./slider { Slider }
 import ./speaker { Speaker }
 import ./studio
 import ./voice
@@ -58,6 +59,6 @@ pub view SoundControls() {
         <Icon name={icons.volume_2}/>"Listen"
       }
     </button>
-    <input type="range" aria-label="Volume" min="0" max="100" value={edit @volume}/>
+    <Slider aria-label="Volume" min="0" max="100" setting={@volume} on.set={@volume = value}/>
   </div>
 }

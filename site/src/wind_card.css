@@ -8,4 +8,3 @@ header { grid-column: 1 / -1 }
 
 label { display: flex; align-items: center; gap: 8px; color: var(--faint-ink); font-weight: 400 }
 label span { flex: none; width: 4.4em }
-input { flex: 1; min-width: 0; margin: 0 }

@@ -1,6 +1,7 @@
 // The controls for the wind.
 import icons { Icon }
 import ./pointer
+import ./slider { Slider }
 import ./studio
 import ./weather
 import ./wind { Heading, Strength, Wind }
@@ -36,13 +37,12 @@ pub view WindCard() {
     <Vane current={@current}/>
     <label>
       <span>"Strength"</span>
-      <input
-        type="range"
+      <Slider
         min="0"
         max={wind.strongest}
-        value={@strength}
+        setting={@strength}
         on.pointerdown={if event.button == 0 { studio.hold_control(event.id, :strength) }}
-        on.input={studio.set_wind(:strength, Wind {
+        on.set={studio.set_wind(:strength, Wind {
           ..@current,
           strength: Strength.of(value) else return,
         })}
@@ -50,15 +50,14 @@ pub view WindCard() {
     </label>
     <label>
       <span>"Direction"</span>
-      <input
-        type="range"
+      <Slider
         min="0"
         max={360 - heading_step}
         step={heading_step}
         aria-valuetext="{@heading} degrees, toward the {@current.compass_point()}"
-        value={@heading}
+        setting={@heading}
         on.pointerdown={if event.button == 0 { studio.hold_control(event.id, :direction) }}
-        on.input={studio.set_wind(:direction, Wind {
+        on.set={studio.set_wind(:direction, Wind {
           ..@current,
           heading: Heading.of(value) else return,
         })}
