@@ -1,6 +1,10 @@
 import test_tabs { BrowserTab, css, open_tab, wait }
+import ./cloud { Cloud }
+import ./farm { Farm }
+import ./field { Plot, Point }
+import ./garden { Garden }
 import ./helpers {
-  drag_over, hold_over, open_garden, open_paused, point_at_plot, storm_at, wire_of,
+  drag_over, hold_over, open_garden, open_paused, places, playing, point_at_plot, storm_at, wire_of,
 }
 
 with test_tabs
@@ -184,6 +188,35 @@ test "each arrow moves its own way, and stops at the edge" {
   tab = open_paused()
   for key in ["left", "up", "down", "right", "right", "left"] { tab.press_in(css("#field"), key) }
   expect tab.texts(css(".stage .sr-only")) == ["Row 2, column 2: empty"]
+}
+
+fn cursor_of(tab: BrowserTab) -> Text? { tab.attribute(css(".cursor"), "transform") }
+
+test "out in the meadow, an arrow with no plot its way moves neither the cursor nor its cloud" {
+  set_time_limit(120s)
+  var farm = Farm()
+  for column in 0..4 { farm.wire(Plot { column, row: 0 }, :poppy) }
+  storm = Cloud { ..Cloud(:storm, Point { x: 95, y: 130 }), pace: 0 }
+  tab = open_garden(Garden { farm, clouds: [storm] })
+  tab.click("Pause")
+  tab.click("Carry")
+  tab.focus(css("#field"))
+  nudge(tab, -10, "left", "right")
+  tab.key_down("space")
+  for key in ["left", "up"] { tab.press(key) }
+  tab.key_up("space")
+  expect cursor_of(tab) == "translate(95 130)" and places(tab) == [(95, 130)]
+  expect playing(tab) == "C4, 400 W"
+  tab.press("right")
+  expect cursor_of(tab) == "translate(205 130)"
+
+  for _ in 0..9 { tab.press("right") }
+  for _ in 0..4 { tab.press("down") }
+  nudge(tab, 10, "left", "right")
+  for key in ["right", "down"] { tab.press(key) }
+  expect cursor_of(tab) == "translate(1305 570)"
+  tab.press("left")
+  expect cursor_of(tab) == "translate(1195 570)"
 }
 
 test "leaving the field with Space held abandons the drag" {
