@@ -1,5 +1,6 @@
 // Turns the pointer and the keys into gestures with the chosen tool.
-import ./field { Plot, Point, Spot }
+import ./arrow { Arrow }
+import ./field { Plot, Spot }
 import ./gesture { Gesture, Refusal, Tool }
 import ./pointer
 import ./studio
@@ -14,9 +15,6 @@ var refusal: Refusal? = none
 
 // Where the keys are.
 pub var cursor = Plot { column: 0, row: 0 }.center()
-
-// How far an arrow goes with Shift.
-const small_step: Int = field.plot_size / 10
 
 // Why the hand isn't doing what was asked of it.
 pub live objection: Text? = if @refusal is some(refusal) {
@@ -50,10 +48,10 @@ pub fn pointer_cancel(event: PointerEvent) {
 pub fn key_down(event: KeyEvent) {
   if event.ctrl or event.alt or event.meta { return }
   match event.key {
-    "ArrowLeft" => move_cursor(-1, 0, event.shift)
-    "ArrowRight" => move_cursor(1, 0, event.shift)
-    "ArrowUp" => move_cursor(0, -1, event.shift)
-    "ArrowDown" => move_cursor(0, 1, event.shift)
+    "ArrowLeft" => move_cursor(:left, event.shift)
+    "ArrowRight" => move_cursor(:right, event.shift)
+    "ArrowUp" => move_cursor(:up, event.shift)
+    "ArrowDown" => move_cursor(:down, event.shift)
     " " | "Enter" => if not event.repeat { press(:keyboard, @cursor.spot()) }
     else => return
   }
@@ -70,14 +68,8 @@ pub fn cancel() {
   studio.cancel_gesture()
 }
 
-fn move_cursor(across: Int, down: Int, is_nudge: Bool) {
-  step = if is_nudge { small_step } else { field.plot_size }
-  moved = Point {
-    x: (@cursor.x + across * step).clamp(0, field.width - 1),
-    y: (@cursor.y + down * step).clamp(0, field.height - 1),
-  }
-
-  @cursor = if is_nudge { moved } else { moved.nearest_plot().center() }
+fn move_cursor(arrow: Arrow, is_nudge: Bool) {
+  @cursor = arrow.moved(@cursor, is_nudge)
   drag(:keyboard, @cursor.spot())
 }
 
