@@ -44,6 +44,7 @@ Where the brief is silent:
 - A mouse with no button down never changes the garden. If a drag's release is lost, as when a menu takes it, the drag ends where the button was last down, as if you had let go there.
 - A finger on the field uses the tool. So on a low screen, such as a phone that's held sideways, the field shrinks until it all fits, and leaves at least 44 pixels to scroll by.
 - A swipe that scrolls the page never changes the garden. A finger sets a slider by going sideways, or by a tap, which counts when it lifts. A swipe up or down leaves every slider, Undo and Redo as they were. The vane follows a finger in any direction, so the page doesn't scroll from there.
+- An arrow without Shift takes the cursor to the plot that's nearest to one plot's width further on. If no plot is further that way, the cursor stays where it is.
 - The forecast looks at every quarter of a second, so it can miss a chord that's shorter than that.
 - The music keeps time in a hidden tab. If that tab is muted, the browser may slow its wind. The wind starts paused for someone who has asked for reduced motion.
 - A new cloud has a pace of 100%. Changing a pace leaves every cloud where it is, and nothing that's done to one cloud changes where another goes. Gardens and links from before there were paces open with every pace at 100%.
@@ -77,6 +78,7 @@ These rules are proved for every garden, in the code that works out the answers.
 - **A cloud goes the wind's way at exactly its pace's share of the wind's speed,** so at 0 it stays put. The wind's own speed and direction are only tested. (wind.stet)
 - **Changing a pace moves no cloud,** and changes neither the light on any plot nor any other cloud's pace. (garden.stet)
 - **Carry takes the last drawn of the clouds that shade the point,** and refuses only when there's none. That cloud moves as far as the hand does, whatever the wind, and wraps at the edges. It keeps its shape, its pace and its place in the list, and no other cloud changes. A carry that ends where the cloud would have been anyway changes nothing. Escape is only tested. (gesture.stet, garden.stet, wind.stet)
+- **An arrow moves the cursor only its own way,** from anywhere in the scene. Without Shift it goes to a plot, and stays put only when no plot is further that way. Which plot it picks, how far Shift goes, and that a carried cloud is given the cursor's move, are only tested. (arrow.stet)
 - **The garden that Share puts in a link starts with the same light on every plot,** and has the same panels, wind, paces and Blend. The light is proved only for that first moment: its clouds start on whole units of the scene, so their shade may later come a little sooner or later than yours. (garden.stet)
 - **The forecast has the tones and the chord that the garden will play at each quarter of a second,** if nobody touches it. Skipping ahead takes the clouds just where waiting would. The chords' names, and that the forecast is kept up to date, are only tested. (forecast.stet, wind.stet)
 - **Changes of wind or pace are gathered into steps of Undo by the rules under "The model".** A setting that's let go of and left for 2 seconds isn't joined to the next. Holding a drag still doesn't split it. A pace shares a step with neither the wind nor another pace. That the page notices each press, release and other change, and which clock it goes by, are only tested. (change_run.stet)
@@ -108,7 +110,7 @@ The page is all in site/src, and test/ has the scripts that run it in Chromium.
 
 | | |
 |-|-|
-| Rules, with no vars or views | circuit, farm, field, cloud, wind, change_run, garden, forecast, pitch, chord, voice, gesture, link, samples, chart_scale |
+| Rules, with no vars or views | circuit, farm, field, cloud, wind, change_run, garden, forecast, pitch, chord, voice, gesture, arrow, link, samples, chart_scale |
 | State | studio (the garden, Undo and saving), weather (the clock), outlook (the forecast), hand (the pointer and keys), pointer (whether its button is down), commands |
 | Sound | listening, speaker, synth |
 | Views | app, and the rest, most with a style sheet beside it |

@@ -40,5 +40,7 @@ pub fn Arrow.moved(self, cursor: Point, is_nudge: Bool) -> Point {
     y: (cursor.y + @dy * step).clamp(0, field.height - 1),
   }
 
-  if is_nudge { moved } else { moved.nearest_plot().center() }
+  if is_nudge { return moved }
+  goal = moved.nearest_plot().center()
+  if (goal.x - cursor.x) * @dx + (goal.y - cursor.y) * @dy > 0 { goal } else { cursor }
 }
