@@ -10,10 +10,6 @@ A web page for slow ambient music. You wire solar panels into chains that hum, d
 
 It's written in Stet, whose pages are experimental. It has only been tried in Chromium.
 
-## An open question
-
-**With Blend on, what should the thin edge of a cloud do over a thicker one of its kind?** The ticket asks for the top cloud's shade. But then a cumulus that's drawn with its rim over another's core would lift a chain from 80 W to nearly 400 W, and the brief says that shade never increases total power. So the brief wins just there, and the thicker cloud's shade stays. Wherever the top cloud is at least as thick as those under it, it gives the shade, as the ticket asks.
-
 ## Playing it
 
 Press **Listen**. Under **Gardens**, "Hole, step, fade" shows the whole idea in a minute, and "Long afternoon" takes its time.
