@@ -36,7 +36,7 @@ Where the brief is silent:
 - Each press of Blend is one step of Undo, and moves no cloud. A cloud that's being drawn or carried stays in the hand.
 - There are 50 plots, and at most 8 chains of 12 panels, and 8 clouds.
 - Wiring a panel takes it from any other chain, whose wire closes around the gap.
-- A drag that goes back along a chain's wire to one of its earlier panels leaves the chain ending there. It lays no panel and changes no other chain, whatever the wire passes over. Any other drag from a chain's end makes it longer, so one that's let go in a gap adds the plots that it has crossed. A plot is along the wire if its middle is less than a plot's width from it.
+- A drag that goes back along a chain's wire to one of its earlier panels leaves the chain ending there. It lays no panel and changes no other chain, whatever the wire passes over. A drag that's let go anywhere else adds the plots that it has crossed, so one that stops in a gap makes the chain longer. A plot is along the wire if its middle is less than a plot's width from it.
 - A mouse with no button down never changes the garden. If a drag's release is lost, as when a menu takes it, the drag ends where the button was last down, as if you had let go there.
 - A finger on the field uses the tool. So on a low screen, such as a phone that's held sideways, the field shrinks until it all fits, and leaves at least 44 pixels to scroll by.
 - A swipe that scrolls the page never changes the garden. A finger sets a slider by going sideways, or by a tap, which counts when it lifts. A swipe up or down leaves every slider, Undo and Redo as they were. The vane follows a finger in any direction, so the page doesn't scroll from there.
