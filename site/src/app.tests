@@ -2,7 +2,7 @@ import test_tabs { css, open_blank_tab, open_tab, wait }
 import ./cloud { Cloud }
 import ./field { Point }
 import ./garden { Garden }
-import ./helpers { open_garden }
+import ./helpers { open_garden, panel_count }
 import ./samples { Sample }
 import ./toolbar
 
@@ -10,7 +10,7 @@ with test_tabs
 
 test "the first garden's panels and wires are drawn" {
   tab = open_tab("/")
-  expect tab.count(css(".panel")) == 26 and tab.count(css(".bypass")) == 17
+  expect panel_count(tab) == 26 and tab.count(css(".bypass")) == 17
   wire = tab.attribute(css(".wire[data-chain=cornflower] .core"), "points")
   expect wire == "1085,130 1195,130 1195,240"
 }

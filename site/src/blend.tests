@@ -2,7 +2,7 @@ import test_tabs { BrowserTab, css, open_tab, role, wait }
 import ./cloud { Cloud, Kind }
 import ./field { Point }
 import ./garden { Garden }
-import ./helpers { open_garden, over_poppy, places, playing, rows }
+import ./helpers { open_garden, over_poppy, panel_count, places, playing, rows, share_with_friend }
 
 with test_tabs
 
@@ -112,8 +112,7 @@ test "another tab, a reload and a link keep Blend" {
   other = open_tab("/")
   tab.click("Blend")
   tab.reload()
-  tab.click("Share")
-  friend = open_tab("/#{(tab.copied() else "").cut('#').1 else ""}", browser: "friend")
+  friend = share_with_friend(tab)
   for it in [tab, other, open_tab("/"), friend] { expect_two_blended_cumulus(it) }
   other.click("Blend")
   expect not tab.is_checked("Blend") and poppy_watts(tab) == 16
@@ -123,7 +122,7 @@ test "a sample turns Blend off, Undo turns it on again, and clearing the sky lea
   tab = open_garden(two_cumulus())
   tab.click("Blend")
   for control in ["Gardens", "First light", "Open it"] { tab.click(control) }
-  expect not tab.is_checked("Blend") and tab.count(css(".panel")) == 26
+  expect not tab.is_checked("Blend") and panel_count(tab) == 26
   tab.click("Undo")
   expect_two_blended_cumulus(tab)
   for control in ["Gardens", "Clear the sky"] { tab.click(control) }

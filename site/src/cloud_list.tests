@@ -1,6 +1,7 @@
 import test_tabs { BrowserTab, css, open_tab, wait }
 import ./helpers {
-  drag_over, open_garden, open_paused, place_on, places, playing, point_at_plot, rows, two_storms,
+  drag_over, open_garden, open_paused, place_on, places, playing, point_at_plot, rows,
+  share_with_friend, two_storms,
 }
 
 with test_tabs
@@ -151,8 +152,7 @@ test "a link keeps each pace and place, and erasing one cloud leaves the other" 
   set_pace(tab, 1, 50)
   wait(10s)
   tab.click("Pause")
-  tab.click("Share")
-  friend = open_tab("/#{(tab.copied() else "").cut('#').1 else ""}", browser: "friend")
+  friend = share_with_friend(tab)
   expect xs(friend) == [275, 425] and rows(friend) == ["Storm 1 50%", "Storm 2 100%"]
   friend.click("Erase")
   friend.point_at(css("#field"), 275.0, 130.0)

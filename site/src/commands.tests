@@ -1,4 +1,5 @@
 import test_tabs { css, open_tab }
+import ./helpers { panel_count }
 
 with test_tabs
 
@@ -24,13 +25,13 @@ test "Undo in the middle of a drag takes back just that drag" {
   tab.press("space")
   tab.press("right")
   tab.key_down("space")
-  expect tab.count(css(".panel")) == 28
+  expect panel_count(tab) == 28
   tab.press("ctrl+z")
   tab.press("right")
   tab.key_up("space")
-  expect tab.count(css(".panel")) == 27
+  expect panel_count(tab) == 27
   tab.press("ctrl+z")
-  expect tab.count(css(".panel")) == 26
+  expect panel_count(tab) == 26
   tab.press("ctrl+shift+z")
-  expect tab.count(css(".panel")) == 27
+  expect panel_count(tab) == 27
 }

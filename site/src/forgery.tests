@@ -8,6 +8,7 @@ import ./farm { Flower }
 import ./garden { Garden }
 import ./link
 import ./pitch { Root }
+import ./helpers { open_save, panel_count }
 
 // These are written just as a Garden is, but have none of its rules.
 data ForgedPlot { column: Int, row: Int }
@@ -108,17 +109,15 @@ test "the page opens the fullest link, and turns a forged one away" with test_ta
   for fault in [Fault.plot_in_two_chains, :thirteen_in_the_first_chain, :pace_too_quick] {
     tab = open_tab("/#{link_to(forged(fault))}", browser: fault.name)
     expect tab.is_visible("That link's garden can't be read. It may have been cut short.")
-    expect tab.count(css(".panel")) == 26 and tab.stored(:local, "garden") is none
+    expect panel_count(tab) == 26 and tab.stored(:local, "garden") is none
   }
 
-  expect open_tab("/#{link_to(fullest())}").count(css(".panel")) == 50
+  expect panel_count(open_tab("/#{link_to(fullest())}")) == 50
 }
 
 fn panels_shown_from_storage(written: ForgedGarden, browser: Str) -> Int {
-  tab = open_blank_tab(browser: browser)
-  tab.store(:local, "garden", `{"drift":{"x":0,"y":0},"garden":` + json.encode(written) + "}")
-  tab.visit("/")
-  tab.count(css(".panel"))
+  save = `{"drift":{"x":0,"y":0},"garden":` + json.encode(written) + "}"
+  panel_count(open_save(save, browser: browser))
 }
 
 test "the page opens the fullest save, and sets a forged one aside" with test_tabs {

@@ -1,5 +1,5 @@
 import test_tabs { css, wait }
-import ./helpers { open_garden, storm_at }
+import ./helpers { open_garden, panel_count, storm_at }
 
 with test_tabs
 
@@ -12,7 +12,7 @@ test "a sample starts from its beginning, and Undo brings back one's own garden"
   tab.click("Open it")
   expect tab.texts(css(".chains .state"))[0] == "600 W · full sun" and tab.value("Strength") == "5"
   tab.click("Undo")
-  expect tab.count(css(".panel")) == 9 and tab.value("Strength") == "1"
+  expect panel_count(tab) == 9 and tab.value("Strength") == "1"
 }
 
 test "choosing a sample and leaving the page doesn't lose one's own garden" {
@@ -20,7 +20,7 @@ test "choosing a sample and leaving the page doesn't lose one's own garden" {
   tab.click("Gardens")
   tab.click("Bare field")
   tab.reload()
-  expect tab.count(css(".panel")) == 9
+  expect panel_count(tab) == 9
 }
 
 test "clearing the sky leaves the panels in full sun" {

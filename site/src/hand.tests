@@ -4,7 +4,8 @@ import ./farm { Farm }
 import ./field { Plot, Point }
 import ./garden { Garden }
 import ./helpers {
-  drag_over, hold_over, open_garden, open_paused, places, playing, point_at_plot, storm_at, wire_of,
+  drag_over, hold_over, open_garden, open_paused, panel_count, places, playing, point_at_plot,
+  storm_at, wire_of,
 }
 
 with test_tabs
@@ -29,7 +30,7 @@ test "Escape abandons a drag, and gives back the panel that it took" {
   tab.press("escape")
   point_at_plot(tab, 3, 0)
   tab.pointer_up()
-  expect wire_of(tab, "poppy") == poppy and tab.count(css(".panel")) == 26
+  expect wire_of(tab, "poppy") == poppy and panel_count(tab) == 26
 }
 
 fn is_loose(tab: BrowserTab, plot: Str) -> Bool {
@@ -44,7 +45,7 @@ test "a drag back over a gap in the wire shortens the chain, and a drag forward 
   tab.click("Wire")
   drag_over(tab, [(5, 0), (2, 0)])
   expect wire_of(tab, "poppy") == "205,130 315,130 425,130"
-  expect is_loose(tab, "3,0") and is_loose(tab, "5,0") and tab.count(css(".panel")) == 25
+  expect is_loose(tab, "3,0") and is_loose(tab, "5,0") and panel_count(tab) == 25
   tab.click("Undo")
   drag_over(tab, [(5, 0), (3, 0)])
   expect wire_of(tab, "poppy") == "205,130 315,130 425,130 535,130"
@@ -61,7 +62,7 @@ test "a drag back along a wire that crosses another chain leaves that chain alon
   drag_over(tab, [(5, 3), (4, 0)])
   expect wire_of(tab, "poppy") == "205,130 315,130 425,130 535,130 645,130"
   expect wire_of(tab, "marigold") == "425,350 535,350 645,350 755,350 865,350"
-  expect is_loose(tab, "5,3") and tab.count(css(".panel")) == 26
+  expect is_loose(tab, "5,3") and panel_count(tab) == 26
 }
 
 test "a second finger is ignored, and an interrupted touch leaves nothing" {
@@ -71,9 +72,9 @@ test "a second finger is ignored, and an interrupted touch leaves nothing" {
   tab.finger_move(css("#field"), 535.0, 460.0, finger: 2)
   tab.finger_up(finger: 2)
   tab.finger_move(css("#field"), 425.0, 240.0)
-  expect wire_of(tab, "primrose") == "315,240 425,240" and tab.count(css(".panel")) == 28
+  expect wire_of(tab, "primrose") == "315,240 425,240" and panel_count(tab) == 28
   tab.cancel_touch()
-  expect tab.count(css(".panel")) == 26
+  expect panel_count(tab) == 26
 }
 
 test "each of the other tools does what its hint says" {
@@ -157,7 +158,7 @@ test "the keys can erase a cloud from between two rows of panels" {
   }
 
   tab.press("space")
-  expect tab.count(css(".veil")) == 0 and tab.count(css(".panel")) == 9
+  expect tab.count(css(".veil")) == 0 and panel_count(tab) == 9
 }
 
 // The keys start at (205, 130), and each arrow with Shift goes 11 units.
@@ -223,7 +224,7 @@ test "leaving the field with Space held abandons the drag" {
   tab = open_paused()
   tab.press_in(css("#field"), "down")
   tab.key_down("space")
-  expect tab.count(css(".panel")) == 27
+  expect panel_count(tab) == 27
   tab.press("tab")
-  expect tab.count(css(".panel")) == 26
+  expect panel_count(tab) == 26
 }

@@ -55,11 +55,16 @@ pub fn over_poppy(kinds: [Kind], is_blended: Bool = false) -> Garden {
   Garden { farm, clouds, wind: Wind { heading: 90, strength: 5 }, is_blended }
 }
 
-pub fn open_garden(garden: Garden, browser: Str = "tab") -> BrowserTab {
+// Opens the page in a browser that has this text as its saved garden.
+pub fn open_save(save: Str, browser: Str = "tab") -> BrowserTab {
   tab = open_blank_tab(browser: browser)
-  tab.store(:local, "garden", json.encode(Saved { garden, drift: Drift() }))
+  tab.store(:local, "garden", save)
   tab.visit("/")
   tab
+}
+
+pub fn open_garden(garden: Garden, browser: Str = "tab") -> BrowserTab {
+  open_save(json.encode(Saved { garden, drift: Drift() }), browser: browser)
 }
 
 pub fn open_paused() -> BrowserTab {
@@ -68,11 +73,21 @@ pub fn open_paused() -> BrowserTab {
   tab
 }
 
+// Presses Share, and gives the part of the link that holds the garden.
+fn shared_code(tab: BrowserTab) -> Text {
+  tab.click("Share")
+  copied = tab.copied() else panic("Share copied nothing")
+  copied.cut('#').1 else panic("Share's link has no code")
+}
+
+// Opens Share's link in another browser.
+pub fn share_with_friend(tab: BrowserTab) -> BrowserTab {
+  open_tab("/#{shared_code(tab)}", browser: "friend")
+}
+
 // A link has the clouds where they are now.
 pub fn as_it_stands(tab: BrowserTab) -> Garden {
-  tab.click("Share")
-  (_, code) = (tab.copied() else "").cut('#')
-  link.decode(code else "") else panic("Share didn't copy a garden")
+  link.decode(shared_code(tab)) else panic("Share didn't copy a garden")
 }
 
 // The middle of a plot, worked out by hand.
@@ -92,6 +107,8 @@ pub fn drag_over(tab: BrowserTab, plots: [(Int, Int)]) {
   hold_over(tab, plots)
   tab.pointer_up()
 }
+
+pub fn panel_count(tab: BrowserTab) -> Int { tab.count(css(".panel")) }
 
 // The points that a chain's wire is drawn through.
 pub fn wire_of(tab: BrowserTab, flower: Str) -> Text {

@@ -4,7 +4,7 @@ import ./cloud { Cloud }
 import ./field { Point }
 import ./forecast { Forecast }
 import ./garden
-import ./helpers { as_it_stands, rows }
+import ./helpers { as_it_stands, open_save, rows }
 import ./samples { Sample }
 import ./wind { Drift }
 
@@ -47,9 +47,7 @@ fn expect_the_old_garden(tab: BrowserTab) {
 }
 
 test "an old save opens with its clouds and its forecast as they were" with test_tabs {
-  tab = open_blank_tab()
-  tab.store(:local, "garden", old_save)
-  tab.visit("/")
+  tab = open_save(old_save)
   expect_the_old_garden(tab)
   expect tab.attribute(css(".total"), "points") == old_power
 }
@@ -90,9 +88,7 @@ fn expect_the_paced_garden(tab: BrowserTab) {
 }
 
 test "a save from before Blend opens with it off, and plays as it did" with test_tabs {
-  tab = open_blank_tab()
-  tab.store(:local, "garden", paced_save)
-  tab.visit("/")
+  tab = open_save(paced_save)
   expect_the_paced_garden(tab)
 }
 

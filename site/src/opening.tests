@@ -2,7 +2,7 @@ import test_tabs { BrowserTab, css, open_tab }
 import ./cloud { Cloud }
 import ./field { Plot, Point }
 import ./garden { Garden }
-import ./helpers { open_garden }
+import ./helpers { open_garden, panel_count }
 import ./link
 import ./samples { Sample }
 
@@ -55,7 +55,7 @@ test "a sample that hasn't been changed gives way with no question, even after a
   way = each(Way.all)
   ask_for(tab, :staircase, way)
   tab.reload()
-  expect tab.count(css(".panel")) == 14
+  expect panel_count(tab) == 14
   ask_for(tab, :three_wirings, way)
-  expect tab.count(css(".panel")) == 18
+  expect panel_count(tab) == 18
 }

@@ -1,10 +1,8 @@
 import test_tabs { BrowserTab, css, open_tab, wait }
-import ./helpers { open_garden, storm_at }
+import ./helpers { open_garden, panel_count, share_with_friend, storm_at }
 import ./samples { Sample }
 
 with test_tabs
-
-fn panel_count(tab: BrowserTab) -> Int { tab.count(css(".panel")) }
 
 fn staircase_address() -> Text { "/#{link.encode(Sample.staircase.garden())}" }
 
@@ -12,11 +10,8 @@ test "a friend hears the garden from the moment when it was shared" {
   set_time_limit(120s)
   tab = open_garden(storm_at(460))
   wait(10s)
-  tab.click("Share")
+  friend = share_with_friend(tab)
   expect tab.is_visible("Copied a link to this garden.")
-  (_, code) = (tab.copied() else "").cut('#')
-
-  friend = open_tab("/#{code else ""}", browser: "friend")
   expect friend.texts(css(".now .power")) == ["500 W of 900"] and friend.address() == "/"
   friend.reload()
   expect panel_count(friend) == 9

@@ -1,11 +1,11 @@
 import test_tabs { BrowserTab, css, open_blank_tab, open_tab, wait }
 import ./garden { Garden }
-import ./helpers { as_it_stands, drag_over, hold_over, open_garden, storm_at, wire_of }
+import ./helpers {
+  as_it_stands, drag_over, hold_over, open_garden, open_save, panel_count, storm_at, wire_of,
+}
 import ./wind { Wind }
 
 with test_tabs
-
-fn panel_count(tab: BrowserTab) -> Int { tab.count(css(".panel")) }
 
 test "a garden is still there after a reload" {
   tab = open_tab("/")
@@ -99,10 +99,8 @@ test "another tab can clear the sky while the eraser is held on a cloud" {
 }
 
 test "a damaged save gives way to the first garden" {
-  tab = open_blank_tab()
   off_the_field = `{"panels":[{"plot":{"column":99,"row":0}}],"roots":[]}`
-  tab.store(:local, "garden", `{"drift":{"x":0,"y":0},"garden":{"farm":` + off_the_field + "}}")
-  tab.visit("/")
+  tab = open_save(`{"drift":{"x":0,"y":0},"garden":{"farm":` + off_the_field + "}}")
   expect panel_count(tab) == 26
 }
 
