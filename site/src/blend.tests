@@ -2,7 +2,10 @@ import test_tabs { BrowserTab, css, open_tab, role, wait }
 import ./cloud { Cloud, Kind }
 import ./field { Point }
 import ./garden { Garden }
-import ./helpers { open_garden, over_poppy, panel_count, places, playing, rows, share_with_friend }
+import ./helpers {
+  drag_over, hold_over, open_garden, over_poppy, panel_count, places, playing, rows,
+  share_with_friend,
+}
 
 with test_tabs
 
@@ -135,22 +138,18 @@ test "a cloud blends while it's drawn or carried, and is still carried and erase
   tab.click("Pause")
   forecast = tab.attribute(css(".total"), "points")
   for (tool, from, to, placed) in [
-    ("Cumulus", 535.0, 535.0, [(535, 130), (535, 130)]),
-    ("Carry", 535.0, 616.0, [(535, 130), (616, 130)]),
+    ("Cumulus", 535, 535, [(535, 130), (535, 130)]),
+    ("Carry", 535, 616, [(535, 130), (616, 130)]),
   ] {
     tab.click(tool)
-    tab.point_at(css("#field"), from, 130.0)
-    tab.pointer_down()
-    tab.point_at(css("#field"), to, 130.0)
+    hold_over(tab, [(from, 130), (to, 130)])
     expect places(tab) == placed and poppy_watts(tab) == 80
     expect tab.attribute(css(".total"), "points") == forecast
     tab.pointer_up()
   }
 
   tab.click("Erase")
-  tab.point_at(css("#field"), 590.0, 130.0)
-  tab.pointer_down()
-  tab.pointer_up()
+  drag_over(tab, [(590, 130)])
   expect places(tab) == [(535, 130)] and rows(tab) == ["Cumulus 1 0%"] and tab.is_checked("Blend")
 }
 
@@ -165,11 +164,7 @@ fn press_in_mid_drag(tab: BrowserTab, way: Way) {
       tab.key_down("space")
       for _ in 0..3 { tab.press("right") }
     }
-    :mouse_and_finger => {
-      tab.point_at(field, 205.0, 130.0)
-      tab.pointer_down()
-      tab.point_at(field, 535.0, 130.0)
-    }
+    :mouse_and_finger => hold_over(tab, [(205, 130), (535, 130)])
     :two_fingers | :finger_and_keys => {
       tab.focus("Blend")
       tab.finger_down(field, 205.0, 130.0)

@@ -1,20 +1,7 @@
 import test_tabs { BrowserTab, css, open_tab, wait }
-import ./helpers { open_garden, places, playing, rows, two_storms }
+import ./helpers { drag_over, hold_over, open_garden, places, playing, point_at, rows, two_storms }
 
 with test_tabs
-
-fn point_at(tab: BrowserTab, x: Int, y: Int) { tab.point_at(css("#field"), F64(x), F64(y)) }
-
-fn hold(tab: BrowserTab, from: (Int, Int), to: (Int, Int)) {
-  point_at(tab, from.0, from.1)
-  tab.pointer_down()
-  point_at(tab, to.0, to.1)
-}
-
-fn carry(tab: BrowserTab, from: (Int, Int), to: (Int, Int)) {
-  hold(tab, from, to)
-  tab.pointer_up()
-}
 
 fn open_to_carry() -> BrowserTab {
   tab = open_garden(two_storms())
@@ -25,7 +12,7 @@ fn open_to_carry() -> BrowserTab {
 // Storm 1 is held over Poppy for 10 seconds, while Storm 2 comes up to Marigold.
 fn hold_over_poppy() -> BrowserTab {
   tab = open_to_carry()
-  hold(tab, (125, 130), (645, 130))
+  hold_over(tab, [(125, 130), (645, 130)])
   for _ in 0..10 {
     expect tab.texts(css(".chains [data-chain=poppy] .name")) == ["Poppy G3"]
     wait(1s)
@@ -52,7 +39,7 @@ test "Escape puts the cloud where it would have been, and makes no step" {
   set_time_limit(180s)
   tab = hold_over_poppy()
   tab.press("escape")
-  point_at(tab, 700, 130)
+  point_at(tab, (700, 130))
   tab.pointer_up()
   expect places(tab) == [(425, 130), (425, 350)] and tab.is_disabled("Undo")
 }
@@ -62,7 +49,7 @@ test "Escape puts the cloud where it would have been, and makes no step" {
 test "the forecast shows what would come if the cloud were let go now" {
   set_time_limit(120s)
   tab = open_to_carry()
-  hold(tab, (125, 130), (645, 130))
+  hold_over(tab, [(125, 130), (645, 130)])
   wait(4s)
   tab.press("p")
   held = (tab.texts(css(".forecast li")), tab.attribute(css(".total"), "points"))
@@ -77,15 +64,15 @@ test "Carry takes the last drawn cloud, by the pointer or the keys, and a click 
   set_time_limit(120s)
   tab = open_to_carry()
   tab.click("Pause")
-  carry(tab, (125, 130), (125, 130))
+  drag_over(tab, [(125, 130), (125, 130)])
   expect tab.count(css(".objection")) == 0
-  carry(tab, (975, 570), (975, 570))
+  drag_over(tab, [(975, 570), (975, 570)])
   expect tab.texts(css(".objection"))
     == ["There's only clear sky there. Press on a cloud to carry it."]
   expect tab.is_disabled("Undo")
 
-  carry(tab, (125, 130), (125, 350))
-  carry(tab, (125, 350), (425, 350))
+  drag_over(tab, [(125, 130), (125, 350)])
+  drag_over(tab, [(125, 350), (425, 350)])
   expect places(tab) == [(125, 350), (425, 350)]
   expect tab.texts(css(".chains .state")) == ["400 W · full sun", "0 W · blacked out"]
 
@@ -102,7 +89,7 @@ test "a cloud goes as far as the hand, round the edges, and keeps its pace throu
   tab.type("Pace of Storm 1", "35")
   wait(2s)
   tab.click("Pause")
-  carry(tab, (200, 160), (-22, -20))
+  drag_over(tab, [(200, 160), (-22, -20)])
   tab.reload()
   expect places(tab) == [(1324, 650), (185, 350)] and rows(tab) == ["Storm 1 35%", "Storm 2 100%"]
 }
@@ -127,7 +114,7 @@ test "another tab can clear the sky while a cloud is held" {
   set_time_limit(120s)
   tab = open_to_carry()
   other = open_tab("/")
-  hold(tab, (125, 350), (645, 350))
+  hold_over(tab, [(125, 350), (645, 350)])
   other.click("Gardens")
   other.click("Clear the sky")
   wait(80ms)

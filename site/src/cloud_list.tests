@@ -1,6 +1,6 @@
 import test_tabs { BrowserTab, css, open_tab, wait }
 import ./helpers {
-  drag_over, open_garden, open_paused, place_on, places, playing, point_at_plot, rows,
+  drag_over, middle, open_garden, open_paused, place_on, places, playing, point_at, rows,
   share_with_friend, two_storms,
 }
 
@@ -14,7 +14,7 @@ test "the clouds are listed in the order that they were drawn, and a new one has
   tab = open_paused()
   tab.press_in("Pace of Storm 2", "left")
   tab.click("Storm")
-  drag_over(tab, [(3, 1)])
+  drag_over(tab, [middle(3, 1)])
   expect rows(tab) == ["Cumulus 1 100%", "Storm 2 95%", "Haze 3 100%", "Storm 4 100%"]
   tab.click("Gardens")
   tab.click("Clear the sky")
@@ -39,12 +39,12 @@ test "pointing at a row, or focusing it, marks its cloud wherever that has got t
 test "a row that's removed leaves no mark for the next cloud" {
   tab = open_paused()
   tab.click("Storm")
-  drag_over(tab, [(3, 1)])
+  drag_over(tab, [middle(3, 1)])
   tab.hover("Pace of Storm 4")
   tab.focus("Pace of Storm 4")
   expect tab.count(css(".sky .mark")) == 1
   tab.press("ctrl+z")
-  drag_over(tab, [(3, 1)])
+  drag_over(tab, [middle(3, 1)])
   expect tab.count(css(".veil")) == 4 and tab.count(css(".sky .mark")) == 0
 }
 
@@ -132,11 +132,11 @@ test "a drag ends if its cloud goes from under it" {
   set_time_limit(120s)
   tab = open_paused()
   tab.click("Storm")
-  drag_over(tab, [(3, 1)])
+  drag_over(tab, [middle(3, 1)])
   tab.point_at("Pace of Storm 4", 2.0, 8.0)
   tab.pointer_down()
   for _ in 0..2 { tab.press("ctrl+z") }
-  point_at_plot(tab, 0, 0)
+  point_at(tab, middle(0, 0))
   tab.pointer_up()
   tab.press("ctrl+shift+z")
   set_pace(tab, 4, 50)
@@ -155,9 +155,7 @@ test "a link keeps each pace and place, and erasing one cloud leaves the other" 
   friend = share_with_friend(tab)
   expect xs(friend) == [275, 425] and rows(friend) == ["Storm 1 50%", "Storm 2 100%"]
   friend.click("Erase")
-  friend.point_at(css("#field"), 275.0, 130.0)
-  friend.pointer_down()
-  friend.pointer_up()
+  drag_over(friend, [(275, 130)])
   expect places(friend) == [(425, 350)] and rows(friend) == ["Storm 1 100%"]
 }
 

@@ -2,7 +2,7 @@
 import bytes { Bytes }
 import codec
 import json { Json }
-import test_tabs { css, open_blank_tab, open_tab }
+import test_tabs { open_tab }
 import ./cloud { Kind }
 import ./farm { Flower }
 import ./garden { Garden }

@@ -4,7 +4,7 @@ import ./farm { Farm }
 import ./field { Plot, Point }
 import ./garden { Garden }
 import ./helpers {
-  drag_over, hold_over, open_garden, open_paused, panel_count, places, playing, point_at_plot,
+  drag_over, hold_over, middle, open_garden, open_paused, panel_count, places, playing, point_at,
   storm_at, wire_of,
 }
 
@@ -15,20 +15,20 @@ with test_tabs
 
 test "a drag wires a chain, which shows before the button is let go" {
   tab = open_paused()
-  hold_over(tab, [(1, 1), (3, 1)])
+  hold_over(tab, [middle(1, 1), middle(3, 1)])
   expect wire_of(tab, "primrose") == "315,240 425,240 535,240"
   tab.pointer_up()
-  point_at_plot(tab, 5, 1)
+  point_at(tab, middle(5, 1))
   expect wire_of(tab, "primrose") == "315,240 425,240 535,240"
 }
 
 test "Escape abandons a drag, and gives back the panel that it took" {
   tab = open_paused()
   poppy = wire_of(tab, "poppy")
-  hold_over(tab, [(2, 1), (2, 0)])
+  hold_over(tab, [middle(2, 1), middle(2, 0)])
   expect wire_of(tab, "poppy") != poppy
   tab.press("escape")
-  point_at_plot(tab, 3, 0)
+  point_at(tab, middle(3, 0))
   tab.pointer_up()
   expect wire_of(tab, "poppy") == poppy and panel_count(tab) == 26
 }
@@ -41,25 +41,25 @@ test "a drag back over a gap in the wire shortens the chain, and a drag forward 
   set_time_limit(120s)
   tab = open_paused()
   tab.click("Erase")
-  drag_over(tab, [(4, 0)])
+  drag_over(tab, [middle(4, 0)])
   tab.click("Wire")
-  drag_over(tab, [(5, 0), (2, 0)])
+  drag_over(tab, [middle(5, 0), middle(2, 0)])
   expect wire_of(tab, "poppy") == "205,130 315,130 425,130"
   expect is_loose(tab, "3,0") and is_loose(tab, "5,0") and panel_count(tab) == 25
   tab.click("Undo")
-  drag_over(tab, [(5, 0), (3, 0)])
+  drag_over(tab, [middle(5, 0), middle(3, 0)])
   expect wire_of(tab, "poppy") == "205,130 315,130 425,130 535,130"
   tab.click("Undo")
-  drag_over(tab, [(3, 0), (5, 0)])
+  drag_over(tab, [middle(3, 0), middle(5, 0)])
   expect wire_of(tab, "poppy") == "205,130 315,130 425,130 535,130 645,130 755,130"
 }
 
 test "a drag back along a wire that crosses another chain leaves that chain alone" {
   tab = open_paused()
   tab.click("Panel")
-  drag_over(tab, [(5, 0), (5, 3)])
+  drag_over(tab, [middle(5, 0), middle(5, 3)])
   tab.click("Wire")
-  drag_over(tab, [(5, 3), (4, 0)])
+  drag_over(tab, [middle(5, 3), middle(4, 0)])
   expect wire_of(tab, "poppy") == "205,130 315,130 425,130 535,130 645,130"
   expect wire_of(tab, "marigold") == "425,350 535,350 645,350 755,350 865,350"
   expect is_loose(tab, "5,3") and panel_count(tab) == 26
@@ -81,25 +81,25 @@ test "each of the other tools does what its hint says" {
   set_time_limit(120s)
   tab = open_paused()
   tab.click("Bypass")
-  drag_over(tab, [(8, 0), (9, 0)])
+  drag_over(tab, [middle(8, 0), middle(9, 0)])
   expect tab.count(css(".bypass")) == 19
   tab.click("Panel")
-  drag_over(tab, [(9, 1), (7, 1)])
-  drag_over(tab, [(4, 1)])
+  drag_over(tab, [middle(9, 1), middle(7, 1)])
+  drag_over(tab, [middle(4, 1)])
   expect wire_of(tab, "cornflower") == "1085,130 1195,130 975,240" and tab.count(css(".loose")) == 1
   tab.click("Storm")
-  drag_over(tab, [(3, 1), (5, 1)])
+  drag_over(tab, [middle(3, 1), middle(5, 1)])
   expect tab.count(css(".veil.storm")) == 2
   tab.click("Erase")
-  drag_over(tab, [(4, 1)])
-  drag_over(tab, [(4, 1)])
+  drag_over(tab, [middle(4, 1)])
+  drag_over(tab, [middle(4, 1)])
   expect tab.count(css(".loose")) == 0 and tab.count(css(".veil.storm")) == 1
 }
 
 test "a haze can trip a bypass, and its hint says so" {
   tab = open_paused()
   tab.click("Haze")
-  drag_over(tab, [(4, 2)])
+  drag_over(tab, [middle(4, 2)])
   expect tab.count(css("[data-chain=marigold] .bypassed")) == 1
   expect tab.has_text(css(".hint"), "trip a bypass")
 }
@@ -113,7 +113,7 @@ test "a cloud lands under the pointer, however far the sky has moved" {
   sheen = css(`[data-plot="0,3"] .sheen`)
   expect tab.attribute(sheen, "opacity") == "1"
   tab.click("Cumulus")
-  drag_over(tab, [(0, 3)])
+  drag_over(tab, [middle(0, 3)])
   expect tab.attribute(sheen, "opacity") == "0.2"
 
   // Its outline is lumpy, so its middle may be a few pixels off.
@@ -128,11 +128,9 @@ test "a cloud lands under the pointer, however far the sky has moved" {
 
 test "a press that can't work says why, until the next one" {
   tab = open_paused()
-  tab.point_at(css("#field"), 60.0, 350.0)
-  tab.pointer_down()
-  tab.pointer_up()
+  drag_over(tab, [(60, 350)])
   expect tab.texts(css(".objection")) == ["Panels go on the mown plots. Start on one of those."]
-  hold_over(tab, [(5, 0), (7, 0), (7, 1), (0, 1)])
+  hold_over(tab, [middle(5, 0), middle(7, 0), middle(7, 1), middle(0, 1)])
   expect tab.texts(css(".objection")) == ["That's as long as a chain gets: 12 panels."]
   tab.pointer_up()
   expect tab.count(css(".objection")) == 0
@@ -175,7 +173,7 @@ test "each tool does the same by the keys as by the pointer, on grass and out in
   by_keys.focus(css("#field"))
   nudge(by_keys, across, "left", "right")
   nudge(by_keys, down, "up", "down")
-  by_pointer.point_at(css("#field"), F64(205 + 11 * across), F64(130 + 11 * down))
+  point_at(by_pointer, (205 + 11 * across, 130 + 11 * down))
   for digit in 1..=8 {
     for tab in [by_keys, by_pointer] { tab.press("{digit}") }
     by_keys.press("space")

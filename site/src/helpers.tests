@@ -90,23 +90,26 @@ pub fn as_it_stands(tab: BrowserTab) -> Garden {
   link.decode(shared_code(tab)) else panic("Share didn't copy a garden")
 }
 
-// The middle of a plot, worked out by hand.
-pub fn point_at_plot(tab: BrowserTab, column: Int, row: Int) {
-  tab.point_at(css("#field"), F64(205 + 110 * column), F64(130 + 110 * row))
+// These three take points on the field, in the scene's units.
+pub fn point_at(tab: BrowserTab, point: (Int, Int)) {
+  tab.point_at(css("#field"), F64(point.0), F64(point.1))
 }
 
-// Presses on the first plot and drags to the others, without letting go.
-pub fn hold_over(tab: BrowserTab, plots: [(Int, Int)]) {
-  for i, (column, row) in plots {
-    point_at_plot(tab, column, row)
+// Presses on the first point and drags to the others, without letting go.
+pub fn hold_over(tab: BrowserTab, points: [(Int, Int)]) {
+  for i, point in points {
+    point_at(tab, point)
     if i == 0 { tab.pointer_down() }
   }
 }
 
-pub fn drag_over(tab: BrowserTab, plots: [(Int, Int)]) {
-  hold_over(tab, plots)
+pub fn drag_over(tab: BrowserTab, points: [(Int, Int)]) {
+  hold_over(tab, points)
   tab.pointer_up()
 }
+
+// The point at the middle of a plot, worked out by hand.
+pub fn middle(column: Int, row: Int) -> (Int, Int) { (205 + 110 * column, 130 + 110 * row) }
 
 pub fn panel_count(tab: BrowserTab) -> Int { tab.count(css(".panel")) }
 

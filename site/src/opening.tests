@@ -1,4 +1,4 @@
-import test_tabs { BrowserTab, css, open_tab }
+import test_tabs { BrowserTab, open_tab }
 import ./cloud { Cloud }
 import ./field { Plot, Point }
 import ./garden { Garden }

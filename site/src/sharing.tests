@@ -1,4 +1,4 @@
-import test_tabs { BrowserTab, css, open_tab, wait }
+import test_tabs { css, open_tab, wait }
 import ./helpers { open_garden, panel_count, share_with_friend, storm_at }
 import ./samples { Sample }
 

@@ -1,7 +1,8 @@
-import test_tabs { BrowserTab, css, open_blank_tab, open_tab, wait }
+import test_tabs { BrowserTab, css, open_tab, wait }
 import ./garden { Garden }
 import ./helpers {
-  as_it_stands, drag_over, hold_over, open_garden, open_save, panel_count, storm_at, wire_of,
+  as_it_stands, drag_over, hold_over, middle, open_garden, open_save, panel_count, storm_at,
+  wire_of,
 }
 import ./wind { Wind }
 
@@ -9,7 +10,7 @@ with test_tabs
 
 test "a garden is still there after a reload" {
   tab = open_tab("/")
-  drag_over(tab, [(1, 1), (2, 1)])
+  drag_over(tab, [middle(1, 1), middle(2, 1)])
   tab.type("Strength", "9")
   tab.reload()
   expect wire_of(tab, "primrose") == "315,240 425,240" and tab.value("Strength") == "9"
@@ -55,8 +56,8 @@ test "a cloud that's becalmed in one tab isn't moved by a change of root in anot
 
 test "a whole drag is one step to undo, and a click that changes nothing is none" {
   tab = open_tab("/")
-  drag_over(tab, [(1, 1), (4, 1)])
-  drag_over(tab, [(2, 0)])
+  drag_over(tab, [middle(1, 1), middle(4, 1)])
+  drag_over(tab, [middle(2, 0)])
   tab.click("Undo")
   expect panel_count(tab) == 26 and tab.is_disabled("Undo")
   tab.click("Redo")
@@ -77,8 +78,8 @@ test "another tab's change shows here, and can't be undone or overwritten from h
   set_time_limit(120s)
   tab = open_tab("/")
   other = open_tab("/")
-  drag_over(tab, [(1, 1)])
-  hold_over(tab, [(3, 1), (4, 1)])
+  drag_over(tab, [middle(1, 1)])
+  hold_over(tab, [middle(3, 1), middle(4, 1)])
   other.type("Strength", "9")
   tab.pointer_up()
   expect tab.value("Strength") == "9" and tab.is_disabled("Undo")
@@ -90,7 +91,7 @@ test "another tab can clear the sky while the eraser is held on a cloud" {
   tab = open_garden(storm_at(975))
   other = open_tab("/")
   tab.click("Erase")
-  hold_over(tab, [(7, 1)])
+  hold_over(tab, [middle(7, 1)])
   expect tab.count(css(".veil")) == 0 and other.count(css(".veil")) == 1
   other.click("Gardens")
   other.click("Clear the sky")
@@ -107,8 +108,8 @@ test "a damaged save gives way to the first garden" {
 test "the garden can be changed even if it can't be saved" {
   tab = open_tab("/")
   tab.set_storage_full(true)
-  drag_over(tab, [(1, 1)])
-  drag_over(tab, [(3, 1)])
+  drag_over(tab, [middle(1, 1)])
+  drag_over(tab, [middle(3, 1)])
   expect panel_count(tab) == 28
 }
 
