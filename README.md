@@ -95,7 +95,7 @@ A garden from storage or a link is refused if it has two panels on a plot, a cha
 - That the field fits screens of many shapes, and that a finger can scroll past it. That a swipe from a slider or another control only scrolls. test/swiping.py and test/sliders.py use Chromium's emulated touch, and no real phone has been tried.
 - That eight chains and eight clouds fit a laptop, where their lists scroll, and a phone. How smoothly the clouds move was measured by hand, and no test holds it.
 - The names of notes and chords, the tools, their keys and saving. Undo is compared with a garden that nobody touched, and two tabs with each other.
-- Undo's steps for the wind, by keys, mouse and fingers, in a pause, across a skip and back to the 200th, and its steps for paces, carries and Blend. Blend is also pressed in the middle of a drag, by the mouse, the keys and a second finger. test/lost_release.py checks that a drag's step ends even if the page never hears its release.
+- Undo's steps for the wind, by keys, mouse and fingers, in a pause, across a skip and back to the 200th, and its steps for paces, carries and Blend. Blend is also pressed in the middle of a drag, by the mouse, the keys and a second finger. test/hovering.py checks that a drag's step ends even if the page never hears its release.
 - Going back along a wire, on chains that are drawn at random, with a hand that lands anywhere on each panel.
 - That hovering changes nothing. With every tool, the vane and each slider, test/hovering.py compares a drag whose release is lost with one that's let go.
 - What the page shows. Page tests compare its figures, wires, flowers and chart with answers that were worked out by hand.

@@ -48,6 +48,7 @@ UNDO = "[aria-label=Undo]"
 REDO = "[aria-label=Redo]"
 STRENGTH = ".wind label:nth-of-type(1) input"
 DIRECTION = ".wind label:nth-of-type(2) input"
+CUMULUS = "[aria-label='Pace of Cumulus 1']"
 STORM = "[aria-label='Pace of Storm 2']"
 VOLUME = "[aria-label=Volume]"
 
@@ -96,6 +97,10 @@ class Page(Tab):
     def all_that_is_set(self):
         """What's saved, every slider, and what's drawn on the field."""
         return self.run("allThatIsSet")
+
+    def raise_by_key(self, slider):
+        self.run("focusOn", slider)
+        self.call("Input.dispatchKeyEvent", type="keyDown", key="ArrowRight", windowsVirtualKeyCode=39)
 
     def mouse(self, kind, point, **details):
         self.call("Input.dispatchMouseEvent", type=kind, x=point[0], y=point[1], **details)

@@ -1,11 +1,11 @@
 #!/usr/bin/env -S python3 -B
-"""A mouse with no button down never changes the garden, even if the page missed its release."""
+"""A drag ends even if its release is lost, and a mouse with no button down never changes the garden."""
 import itertools
 import random
 import time
 import unittest
 
-from hands import DIRECTION, REDO, STORM, STRENGTH, UNDO, VOLUME, PageTest
+from hands import CUMULUS, DIRECTION, REDO, STORM, STRENGTH, UNDO, VOLUME, PageTest
 
 TOOLS = ["Wire", "Bypass", "Panel", "Haze", "Cumulus", "Storm", "Erase", "Carry"]
 CONTROLS = [".vane", STRENGTH, DIRECTION, STORM, VOLUME]
@@ -52,6 +52,23 @@ class HoveringTest(PageTest):
         self.assertTrue(page.is_enabled(REDO))
         page.run("press", "Redo")
         self.assertEqual((page.value(DIRECTION), page.run("count", ".veil.haze")), ("270", 2))
+
+    def test_undo_reaches_the_setting_that_was_let_go_of(self):
+        for control, slider, dragged, raised in [
+            (STRENGTH, STRENGTH, ["0", "100", "100"], ["1", "100", "100"]),
+            (".vane", STRENGTH, ["4", "270", "100"], ["5", "270", "100"]),
+            (CUMULUS, CUMULUS, ["4", "100", "0"], ["4", "100", "5"]),
+        ]:
+            with self.subTest(control=control):
+                page = self.open()
+                edge = page.on(control, 0.02, 0.5)
+                page.hold(edge, edge)
+                page.hover((1, 1))
+                time.sleep(2.5)
+                page.raise_by_key(slider)
+                self.assertEqual([page.value(it) for it in [STRENGTH, DIRECTION, CUMULUS]], raised)
+                page.run("press", "Undo")
+                self.assertEqual([page.value(it) for it in [STRENGTH, DIRECTION, CUMULUS]], dragged)
 
     def test_a_press_that_follows_a_lost_release_at_once_begins_a_new_drag(self):
         page = self.open()

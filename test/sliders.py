@@ -102,8 +102,7 @@ class SlidersTest(PageTest):
         page = self.open(390, 844, is_phone=True)
         page.run("scrollToMiddleOf", STORM)
         page.swipe(page.on(STORM, 0.08, 0.5), 0, 100)
-        page.run("focusOn", STORM)
-        page.call("Input.dispatchKeyEvent", type="keyDown", key="ArrowRight", windowsVirtualKeyCode=39)
+        page.raise_by_key(STORM)
         self.assertEqual(page.value(STORM), "105")
         page.click(page.on(STORM, 0.01, 0.5))
         self.assertEqual(page.run("saved")["garden"]["clouds"][1]["pace"], 0)

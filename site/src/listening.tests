@@ -10,7 +10,7 @@ FakeSpeaker is Speaker {
   fn play(self, _voices: [Voice], _volume: F64) {}
   fn rest(self) {}
 
-  // It has no clock of its own. test/sound.py tries the real one's.
+  // It has no clock of its own. test/hidden_tab.py tries the real one's.
   fn wait(self, _time: Duration) -> Speaker.wait { :canceled }
 }
 

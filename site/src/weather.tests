@@ -1,4 +1,4 @@
-import test_tabs { BrowserTab, css, open_tab, wait }
+import test_tabs { BrowserTab, open_tab, wait }
 import ./helpers { open_garden, places, playing, slide_of, two_storms }
 
 with test_tabs
@@ -60,21 +60,4 @@ test "the wind goes on in a hidden tab" {
   tab = open_with_heading("90")
   tab.hide()
   expect moves_by(tab, 3s, 90, 0)
-}
-
-test "the vane follows a drag, but not a hover" {
-  tab = open_tab("/")
-  tab.point_at(css(".vane"), 0.0, -30.0)
-  tab.pointer_down()
-  tab.point_at(css(".vane"), -30.0, 30.0)
-  tab.pointer_up()
-  tab.point_at(css(".vane"), 30.0, 0.0)
-  expect tab.value("Direction") == "225" and tab.is_visible("Blowing southwest")
-}
-
-test "a right click doesn't turn the vane" {
-  tab = open_tab("/")
-  tab.point_at(css(".vane"), 0.0, -30.0)
-  tab.right_click(css(".vane"))
-  expect tab.value("Direction") == "100"
 }
