@@ -150,3 +150,8 @@ class PageTest(unittest.TestCase):
         page = Page(self.browser, width, height, is_phone)
         self.addCleanup(page.close)
         return page
+
+    def wait_until(self, is_so):
+        deadline = time.monotonic() + 10
+        while not is_so():
+            self.assertLess(time.monotonic(), deadline)

@@ -84,9 +84,7 @@ class HoveringTest(PageTest):
         page = self.open(800, 600)
         page.hold(page.on_field(315, 240), page.on_field(425, 240))
         page.mouse("mouseWheel", page.on_field(425, 240), deltaX=0, deltaY=10, buttons=1)
-        deadline = time.monotonic() + 10
-        while page.scroll() < 10:
-            self.assertLess(time.monotonic(), deadline)
+        self.wait_until(lambda: page.scroll() >= 10)
         page.mouse("mouseMoved", page.on_field(535, 240), button="left", buttons=1)
         page.let_go(page.on_field(535, 240))
         self.assert_panels(page, 29)

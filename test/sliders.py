@@ -98,6 +98,19 @@ class SlidersTest(PageTest):
             page.touch("touchEnd")
             self.assertEqual(page.value(slider), page.run("property", slider, "max"))
 
+    def test_a_tap_counts_when_it_lifts_and_a_swipe_from_the_vane_turns_the_wind(self):
+        page = self.open(390, 844, is_phone=True)
+        page.run("scrollToMiddleOf", STORM)
+        page.touch("touchStart", page.on(STORM, 0.01, 0.5))
+        self.assertEqual((page.value(STORM), page.is_enabled(UNDO)), ("100", False))
+        page.touch("touchEnd")
+        self.assertEqual((page.value(STORM), page.is_enabled(UNDO)), ("0", True))
+
+        page.run("scrollToMiddleOf", ".vane")
+        before = page.scroll()
+        page.swipe(page.on(".vane", 0.5, 0.75), 0, -150)
+        self.assertEqual((page.value(DIRECTION), page.scroll()), ("0", before))
+
     def test_the_keys_and_the_mouse_go_on_from_where_a_swipe_left_a_slider(self):
         page = self.open(390, 844, is_phone=True)
         page.run("scrollToMiddleOf", STORM)

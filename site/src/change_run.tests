@@ -92,6 +92,19 @@ test "another change, an Undo or a Redo ends the run at once" with test_tabs {
   expect winds_by(tab, "Undo") == ["6 at 100", "5 at 100", "5 at 100", "4 at 100"]
 }
 
+test "the volume ends no run, and is neither undone nor saved" with test_tabs {
+  tab = open_paused()
+  tab.press_in("Strength", "right")
+  tab.point_at("Volume", 2.0, 8.0)
+  tab.pointer_down()
+  tab.pointer_up()
+  tab.press_in("Strength", "right")
+  expect wind_of(tab) == "6 at 100"
+  expect winds_by(tab, "Undo") == ["4 at 100"] and tab.value("Volume") == "0"
+  tab.reload()
+  expect tab.value("Volume") == "80"
+}
+
 test "Undo puts a cloud back where an earlier wind left it becalmed" with test_tabs {
   set_time_limit(120s)
   calm = Wind { heading: 90, strength: 0 }

@@ -4,8 +4,8 @@ import ./farm { Farm }
 import ./field { Plot, Point }
 import ./garden { Garden }
 import ./helpers {
-  drag_over, hold_over, middle, open_garden, open_paused, panel_count, places, playing, point_at,
-  storm_at, wire_of,
+  as_it_stands, drag_over, hold_over, middle, open_garden, open_paused, panel_count, places,
+  playing, point_at, rows, storm_at, wire_of,
 }
 
 with test_tabs
@@ -52,6 +52,21 @@ test "a drag back over a gap in the wire shortens the chain, and a drag forward 
   tab.click("Undo")
   drag_over(tab, [middle(3, 0), middle(5, 0)])
   expect wire_of(tab, "poppy") == "205,130 315,130 425,130 535,130 645,130 755,130"
+}
+
+test "a drag that's let go in a gap makes the chain longer, unless it has come back out" {
+  set_time_limit(120s)
+  tab = open_paused()
+  tab.click("Erase")
+  drag_over(tab, [(645, 130)])
+  tab.click("Wire")
+  drag_over(tab, [(755, 130), (645, 130)])
+  expect wire_of(tab, "poppy") == "205,130 315,130 425,130 535,130 755,130 645,130"
+  expect panel_count(tab) == 26
+  tab.click("Undo")
+  drag_over(tab, [(755, 130), (645, 130), (755, 130)])
+  expect wire_of(tab, "poppy") == "205,130 315,130 425,130 535,130 755,130"
+  expect panel_count(tab) == 25
 }
 
 test "a drag back along a wire that crosses another chain leaves that chain alone" {
@@ -136,6 +151,20 @@ test "a press that can't work says why, until the next one" {
   expect tab.count(css(".objection")) == 0
 }
 
+test "the hint says why a bypass can't be fitted, and why a cloud has stopped growing" {
+  set_time_limit(120s)
+  tab = open_paused()
+  tab.click("Bypass")
+  drag_over(tab, [(315, 240)])
+  expect tab.texts(css(".hint")) == ["A bypass goes on a panel. Press on one."]
+  expect tab.is_disabled("Undo")
+  tab.click("Haze")
+  hold_over(tab, [(20, 240), (1380, 240)])
+  expect tab.texts(css(".hint")) == ["That's as long as a cloud gets. Let go, and draw another."]
+  tab.pointer_up()
+  expect rows(tab)[3] == "Haze 4 100%" and as_it_stands(tab).clouds[3].puffs.size == 30
+}
+
 test "the keys can wire a chain, and say where they are" {
   tab = open_paused()
   tab.press_in(css("#field"), "down")
@@ -216,6 +245,15 @@ test "out in the meadow, an arrow with no plot its way moves neither the cursor 
   expect cursor_of(tab) == "translate(1305 570)"
   tab.press("left")
   expect cursor_of(tab) == "translate(1195 570)"
+}
+
+test "out in the meadow, an arrow goes at a slant if that takes it further its own way" {
+  tab = open_paused()
+  tab.press_in(css("#field"), "down")
+  nudge(tab, -10, "left", "right")
+  expect cursor_of(tab) == "translate(95 240)"
+  tab.press("up")
+  expect cursor_of(tab) == "translate(205 130)"
 }
 
 test "leaving the field with Space held abandons the drag" {

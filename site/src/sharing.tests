@@ -1,5 +1,5 @@
 import test_tabs { css, open_tab, wait }
-import ./helpers { open_garden, panel_count, share_with_friend, storm_at }
+import ./helpers { open_garden, open_save, panel_count, places, share_with_friend, storm_at }
 import ./samples { Sample }
 
 with test_tabs
@@ -15,6 +15,26 @@ test "a friend hears the garden from the moment when it was shared" {
   expect friend.texts(css(".now .power")) == ["500 W of 900"] and friend.address() == "/"
   friend.reload()
   expect panel_count(friend) == 9
+}
+
+const handwritten_save = `{"garden":{"farm":{"panels":[`
+  + `{"plot":{"column":0,"row":0},"chain":"poppy"},{"plot":{"column":1,"row":0},"chain":"poppy"},`
+  + `{"plot":{"column":2,"row":0},"chain":"poppy"},{"plot":{"column":3,"row":0},"chain":"poppy"}],`
+  + `"roots":[]},`
+  + `"clouds":[{"kind":"storm","puffs":[{"center":{"x":95,"y":130},"radius":84}],"pace":37}],`
+  + `"wind":{"heading":90,"strength":10}},"drift":{"x":0,"y":0}}`
+
+// In 10 seconds, 37% of 60 units a second is 222 units.
+test "a handwritten pace between the slider's steps is played, and is kept by a link" {
+  set_time_limit(120s)
+  tab = open_save(handwritten_save)
+  tab.click("Pause")
+  expect tab.texts(css(".clouds .pace")) == ["37%"]
+  for _ in 0..2 { tab.press_in("Seconds ahead", "pageup") }
+  tab.press("enter")
+  friend = share_with_friend(tab)
+  expect friend.texts(css(".clouds .pace")) == ["37%"] and places(friend) == [(317, 130)]
+  expect friend.texts(css(".chains .about")) == ["Poppy 0 W · blacked out"]
 }
 
 test "a link asks before it replaces one's own garden" {

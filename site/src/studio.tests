@@ -1,8 +1,8 @@
 import test_tabs { BrowserTab, css, open_tab, wait }
 import ./garden { Garden }
 import ./helpers {
-  as_it_stands, drag_over, hold_over, middle, open_garden, open_save, panel_count, storm_at,
-  wire_of,
+  as_it_stands, drag_over, hold_over, middle, open_garden, open_paused, open_save, panel_count,
+  point_at, storm_at, wire_of,
 }
 import ./wind { Wind }
 
@@ -72,6 +72,49 @@ test "a run of changes to the wind is one step, and a change after an undo is an
   expect tab.value("Strength") == "4" and tab.is_disabled("Undo")
   tab.type("Strength", "2")
   expect tab.is_enabled("Undo") and tab.is_disabled("Redo")
+}
+
+// A finger wires three plots, and after the second a key is pressed on a control.
+fn press_in_mid_drag(tab: BrowserTab, control: Str, key: Str) {
+  tab.focus(control)
+  tab.finger_down(css("#field"), 315.0, 240.0)
+  tab.finger_move(css("#field"), 425.0, 240.0)
+  tab.press(key)
+  tab.finger_move(css("#field"), 535.0, 240.0)
+  tab.finger_up()
+}
+
+test "a drag goes on through a change of wind or pace, and is a step of its own" {
+  set_time_limit(120s)
+  (slider, raised) = each(("Strength", "5"), ("Pace of Storm 2", "105"))
+  tab = open_paused()
+  press_in_mid_drag(tab, slider, "right")
+  expect tab.value(slider) == raised and panel_count(tab) == 29
+  tab.click("Undo")
+  expect tab.value(slider) == raised and panel_count(tab) == 26
+}
+
+test "a chain's control drops a drag" {
+  set_time_limit(120s)
+  tab = open_paused()
+  press_in_mid_drag(tab, "Unwire Mint", "space")
+  expect panel_count(tab) == 26 and wire_of(tab, "mint") == "" and tab.count(css(".loose")) == 2
+  tab.click("Undo")
+  expect wire_of(tab, "mint") == "205,350 205,460" and tab.is_disabled("Undo")
+}
+
+test "Redo drops a drag" {
+  set_time_limit(120s)
+  tab = open_paused()
+  drag_over(tab, [(315, 460)])
+  tab.click("Undo")
+  hold_over(tab, [(315, 240), (535, 240)])
+  expect panel_count(tab) == 29
+  tab.press("ctrl+shift+z")
+  point_at(tab, (645, 240))
+  tab.pointer_up()
+  expect panel_count(tab) == 27 and wire_of(tab, "primrose") == "315,460"
+  expect tab.is_disabled("Redo")
 }
 
 test "another tab's change shows here, and can't be undone or overwritten from here" {
