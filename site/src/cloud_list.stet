@@ -1,6 +1,6 @@
 // Each cloud's pace, and whether the clouds blend.
 import ./cloud { Kind }
-import ./slider { Slider }
+import ./controls { ControlCard, ControlSlider }
 import ./studio
 import ./wind { Pace }
 
@@ -21,14 +21,7 @@ task forget_missing_rows {
 }
 
 pub view CloudList() {
-  // If a menu takes a pointer's release, the lost capture is all that tells of it.
-  <section
-    class="bed clouds"
-    aria-label="Clouds"
-    on.pointerup={studio.let_go_of_control(event.id)}
-    on.pointercancel={studio.let_go_of_control(event.id)}
-    on.lostpointercapture={studio.let_go_of_control(event.id)}
-  >
+  <ControlCard class="clouds" aria-label="Clouds">
     <header>
       <h2>"Clouds"</h2>
       <p class="summary">"Pace, as a share of the wind"</p>
@@ -44,7 +37,7 @@ pub view CloudList() {
         <CloudRow position={i} kind={cloud.kind} pace={cloud.pace}/>
       }
     </ul>
-  </section>
+  </ControlCard>
 }
 
 view BlendSwitch() {
@@ -91,14 +84,14 @@ view CloudRow(position: Size, kind: Kind, pace: Int) {
   >
     <label>
       <span class="name">{@name}</span>
-      <Slider
+      <ControlSlider
+        control={:pace(position)}
         min="0"
         max={wind.fastest_pace}
         step={pace_step}
         aria-label="Pace of {@name}"
         aria-valuetext="{pace}%"
         setting={pace}
-        on.pointerdown={if event.button == 0 { studio.hold_control(event.id, :pace(position)) }}
         on.set={studio.set_pace(position, Pace.of(value) else return)}
       />
       <span class="pace">"{pace}%"</span>

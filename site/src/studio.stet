@@ -2,7 +2,8 @@
 import json { Json }
 import storage
 import extra/undo
-import ./change_run { ChangeRun, Control }
+import ./change_run { Control }
+import ./controls
 import ./field { Spot }
 import ./garden { Garden }
 import ./gesture { Gesture }
@@ -31,8 +32,6 @@ live settled = @saved.value.garden
 pub var drift = @saved.value.drift
 
 var history = undo.History<Version>.new(max_steps: most_undo_steps)
-
-var change_run = ChangeRun()
 
 pub var gesture: Gesture? = none
 
@@ -65,7 +64,7 @@ pub fn cancel_gesture() { @gesture = none }
 fn replace_garden(next: Garden, next_drift: Drift) {
   @gesture = none
   if next == @settled and next_drift == @drift { return }
-  @change_run.end()
+  controls.end_run()
   @history.record(present())
   save(next, next_drift)
 }
@@ -79,20 +78,6 @@ pub fn change(make_change: fn(edit Garden)) {
   replace_garden(next, @drift)
 }
 
-pub fn hold_control(pointer: Int, control: Control) { @change_run.press(pointer, control) }
-
-pub fn let_go_of_control(pointer: Int) { @change_run.release(pointer) }
-
-pub fn is_holding(pointer: Int, control: Control) -> Bool {
-  @change_run.control_under(pointer) == control
-}
-
-task let_go_of_missing_clouds {
-  restart on @clouds.size
-
-  @change_run.release_missing_clouds(@clouds.size)
-}
-
 pub fn set_wind(control: Control, wind: Wind) { adjust(control, Garden { ..@settled, wind }) }
 
 pub fn set_pace(position: Size, pace: Pace) {
@@ -103,15 +88,13 @@ pub fn set_pace(position: Size, pace: Pace) {
 
 fn adjust(control: Control, next: Garden) {
   if next == @settled { return }
-
-  // The weather's clock won't do here, since it stops for a pause and jumps for a skip.
-  if @change_run.add_change(control, Clock.monotonic()) { @history.record(present()) }
+  if controls.add_change(control) { @history.record(present()) }
   save(next, @drift)
 }
 
 // Unlike `change`, this lets a gesture go on, since a cloud that was being carried would jump back.
 pub fn toggle_blend() {
-  @change_run.end()
+  controls.end_run()
   @history.record(present())
   save(Garden { ..@settled, is_blended: not @settled.is_blended }, @drift)
 }
@@ -136,7 +119,7 @@ fn present() -> Version {
 // Its clouds are where its own wind and paces would have taken them by now, whatever has blown
 // since.
 fn go_back_to(version: Version) {
-  @change_run.end()
+  controls.end_run()
   save(version.garden, version.drift.after(version.garden.wind, weather.clock - version.left_at))
 }
 
@@ -149,6 +132,6 @@ fn save(next: Garden, next_drift: Drift) {
 fn follow_other_tab() {
   @drift = @saved.value.drift
   @history.clear()
-  @change_run.end()
+  controls.end_run()
   @gesture = none
 }

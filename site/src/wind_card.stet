@@ -1,7 +1,7 @@
 // The controls for the wind.
 import icons { Icon }
+import ./controls { ControlCard, ControlSlider }
 import ./pointer
-import ./slider { Slider }
 import ./studio
 import ./weather
 import ./wind { Heading, Strength, Wind }
@@ -13,14 +13,7 @@ pub view WindCard() {
   live strength: Int = @current.strength
   live heading: Int = @current.heading
 
-  // If a menu takes a pointer's release, the lost capture is all that tells of it.
-  <section
-    class="bed wind"
-    aria-label="Wind"
-    on.pointerup={studio.let_go_of_control(event.id)}
-    on.pointercancel={studio.let_go_of_control(event.id)}
-    on.lostpointercapture={studio.let_go_of_control(event.id)}
-  >
+  <ControlCard class="wind" aria-label="Wind">
     <header>
       <h2>"Wind"</h2>
       <p class="summary">
@@ -37,11 +30,11 @@ pub view WindCard() {
     <Vane current={@current}/>
     <label>
       <span>"Strength"</span>
-      <Slider
+      <ControlSlider
+        control={:strength}
         min="0"
         max={wind.strongest}
         setting={@strength}
-        on.pointerdown={if event.button == 0 { studio.hold_control(event.id, :strength) }}
         on.set={studio.set_wind(:strength, Wind {
           ..@current,
           strength: Strength.of(value) else return,
@@ -50,20 +43,20 @@ pub view WindCard() {
     </label>
     <label>
       <span>"Direction"</span>
-      <Slider
+      <ControlSlider
+        control={:direction}
         min="0"
         max={360 - heading_step}
         step={heading_step}
         aria-valuetext="{@heading} degrees, toward the {@current.compass_point()}"
         setting={@heading}
-        on.pointerdown={if event.button == 0 { studio.hold_control(event.id, :direction) }}
         on.set={studio.set_wind(:direction, Wind {
           ..@current,
           heading: Heading.of(value) else return,
         })}
       />
     </label>
-  </section>
+  </ControlCard>
 }
 
 // A quicker way for a pointer to do what the Direction slider does.
@@ -75,8 +68,8 @@ view Vane(current: Wind) {
   }
 
   fn follow(event: PointerEvent) {
-    if not pointer.is_down(event) { studio.let_go_of_control(event.id) }
-    if studio.is_holding(event.id, :vane) { aim(event) }
+    if not pointer.is_down(event) { controls.let_go(event.id) }
+    if controls.is_holding(event.id, :vane) { aim(event) }
   }
 
   <svg
@@ -85,7 +78,7 @@ view Vane(current: Wind) {
     aria-hidden="true"
     on.pointerdown={
       if event.button != 0 { return }
-      studio.hold_control(event.id, :vane)
+      controls.hold(event.id, :vane)
       aim(event)
     }
     on.pointermove={follow(event)}
