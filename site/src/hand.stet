@@ -2,7 +2,6 @@
 import ./arrow { Arrow }
 import ./field { Plot, Spot }
 import ./gesture { Gesture, Refusal, Tool }
-import ./pointer
 import ./studio
 
 // Only what began a gesture can go on with it, so a second finger does no harm.
@@ -34,11 +33,9 @@ pub fn pointer_down(event: PointerEvent) {
   if event.button == 0 { press(:pointer(event.id), spot_of(event)) }
 }
 
-pub fn pointer_move(event: PointerEvent) {
-  if pointer.is_down(event) { drag(:pointer(event.id), spot_of(event)) } else { pointer_up(event) }
-}
+pub fn pointer_move(event: PointerEvent) { drag(:pointer(event.id), spot_of(event)) }
 
-pub fn pointer_up(event: PointerEvent) { release(:pointer(event.id)) }
+pub fn pointer_up(id: Int) { release(:pointer(id)) }
 
 pub fn pointer_cancel(event: PointerEvent) {
   if @grip?.holder == Holder.pointer(event.id) { cancel() }

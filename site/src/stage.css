@@ -16,6 +16,6 @@
 
 .stage > :global(svg) { position: absolute; inset: 0; width: 100%; height: 100% }
 
-#field { cursor: crosshair; touch-action: none; outline: none }
+.stage > :global(#field) { cursor: crosshair; touch-action: none; outline: none }
 .cursor { display: none; fill: none; stroke: #fff; stroke-width: 5; stroke-dasharray: 14 8 }
-#field:focus-visible .cursor { display: block }
+.stage > :global(#field:focus-visible) .cursor { display: block }

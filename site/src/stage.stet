@@ -3,6 +3,7 @@ import ./farm_picture { FarmPicture, Sheen }
 import ./field { Point }
 import ./hand
 import ./meadow { Meadow }
+import ./pointer { DragSurface }
 import ./sky_picture { CloudMarks, CloudParts, CloudsAbove, CloudsBelow }
 import ./studio
 
@@ -10,16 +11,15 @@ pub view Stage() {
   <div class="stage">
     <Meadow/>
     <CloudsBelow/>
-    <svg
+    <DragSurface
       id="field"
       viewBox="0 0 {field.width} {field.height}"
       role="application"
       aria-label="The field. The arrows move, a little with Shift. Space uses the tool, and holding Space drags."
       tabindex="0"
-      on.pointerdown={hand.pointer_down(event)}
-      on.pointermove={hand.pointer_move(event)}
-      on.pointerleave={hand.pointer_move(event)}
-      on.pointerup={hand.pointer_up(event)}
+      on.press={hand.pointer_down(value)}
+      on.move={hand.pointer_move(value)}
+      on.release={hand.pointer_up(value)}
       on.pointercancel={hand.pointer_cancel(event)}
       on.keydown={hand.key_down(event)}
       on.keyup={hand.key_up(event)}
@@ -35,7 +35,7 @@ pub view Stage() {
           <path d="M-18 0h36M0 -18v36"/>
         }
       </g>
-    </svg>
+    </DragSurface>
     <CloudsAbove/>
     <CloudMarks/>
     <p class="sr-only" aria-live="polite">{describe(hand.cursor)}</p>

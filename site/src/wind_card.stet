@@ -1,7 +1,7 @@
 // The controls for the wind.
 import icons { Icon }
 import ./controls { ControlCard, ControlSlider }
-import ./pointer
+import ./pointer { DragSurface }
 import ./studio
 import ./weather
 import ./wind { Heading, Strength, Wind }
@@ -67,22 +67,19 @@ view Vane(current: Wind) {
     studio.set_wind(:vane, Wind { ..current, heading: (steps * heading_step).floor_mod(360) })
   }
 
-  fn follow(event: PointerEvent) {
-    if not pointer.is_down(event) { controls.let_go(event.id) }
-    if controls.is_holding(event.id, :vane) { aim(event) }
+  fn press(event: PointerEvent) {
+    if event.button != 0 { return }
+    controls.hold(event.id, :vane)
+    aim(event)
   }
 
-  <svg
+  <DragSurface
     class="vane"
     viewBox="-50 -50 100 100"
     aria-hidden="true"
-    on.pointerdown={
-      if event.button != 0 { return }
-      controls.hold(event.id, :vane)
-      aim(event)
-    }
-    on.pointermove={follow(event)}
-    on.pointerleave={follow(event)}
+    on.press={press(value)}
+    on.move={if controls.is_holding(value.id, :vane) { aim(value) }}
+    on.release={controls.let_go(value)}
   >
     <circle class="dial" r="48"/>
     for mark in 0..8 {
@@ -93,5 +90,5 @@ view Vane(current: Wind) {
       d="M0 -38l15 30l-11 -5l5 47l-9 -7l-9 7l5 -47l-11 5z"
       transform="rotate({current.heading}) scale({0.6 + 0.04 * F64(current.strength)})"
     />
-  </svg>
+  </DragSurface>
 }
