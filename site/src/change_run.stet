@@ -14,57 +14,57 @@ fn Control.sets_same_as(self, other: Control) -> Bool {
 data Change { control: Control, at: MonotonicTime }
 
 // A pointer that's down on a control. Until that changes something, it has no drag to keep whole.
-data Grip { control: Control, is_dragging: Bool = false }
+data Hold { control: Control, is_dragging: Bool = false }
 
-// The grips are by their pointers' ids. There's no last change once something has ended the run.
-pub type ChangeRun { last_change: Change?, grips: Map<Int, Grip> }
+// The holds are by their pointers' ids. There's no last change once something has ended the run.
+pub type ChangeRun { last_change: Change?, holds: Map<Int, Hold> }
 
 pub fn ChangeRun.new() -> ChangeRun {
-  claim result.last_change is none and result.grips.size == 0
+  claim result.last_change is none and result.holds.size == 0
 
-  ChangeRun { last_change: none, grips: Map() }
+  ChangeRun { last_change: none, holds: Map() }
 }
 
 pub fn ChangeRun.press(edit self, pointer: Int, control: Control) {
-  claim @grips.get(pointer) == Grip { control, is_dragging: false }
+  claim @holds.get(pointer) == Hold { control, is_dragging: false }
   claim every other: Int {
-    other == pointer or @grips.get(other) == old @grips.get(other)
+    other == pointer or @holds.get(other) == old @holds.get(other)
   }
 
   claim @last_change == old @last_change
 
-  @grips[pointer] = Grip { control }
+  @holds[pointer] = Hold { control }
 }
 
 pub fn ChangeRun.release(edit self, pointer: Int) {
-  claim not @grips.has(pointer)
+  claim not @holds.has(pointer)
   claim every other: Int {
-    other == pointer or @grips.get(other) == old @grips.get(other)
+    other == pointer or @holds.get(other) == old @holds.get(other)
   }
 
   claim @last_change == old @last_change
 
-  _ = @grips.swap_remove(pointer)
+  _ = @holds.swap_remove(pointer)
 }
 
-pub fn ChangeRun.control_under(self, pointer: Int) -> Control? { @grips.get(pointer)?.control }
+pub fn ChangeRun.control_under(self, pointer: Int) -> Control? { @holds.get(pointer)?.control }
 
 // A slider that goes with its cloud, in the middle of a drag, never tells of its release.
 pub fn ChangeRun.release_missing_clouds(edit self, count: Size) {
-  claim every pointer, grip in @grips { old @grips.get(pointer) == grip }
-  claim every pointer, grip in old @grips {
-    @grips.has(pointer) == not (grip.control is :pace(cloud) and cloud >= count)
+  claim every pointer, hold in @holds { old @holds.get(pointer) == hold }
+  claim every pointer, hold in old @holds {
+    @holds.has(pointer) == not (hold.control is :pace(cloud) and cloud >= count)
   }
 
   claim @last_change == old @last_change
 
-  @grips.retain((_, grip) => not (grip.control is :pace(cloud) and cloud >= count))
+  @holds.retain((_, hold) => not (hold.control is :pace(cloud) and cloud >= count))
 }
 
 // Returns true if this change begins a new step.
 pub fn ChangeRun.add_change(edit self, control: Control, now: MonotonicTime) -> Bool {
-  spec is_let_go = every _, grip in old @grips {
-    not (grip.is_dragging and grip.control.sets_same_as(control))
+  spec is_let_go = every _, hold in old @holds {
+    not (hold.is_dragging and hold.control.sets_same_as(control))
   }
 
   claim result
@@ -75,33 +75,33 @@ pub fn ChangeRun.add_change(edit self, control: Control, now: MonotonicTime) -> 
     }
 
   claim @last_change == Change { control, at: now }
-  claim every pointer: Int { @grips.has(pointer) == old @grips.has(pointer) }
-  claim every pointer, grip in old @grips {
-    @grips.get(pointer) == Grip { ..grip, is_dragging: grip.is_dragging or grip.control == control }
+  claim every pointer: Int { @holds.has(pointer) == old @holds.has(pointer) }
+  claim every pointer, hold in old @holds {
+    @holds.get(pointer) == Hold { ..hold, is_dragging: hold.is_dragging or hold.control == control }
   }
 
-  is_mid_drag = @grips.any((_, grip) => grip.is_dragging and grip.control.sets_same_as(control))
+  is_mid_drag = @holds.any((_, hold) => hold.is_dragging and hold.control.sets_same_as(control))
   joins = @last_change is some(last)
     and last.control.sets_same_as(control)
     and (is_mid_drag or now - last.at < settling_time)
   @last_change = Change { control, at: now }
-  for _, edit grip in @grips {
-    if grip.control == control { grip.is_dragging = true }
+  for _, edit hold in @holds {
+    if hold.control == control { hold.is_dragging = true }
   }
 
   not joins
 }
 
 pub fn ChangeRun.end(edit self) {
-  claim @last_change is none and identical(@grips, old @grips)
+  claim @last_change is none and identical(@holds, old @holds)
 
   @last_change = none
 }
 
-// A pointer, the control that it's on, and when it makes a change.
-data Touch { pointer: Int, control: Control, at: MonotonicTime }
+// A change that's made by a mouse, a pen or a finger.
+data PointerChange { pointer: Int, control: Control, at: MonotonicTime }
 
-fn is_split_after_release(before: ChangeRun, first: Touch, next: Touch) -> Bool {
+fn is_split_after_release(before: ChangeRun, first: PointerChange, next: PointerChange) -> Bool {
   var run = before
   _ = run.add_change(first.control, first.at)
   run.release(first.pointer)
@@ -110,13 +110,22 @@ fn is_split_after_release(before: ChangeRun, first: Touch, next: Touch) -> Bool 
 }
 
 // Whatever came before, and whatever is pressed next, Undo can come back to that wind or pace.
-pub proof fn a_wind_that_is_let_go_and_left_is_kept(before: ChangeRun, first: Touch, next: Touch) {
-  require every pointer, _ in before.grips { pointer == first.pointer }
+pub proof fn a_setting_that_is_let_go_and_left_is_kept(
+  before: ChangeRun,
+  first: PointerChange,
+  next: PointerChange,
+) {
+  require every pointer, _ in before.holds { pointer == first.pointer }
   require next.at - first.at >= 2s
   claim is_split_after_release(before, first, next)
 }
 
-fn is_split_in_drag(before: ChangeRun, drag: Touch, tap: Touch, later: MonotonicTime) -> Bool {
+fn is_split_in_drag(
+  before: ChangeRun,
+  drag: PointerChange,
+  tap: PointerChange,
+  later: MonotonicTime,
+) -> Bool {
   var run = before
   run.press(drag.pointer, drag.control)
   _ = run.add_change(drag.control, drag.at)
@@ -131,8 +140,8 @@ fn is_split_in_drag(before: ChangeRun, drag: Touch, tap: Touch, later: Monotonic
 // the same setting.
 pub proof fn a_drag_is_never_split(
   before: ChangeRun,
-  drag: Touch,
-  tap: Touch,
+  drag: PointerChange,
+  tap: PointerChange,
   later: MonotonicTime,
 ) {
   require tap.pointer != drag.pointer
