@@ -3,10 +3,10 @@ import icons { Icon }
 import ./circuit
 import ./farm { Flower }
 import ./farm_picture { Blossom }
-import ./garden { Tone }
 import ./pitch { Root }
 import ./studio
 import ./weather
+import ./tone { Tone }
 
 pub view ChainList() {
   <section class="bed chains" aria-label="Chains">

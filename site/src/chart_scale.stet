@@ -1,8 +1,8 @@
 // Where things go on the strip chart. Across, its unit is a step of the forecast.
 import ./farm { Flower }
 import ./forecast { Forecast, Ribbon }
-import ./garden
 import ./pitch { Note }
+import ./tone
 
 pub const pitch_height = 100.0
 pub const power_height = 20.0
@@ -93,9 +93,9 @@ pub fn Scale.risers(self, ribbons: [Ribbon], start: Int) -> Text {
 
 // The corners of the area under the total power, where the top is full sun.
 pub fn power_outline(prediction: Forecast) -> Text {
-  most = garden.watts_in_full_sun(prediction.steps.first() else return "")
+  most = tone.watts_in_full_sun(prediction.steps.first() else return "")
   if most == 0 { return "" }
-  top = corners(prediction.steps.map(tones => garden.total_watts(tones))).map(((step, watts)) => {
+  top = corners(prediction.steps.map(tones => tone.total_watts(tones))).map(((step, watts)) => {
     "{step},{(power_height * F64(most - watts) / F64(most)).round_to(2)}"
   })
 

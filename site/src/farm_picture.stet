@@ -2,9 +2,9 @@
 import ./circuit { Light }
 import ./farm { Panel }
 import ./field { Plot }
-import ./garden { Tone }
 import ./studio
 import ./weather
+import ./tone { Tone }
 
 pub view FarmPicture() {
   live panels = studio.garden.farm.panels

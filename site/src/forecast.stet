@@ -1,8 +1,9 @@
 // What the garden will play, if nobody touches it.
 import ./chord { Chord }
 import ./farm { Flower }
-import ./garden { Garden, Tone }
+import ./garden { Garden }
 import ./wind { Drift }
+import ./tone { Tone }
 
 pub const step_milliseconds = 250
 
@@ -49,14 +50,14 @@ pub fn Forecast.passages(self) -> List<Passage> {
   claim every passage in result {
     every step, tones in @steps {
       if passage.from <= @start + step * step_milliseconds < passage.to {
-        passage.chord == garden.chord_of(tones)
+        passage.chord == tone.chord_of(tones)
       }
     }
   }
 
   var passages = List<Passage>()
   for step, tones in @steps {
-    chord = garden.chord_of(tones)
+    chord = tone.chord_of(tones)
     to = @time_of(step + 1)
     if passages.last()?.chord == chord {
       passages[passages.size - 1].to = to

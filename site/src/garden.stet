@@ -1,13 +1,12 @@
 // Everything that a listener makes, and what it gives at a moment.
 import bytes { Bytes }
 import json { Json }
-import ./chord { Chord }
-import ./circuit { Arrangement, Light, Member }
+import ./circuit { Light, Member }
 import ./cloud { Cloud, Kind, Puff }
 import ./farm { Farm, Flower }
 import ./field { Plot, Point }
-import ./pitch { Root }
 import ./wind { Drift, Pace, Shift, Wind }
+import ./tone { Tone, total_watts }
 
 pub type Clouds = List<Cloud> where it.size <= cloud.most_clouds
 
@@ -128,47 +127,6 @@ proof fn carrying_keeps_distances(from: Shift, to: Shift, ground: Point) {
     cloud.squared_distance(to.above(from.below(center)), to.above(ground))
       == cloud.squared_distance(center, from.above(ground))
   }
-}
-
-// What one chain is playing.
-pub data Tone { key flower: Flower, root: Root, arrangement: Arrangement }
-  where arrangement.is_active.size <= farm.longest_chain
-
-pub fn Tone.overtone(self) -> Size { @arrangement.overtone() }
-
-pub fn Tone.panel_count(self) -> Size { @arrangement.is_active.size }
-
-pub fn Tone.watts(self) -> Int { @arrangement.watts() }
-
-pub fn Tone.is_silent(self) -> Bool { @watts() == 0 }
-
-pub fn Tone.hertz(self) -> F64 { @root.hertz(@overtone()) }
-
-pub fn Tone.note(self) -> pitch.Note { pitch.nearest_note(@hertz()) }
-
-pub fn chord_of(tones: [Tone]) -> Chord {
-  // It has the note of each chain that has power, however little, and no others.
-  claim every tone in tones { tone.watts() == 0 or result.notes.has(tone.note()) }
-  claim every note in result.notes {
-    any tone in tones { tone.watts() != 0 and tone.note() == note }
-  }
-
-  Chord(tones.filter(tone => not tone.is_silent()).map(tone => tone.note()))
-}
-
-// Separate chains add together.
-pub fn total_watts(tones: [Tone]) -> Int {
-  require tones.size <= Flower.all.size
-  claim never panics
-  claim result == tones.sum(tone => {
-    tone.arrangement.is_active.count(active => active) * tone.arrangement.current
-  })
-
-  tones.sum(tone => tone.watts())
-}
-
-pub fn watts_in_full_sun(tones: [Tone]) -> Int {
-  tones.sum(tone => tone.panel_count() * circuit.full_sun)
 }
 
 pub fn Garden.light_on(self, plot: Plot, drift: Drift) -> Light {

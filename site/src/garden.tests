@@ -1,5 +1,6 @@
 import ./cloud { Kind }
 import ./helpers { over_poppy }
+import ./tone { chord_of }
 
 fn at(column: field.Column) -> Plot { Plot { column, row: 2 } }
 

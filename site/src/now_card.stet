@@ -1,12 +1,12 @@
 // The chord that's playing, and the power behind it.
-import ./garden
 import ./weather
+import ./tone
 
 pub view NowCard() {
-  live chord = garden.chord_of(weather.tones)
+  live chord = tone.chord_of(weather.tones)
   live name = @chord.name()
-  live watts = garden.total_watts(weather.tones)
-  live most_watts = garden.watts_in_full_sun(weather.tones)
+  live watts = tone.total_watts(weather.tones)
+  live most_watts = tone.watts_in_full_sun(weather.tones)
 
   <section class="bed now" aria-label="Now playing">
     <p class="chord" class.long={@name.char_count() > 10}>{@name}</p>

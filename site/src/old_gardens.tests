@@ -3,10 +3,10 @@ import test_tabs { BrowserTab, css, open_blank_tab }
 import ./cloud { Cloud }
 import ./field { Point }
 import ./forecast { Forecast }
-import ./garden
 import ./helpers { as_it_stands, open_save, rows }
 import ./samples { Sample }
 import ./wind { Drift }
+import ./tone
 
 // This is from before clouds had paces.
 const old_save = `{"garden":{"farm":{"panels":[`
@@ -109,5 +109,5 @@ test "the old samples have as many chords and as much power as they had" {
 
   played = Forecast(sample.garden(), Drift(), 0, 1000)
   expect played.passages().size == chords
-  expect played.steps.sum(tones => garden.total_watts(tones)) == watts
+  expect played.steps.sum(tones => tone.total_watts(tones)) == watts
 }

@@ -1,5 +1,6 @@
 import ./forecast { Forecast }
 import ./wind { Drift }
+import ./tone
 
 fn first_minute(sample: Sample) -> Forecast { Forecast(sample.garden(), Drift(), 0, 240) }
 
@@ -13,7 +14,7 @@ test "the three wirings give a hole, steps and a fade" {
   expect minute.ribbons(:marigold).any(it => it.overtone == 3)
   expect minute.steps.all(tones => not tones[1].is_silent())
 
-  separate = minute.steps.map(tones => garden.total_watts(tones[2..]))
+  separate = minute.steps.map(tones => tone.total_watts(tones[2..]))
   expect separate.min() == 200 and separate.max() == 600
 }
 
@@ -29,7 +30,7 @@ test "the long afternoon is never silent in its first ten minutes, and lingers o
   expect Set.of(afternoon.clouds.map(it => it.pace)).size >= 3
 
   steps = List.filled_by(2400, step => afternoon.tones(Drift().after(afternoon.wind, step * 250)))
-  expect steps.all(tones => garden.total_watts(tones) > 0)
+  expect steps.all(tones => tone.total_watts(tones) > 0)
 
   passages = Forecast { start: 0, steps }.passages()
   expect Set.of(passages.map(it => it.chord.spelling())).size >= 30

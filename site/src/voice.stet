@@ -2,9 +2,10 @@
 import ./circuit
 import ./farm { Farm, Flower }
 import ./field
-import ./garden { Garden, Tone }
+import ./garden { Garden }
 import ./pitch
 import ./wind { Drift }
+import ./tone { Tone }
 
 // `brightness` goes from 0 to 1, and `pan` from -1 at the left to 1 at the right.
 pub data Voice { flower: Flower, hertz: F64, gain: F64, brightness: F64, pan: F64 }
