@@ -2,7 +2,7 @@
 import bytes { Bytes }
 import json { Json }
 import ./circuit { Light, Member }
-import ./cloud { Cloud, Kind, Puff }
+import ./cloud { Cloud, Kind }
 import ./farm { Farm, Flower }
 import ./field { Plot, Point }
 import ./wind { Drift, Pace, Shift, Wind }
@@ -82,51 +82,6 @@ pub fn Garden.cloud_over(self, ground: Point, drift: Drift) -> Size? {
   }
 
   @clouds.find_last_where(it => it.shade_on(ground, drift) > 0)
-}
-
-// The garden that looks, when the sky is at `to`, as this one does when it's at `from`.
-pub fn Garden.carried(self, from: Drift, to: Drift) -> Garden {
-  claim identical(result.farm, @farm) and result.wind == @wind and result.is_blended == @is_blended
-  claim every plot: Plot { result.light_on(plot, to) == @light_on(plot, from) }
-  claim result.clouds.size == @clouds.size
-    and every i, it in @clouds { result.clouds[i].pace == it.pace }
-
-  moved = Garden { ..self, clouds: @clouds.map(it => redrawn(it, from, to)) }
-  prove every plot: Plot { moved.light_on(plot, to) == @light_on(plot, from) } by {
-    cloud.alike_skies_light_alike(moved.clouds, to, @clouds, from, plot.center())
-    cloud.a_matched_sky_is_no_darker(moved.clouds, to, @clouds, from, plot.center())
-    cloud.a_matched_sky_is_no_darker(@clouds, from, moved.clouds, to, plot.center())
-  }
-
-  moved
-}
-
-fn redrawn(drawn: Cloud, from: Drift, to: Drift) -> Cloud {
-  claim result.pace == drawn.pace
-  claim every ground: Point {
-    cloud.looks_alike(result, result.above(ground, to), drawn, drawn.above(ground, from))
-  }
-
-  here = drawn.shift(from)
-  there = Shift().after(to, drawn.pace)
-  puffs = drawn.puffs.map(puff => Puff { ..puff, center: there.above(here.below(puff.center)) })
-  prove every ground: Point {
-    every center: Point {
-      cloud.squared_distance(there.above(here.below(center)), there.above(ground))
-        == cloud.squared_distance(center, here.above(ground))
-    }
-  } by {
-    carrying_keeps_distances(here, there, ground)
-  }
-
-  Cloud { ..drawn, puffs, start: Shift() }
-}
-
-proof fn carrying_keeps_distances(from: Shift, to: Shift, ground: Point) {
-  claim every center: Point {
-    cloud.squared_distance(to.above(from.below(center)), to.above(ground))
-      == cloud.squared_distance(center, from.above(ground))
-  }
 }
 
 pub fn Garden.light_on(self, plot: Plot, drift: Drift) -> Light {

@@ -1,4 +1,4 @@
-import ./cloud { Kind }
+import ./cloud { Kind, Puff }
 import ./helpers { over_poppy }
 import ./tone { chord_of }
 
@@ -126,17 +126,4 @@ test "a garden agrees with a plain list of panels and shadows" (
   tones = garden.tones(Drift().after(Wind { heading: 90, strength: 10 }, 5000))
   expect tones.map(tone => (tone.flower, tone.watts(), Int(tone.overtone()))) == expected
   expect total_watts(tones) == expected.sum(it => it.1)
-}
-
-test "a garden that's carried to a link's start keeps each cloud's pace and place" (
-  garden: Garden,
-  from: Drift,
-) {
-  shared = garden.carried(from, Drift())
-  expect shared.is_blended == garden.is_blended
-  for i, cloud in garden.clouds {
-    expect shared.clouds[i].pace == cloud.pace and shared.clouds[i].shift(Drift()) == Shift()
-    expect shared.clouds[i].puffs.map(it => it.center)
-      == cloud.puffs.map(it => cloud.shift(from).below(it.center))
-  }
 }

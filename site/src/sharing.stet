@@ -4,6 +4,7 @@ import icons { Icon }
 import router
 import widgets/toasts
 import ./link
+import ./link_sky
 import ./opening
 import ./studio
 import ./wind { Drift }
@@ -19,7 +20,7 @@ pub view ShareButton() {
 action copy_link() {
   skip if running
 
-  code = link.encode(studio.garden.carried(studio.drift, Drift()))
+  code = link.encode(link_sky.redrawn(studio.garden, studio.drift, Drift()))
   if await Clipboard.write("{window.location.origin}{window.location.pathname}#{code}") {
     toasts.show("Copied a link to this garden.", kind: :success)
   } else {
