@@ -166,6 +166,8 @@ fn blended_shade(clouds: [Cloud], kind: Kind, ground: Point, drift: Drift) -> Pe
   shade
 }
 
+// These lemmas are for Blend off, when every cloud stacks. Those for Blend on come after them.
+
 pub proof fn a_cloud_never_brightens(
   clouds: [Cloud],
   more: [Cloud],
@@ -193,27 +195,6 @@ pub proof fn a_thicker_cloud_never_brightens(
   if thin.is_empty() { return }
   last = thin.size - 1
   a_thicker_cloud_never_brightens(thick[..last], thin[..last], ground, drift)
-}
-
-// Blended, a sky is at least as dark as another if it has a match for each of that one's clouds.
-pub proof fn a_matched_sky_is_no_darker(
-  dark: [Cloud],
-  now: Drift,
-  bright: [Cloud],
-  then: Drift,
-  ground: Point,
-) {
-  require every thin in bright {
-    any thick in dark {
-      thick.kind == thin.kind and thick.shade_on(ground, now) >= thin.shade_on(ground, then)
-    }
-  }
-
-  claim blended_light_through(dark, ground, now) <= blended_light_through(bright, ground, then)
-
-  prove every kind: Kind {
-    blended_shade(dark, kind, ground, now) >= blended_shade(bright, kind, ground, then)
-  }
 }
 
 pub proof fn losing_a_cloud_never_darkens(
@@ -261,9 +242,6 @@ pub proof fn alike_skies_light_alike(
   }
 
   claim light_through(near, ground, now) == light_through(far, ground, then)
-  claim every i in 0..near.size {
-    near[i].shade_on(ground, now) == far[i].shade_on(ground, then)
-  }
 
   if near.is_empty() { return }
   last = near.size - 1
@@ -274,4 +252,57 @@ pub proof fn alike_skies_light_alike(
     far[last].above(ground, then),
   )
   alike_skies_light_alike(near[..last], now, far[..last], then, ground)
+}
+
+// These lemmas are for Blend on.
+
+// A sky is at least as dark as another if it has a match for each of that one's clouds.
+pub proof fn a_matched_blended_sky_is_no_darker(
+  dark: [Cloud],
+  now: Drift,
+  bright: [Cloud],
+  then: Drift,
+  ground: Point,
+) {
+  require every thin in bright {
+    any thick in dark {
+      thick.kind == thin.kind and thick.shade_on(ground, now) >= thin.shade_on(ground, then)
+    }
+  }
+
+  claim blended_light_through(dark, ground, now) <= blended_light_through(bright, ground, then)
+
+  prove every kind: Kind {
+    blended_shade(dark, kind, ground, now) >= blended_shade(bright, kind, ground, then)
+  }
+}
+
+pub proof fn alike_blended_skies_light_alike(
+  near: [Cloud],
+  now: Drift,
+  far: [Cloud],
+  then: Drift,
+  ground: Point,
+) {
+  require near.size == far.size
+  require every i in 0..near.size {
+    looks_alike(near[i], near[i].above(ground, now), far[i], far[i].above(ground, then))
+  }
+
+  claim blended_light_through(near, ground, now) == blended_light_through(far, ground, then)
+
+  prove every i in 0..near.size {
+    near[i].shade_on(ground, now) == far[i].shade_on(ground, then)
+  } by {
+    alike_clouds_shade_alike(
+      near[i],
+      near[i].above(ground, now),
+      far[i],
+      far[i].above(ground, then),
+    )
+  }
+
+  // Neither is darker than the other.
+  a_matched_blended_sky_is_no_darker(near, now, far, then, ground)
+  a_matched_blended_sky_is_no_darker(far, then, near, now, ground)
 }

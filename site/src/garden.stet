@@ -5,9 +5,9 @@ import ./circuit { Light, Member }
 import ./cloud { Cloud }
 import ./farm { Farm, Flower }
 import ./field { Plot, Point }
-import ./wind { Drift, Pace, Shift, Wind }
 import ./shade
 import ./tone { Tone, total_watts }
+import ./wind { Drift, Pace, Shift, Wind }
 
 pub type Clouds = List<Cloud> where it.size <= cloud.most_clouds
 

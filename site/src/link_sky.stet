@@ -16,9 +16,12 @@ pub fn redrawn(garden: Garden, from: Drift, to: Drift) -> Garden {
 
   moved = Garden { ..garden, clouds: garden.clouds.map(it => redrawn_cloud(it, from, to)) }
   prove every plot: Plot { moved.light_on(plot, to) == garden.light_on(plot, from) } by {
-    cloud.alike_skies_light_alike(moved.clouds, to, garden.clouds, from, plot.center())
-    cloud.a_matched_sky_is_no_darker(moved.clouds, to, garden.clouds, from, plot.center())
-    cloud.a_matched_sky_is_no_darker(garden.clouds, from, moved.clouds, to, plot.center())
+    ground = plot.center()
+    if garden.is_blended {
+      cloud.alike_blended_skies_light_alike(moved.clouds, to, garden.clouds, from, ground)
+    } else {
+      cloud.alike_skies_light_alike(moved.clouds, to, garden.clouds, from, ground)
+    }
   }
 
   moved

@@ -51,8 +51,12 @@ pub proof fn a_new_cloud_never_adds_power(
     after.light_on(panel.plot, drift) <= before.light_on(panel.plot, drift)
   } by {
     // That's so at every point of the ground, and so at this panel's middle.
-    cloud.a_cloud_never_brightens(before.clouds, after.clouds, added, panel.plot.center(), drift)
-    cloud.a_matched_sky_is_no_darker(after.clouds, drift, before.clouds, drift, panel.plot.center())
+    ground = panel.plot.center()
+    if before.is_blended {
+      cloud.a_matched_blended_sky_is_no_darker(after.clouds, drift, before.clouds, drift, ground)
+    } else {
+      cloud.a_cloud_never_brightens(before.clouds, after.clouds, added, ground, drift)
+    }
   }
 
   shade_never_increases_total_power(after, drift, before, drift)
@@ -77,9 +81,11 @@ pub proof fn thicker_clouds_never_add_power(thick: Garden, thin: Garden, drift: 
   prove every panel in thin.farm.panels {
     thick.light_on(panel.plot, drift) <= thin.light_on(panel.plot, drift)
   } by {
-    cloud.a_thicker_cloud_never_brightens(thick.clouds, thin.clouds, panel.plot.center(), drift)
+    ground = panel.plot.center()
     if thin.is_blended {
-      cloud.a_matched_sky_is_no_darker(thick.clouds, drift, thin.clouds, drift, panel.plot.center())
+      cloud.a_matched_blended_sky_is_no_darker(thick.clouds, drift, thin.clouds, drift, ground)
+    } else {
+      cloud.a_thicker_cloud_never_brightens(thick.clouds, thin.clouds, ground, drift)
     }
   }
 
@@ -100,14 +106,12 @@ pub proof fn losing_a_cloud_never_costs_power(
   prove every panel in before.farm.panels {
     before.light_on(panel.plot, drift) <= after.light_on(panel.plot, drift)
   } by {
-    cloud.losing_a_cloud_never_darkens(
-      before.clouds,
-      after.clouds,
-      lost,
-      panel.plot.center(),
-      drift,
-    )
-    cloud.a_matched_sky_is_no_darker(before.clouds, drift, after.clouds, drift, panel.plot.center())
+    ground = panel.plot.center()
+    if before.is_blended {
+      cloud.a_matched_blended_sky_is_no_darker(before.clouds, drift, after.clouds, drift, ground)
+    } else {
+      cloud.losing_a_cloud_never_darkens(before.clouds, after.clouds, lost, ground, drift)
+    }
   }
 
   shade_never_increases_total_power(before, drift, after, drift)
