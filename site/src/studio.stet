@@ -56,47 +56,57 @@ pub fn drag_gesture(from: Spot, to: Spot) {
   if edit @gesture is some(gesture) { gesture.drag(from, to, @drift) }
 }
 
-pub fn finish_gesture() { replace_garden(copy @garden, @drift) }
+pub fn finish_gesture() { make_change(:replacement, copy @garden, @drift) }
 
 pub fn cancel_gesture() { @gesture = none }
 
-// Makes one step that can be undone.
-fn replace_garden(next: Garden, next_drift: Drift) {
-  @gesture = none
-  if next == @settled and next_drift == @drift { return }
-  controls.end_run()
-  @history.record(present())
-  save(next, next_drift)
-}
-
 // Its clouds start where it has them, however far this sky has moved.
-pub fn open(opened: Garden) { replace_garden(opened, Drift()) }
+pub fn open(opened: Garden) { make_change(:replacement, opened, Drift()) }
 
-pub fn change(make_change: fn(edit Garden)) {
+pub fn change(alter: fn(edit Garden)) {
   var next = copy @settled
-  make_change(edit next)
-  replace_garden(next, @drift)
+  alter(edit next)
+  make_change(:replacement, next, @drift)
 }
 
-pub fn set_wind(control: Control, wind: Wind) { adjust(control, Garden { ..@settled, wind }) }
+pub fn set_wind(control: Control, wind: Wind) {
+  make_change(:adjustment(control), Garden { ..@settled, wind }, @drift)
+}
 
 pub fn set_pace(position: Size, pace: Pace) {
   var next = copy @settled
   next.set_pace(position, pace, @drift)
-  adjust(:pace(position), next)
+  make_change(:adjustment(:pace(position)), next, @drift)
 }
 
-fn adjust(control: Control, next: Garden) {
-  if next == @settled { return }
-  if controls.add_change(control) { @history.record(present()) }
-  save(next, @drift)
-}
-
-// Unlike `change`, this lets a gesture go on, since a cloud that was being carried would jump back.
 pub fn toggle_blend() {
-  controls.end_run()
-  @history.record(present())
-  save(Garden { ..@settled, is_blended: not @settled.is_blended }, @drift)
+  make_change(:blend, Garden { ..@settled, is_blended: not @settled.is_blended }, @drift)
+}
+
+type ChangeKind = replacement | adjustment(Control) | blend
+
+// A replacement may take away the panels or the cloud that a gesture is on. The others can't, so a
+// cloud that's being carried stays in the hand.
+table drops_gesture(kind: ChangeKind) -> Bool {
+  :replacement   => true
+  :adjustment(_) => false
+  :blend         => false
+}
+
+// Every change that can be undone is made here.
+fn make_change(kind: ChangeKind, next: Garden, next_drift: Drift) {
+  if drops_gesture(kind) { cancel_gesture() }
+  if next == @settled and next_drift == @drift { return }
+  is_new_step = match kind {
+    :adjustment(control) => controls.add_change(control)
+    :replacement | :blend => {
+      controls.end_run()
+      true
+    }
+  }
+
+  if is_new_step { @history.record(present()) }
+  save(next, next_drift)
 }
 
 // In the middle of a gesture, that's what is taken back.
@@ -107,7 +117,7 @@ pub fn undo_change() {
 }
 
 pub fn redo_change() {
-  @gesture = none
+  cancel_gesture()
   var version = present()
   if @history.redo(edit version) { go_back_to(version) }
 }
@@ -133,5 +143,5 @@ fn follow_other_tab() {
   @drift = @saved.value.drift
   @history.clear()
   controls.end_run()
-  @gesture = none
+  cancel_gesture()
 }
