@@ -47,8 +47,8 @@ fn condition(tone: Tone) -> Text {
 }
 
 view ChainControls(flower: Flower) {
-  live root = studio.garden.farm.root(flower)
-  live has_all_bypasses = studio.garden.farm.chain(flower).all(panel => panel.has_bypass)
+  live root = studio.shown.farm.root(flower)
+  live has_all_bypasses = studio.shown.farm.chain(flower).all(panel => panel.has_bypass)
 
   fn toggle_bypasses() {
     has_bypass = not @has_all_bypasses

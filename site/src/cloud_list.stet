@@ -14,10 +14,10 @@ pub fn is_marked(position: Size) -> Bool { @pointed == position or @focused == p
 
 // A row that's removed isn't told that the pointer or the focus has left it.
 task forget_missing_rows {
-  restart on studio.clouds.size
+  restart on studio.settled.clouds.size
 
-  if @pointed is some(position) and position >= studio.clouds.size { @pointed = none }
-  if @focused is some(position) and position >= studio.clouds.size { @focused = none }
+  if @pointed is some(position) and position >= studio.settled.clouds.size { @pointed = none }
+  if @focused is some(position) and position >= studio.settled.clouds.size { @focused = none }
 }
 
 pub view CloudList() {
@@ -27,13 +27,13 @@ pub view CloudList() {
       <p class="summary">"Pace, as a share of the wind"</p>
       <BlendSwitch/>
     </header>
-    if studio.clouds.is_empty() {
+    if studio.settled.clouds.is_empty() {
       <p class="nothing">
         "The sky is clear. Choose Haze, Cumulus or Storm, and draw on the field."
       </p>
     }
     <ul tabindex="-1">
-      for i, cloud in studio.clouds key i {
+      for i, cloud in studio.settled.clouds key i {
         <CloudRow position={i} kind={cloud.kind} pace={cloud.pace}/>
       }
     </ul>
@@ -65,7 +65,7 @@ view BlendSwitch() {
       <input
         type="checkbox"
         role="switch"
-        checked={studio.garden.is_blended}
+        checked={studio.shown.is_blended}
         on.change={studio.toggle_blend()}
       />
     </label>

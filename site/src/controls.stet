@@ -23,9 +23,9 @@ pub fn is_holding(pointer: Int, control: Control) -> Bool {
 }
 
 task let_go_of_missing_clouds {
-  restart on studio.clouds.size
+  restart on studio.settled.clouds.size
 
-  @change_run.release_missing_clouds(studio.clouds.size)
+  @change_run.release_missing_clouds(studio.settled.clouds.size)
 }
 
 // This hears the release for every control that's in it. A lost capture counts too, since that's

@@ -7,7 +7,7 @@ import ./weather
 import ./tone { Tone }
 
 pub view FarmPicture() {
-  live panels = studio.garden.farm.panels
+  live panels = studio.shown.farm.panels
 
   for tone in weather.tones { <Wire tone={tone}/> }
   for panel in @panels.filter(it => it.chain is none) key panel.plot {
@@ -15,7 +15,7 @@ pub view FarmPicture() {
   }
   for tone in weather.tones { <ChainPanels tone={tone}/> }
   for tone in weather.tones {
-    if studio.garden.farm.chain(tone.flower).first() is some(head) {
+    if studio.shown.farm.chain(tone.flower).first() is some(head) {
       <g transform="{place(head.plot)} translate(-44 32) scale(1.15)"><Blossom tone={tone}/></g>
     }
   }
@@ -24,7 +24,7 @@ pub view FarmPicture() {
 fn place(plot: Plot) -> Text { "translate({plot.center().x} {plot.center().y})" }
 
 view Wire(tone: Tone) {
-  live centers = studio.garden.farm.chain(tone.flower).map(panel => panel.plot.center())
+  live centers = studio.shown.farm.chain(tone.flower).map(panel => panel.plot.center())
   live points = @centers.map(center => "{center.x},{center.y}").join(" ")
 
   <g class="wire" data-chain={tone.flower.name} color={tone.flower.color}>
@@ -36,7 +36,7 @@ view Wire(tone: Tone) {
 fn share(light: Light) -> F64 { F64(light) / F64(circuit.full_sun) }
 
 view ChainPanels(tone: Tone) {
-  live panels = studio.garden.farm.chain(tone.flower)
+  live panels = studio.shown.farm.chain(tone.flower)
 
   <g data-chain={tone.flower.name} color={tone.flower.color}>
     for i, panel in @panels key panel.plot {
@@ -46,7 +46,7 @@ view ChainPanels(tone: Tone) {
 }
 
 view SolarPanel(panel: Panel, is_active: Bool) {
-  live light = studio.garden.light_on(panel.plot, studio.drift)
+  live light = studio.shown.light_on(panel.plot, studio.drift)
 
   <g
     class="panel"

@@ -21,7 +21,7 @@ pub view GardenMenu() {
     }
     <hr/>
     <MenuItem
-      disabled={studio.garden.clouds.is_empty()}
+      disabled={studio.shown.clouds.is_empty()}
       on.click={studio.change(it => it.clouds = [])}
     >
       "Clear the sky"

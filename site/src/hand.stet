@@ -73,7 +73,7 @@ fn move_cursor(arrow: Arrow, is_nudge: Bool) {
 fn press(holder: Holder, spot: Spot) {
   if studio.gesture is not none { return }
   @refusal = none
-  begun = Gesture(@tool, studio.garden, spot.nearest_point(), studio.drift) catch refused {
+  begun = Gesture(@tool, studio.shown, spot.nearest_point(), studio.drift) catch refused {
     @refusal = refused
     return
   }

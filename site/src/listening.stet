@@ -13,7 +13,7 @@ const tail = 5s
 var is_listening = false
 var volume = 80
 
-live voices = if @is_listening { voice.voices_of(weather.tones, studio.garden.farm) } else { [] }
+live voices = if @is_listening { voice.voices_of(weather.tones, studio.shown.farm) } else { [] }
 
 pub fn toggle() {
   if @is_listening {
@@ -30,8 +30,8 @@ task keep_in_step {
 
   // What's sent is the garden that's open, under the sky as it is now, or nothing while it's muted.
   claim before Speaker.play(sent, _) {
-    tones = studio.garden.tones(studio.drift)
-    identical(sent, if @is_listening { voice.voices_of(tones, studio.garden.farm) } else { [] })
+    tones = studio.shown.tones(studio.drift)
+    identical(sent, if @is_listening { voice.voices_of(tones, studio.shown.farm) } else { [] })
   }
 
   // The ear hears a squared slider as an even one.

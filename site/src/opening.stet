@@ -9,7 +9,7 @@ data Offer { garden: Garden, name: Text }
 var offered: Offer? = none
 
 pub fn offer(garden: Garden, name: Str) {
-  if Sample.all.any(sample => sample.garden() == studio.garden) {
+  if Sample.all.any(sample => sample.garden() == studio.shown) {
     studio.open(garden)
   } else {
     @offered = Offer { garden, name }

@@ -12,10 +12,10 @@ const renewal = 3000
 pub const span: Int = horizon + renewal
 
 live start = weather.clock - weather.clock % renewal
-live start_drift = studio.drift.after(studio.garden.wind, @start - weather.clock)
+live start_drift = studio.drift.after(studio.shown.wind, @start - weather.clock)
 
 pub live prediction =
-  Forecast(studio.garden, @start_drift, @start, span / forecast.step_milliseconds)
+  Forecast(studio.shown, @start_drift, @start, span / forecast.step_milliseconds)
 
 pub live passages = @prediction.passages()
 
@@ -29,5 +29,5 @@ pub fn passage_at(time: Int) -> Passage? { @passages.first_where(it => it.from <
 tested claim every ahead in [forecast.step_milliseconds, horizon] {
   step = (weather.clock + ahead - @prediction.start) / forecast.step_milliseconds
   lapse = @prediction.start + step * forecast.step_milliseconds - weather.clock
-  @prediction.steps[step] == studio.garden.tones(studio.drift.after(studio.garden.wind, lapse))
+  @prediction.steps[step] == studio.shown.tones(studio.drift.after(studio.shown.wind, lapse))
 }

@@ -20,7 +20,7 @@ pub view ShareButton() {
 action copy_link() {
   skip if running
 
-  code = link.encode(link_sky.redrawn(studio.garden, studio.drift, Drift()))
+  code = link.encode(link_sky.redrawn(studio.shown, studio.drift, Drift()))
   if await Clipboard.write("{window.location.origin}{window.location.pathname}#{code}") {
     toasts.show("Copied a link to this garden.", kind: :success)
   } else {

@@ -10,14 +10,14 @@ const shadow_drop = 18
 // most interesting in the shade.
 pub view CloudsBelow() {
   <div class="sky" aria-hidden="true">
-    for i, cloud in studio.garden.clouds key i {
+    for i, cloud in studio.shown.clouds key i {
       <Sheet cloud={cloud} is_blurry={true} class="shadow {cloud.kind.name}">
         <g transform="translate(12 {shadow_drop})">
           <Puffs puffs={cloud.puffs} has_billows={false}/>
         </g>
       </Sheet>
     }
-    for i, cloud in studio.garden.clouds key i {
+    for i, cloud in studio.shown.clouds key i {
       <Sheet cloud={cloud} class="vapor body {cloud.kind.name}">
         <Puffs puffs={cloud.puffs} has_billows={true}/>
       </Sheet>
@@ -27,7 +27,7 @@ pub view CloudsBelow() {
 
 pub view CloudsAbove() {
   <div class="sky veils" aria-hidden="true">
-    for i, cloud in studio.garden.clouds key i {
+    for i, cloud in studio.shown.clouds key i {
       <Sheet cloud={cloud} is_blurry={true} class="vapor veil {cloud.kind.name}">
         <Puffs puffs={cloud.puffs} has_billows={false}/>
       </Sheet>
@@ -38,7 +38,7 @@ pub view CloudsAbove() {
 // An outline round each cloud whose row is pointed at or has the focus.
 pub view CloudMarks() {
   <div class="sky" aria-hidden="true">
-    for i, cloud in studio.garden.clouds key i {
+    for i, cloud in studio.shown.clouds key i {
       if not cloud_list.is_marked(i) { continue }
       <Sheet cloud={cloud} class="mark">
         <mask id="mark-{i}">

@@ -45,7 +45,7 @@ pub view Stage() {
 fn describe(point: Point) -> Text {
   plot = point.plot() else return "The meadow"
   place = "Row {plot.row + 1}, column {plot.column + 1}"
-  panel = studio.garden.farm.panel_at(plot) else return "{place}: empty"
+  panel = studio.shown.farm.panel_at(plot) else return "{place}: empty"
   owner = if panel.chain is some(flower) { flower.label } else { "loose" }
   "{place}: {owner} panel{if panel.has_bypass { " with a bypass" } else { "" }}"
 }

@@ -137,7 +137,7 @@ view Paper() {
       for note in @scale.landmarks() key note.semitones {
         <path class="rule" d="M0 {@scale.y(F64(note.semitones))}H{step_count}"/>
       }
-      for flower in studio.garden.farm.flowers() { <Ribbons flower={flower}/> }
+      for flower in studio.shown.farm.flowers() { <Ribbons flower={flower}/> }
     </svg>
     <svg viewBox="0 0 {step_count} {power_height}" preserveAspectRatio="none" aria-hidden="true">
       <polygon class="total" points={chart_scale.power_outline(outlook.prediction)}/>

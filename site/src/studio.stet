@@ -26,7 +26,8 @@ live saved = storage.slot(
   on.outside_change: follow_other_tab(),
 )
 
-live settled = @saved.value.garden
+// This leaves the gesture out, so each cloud has the position that `set_pace` knows it by.
+pub live settled = @saved.value.garden
 
 // How far the wind has blown. Each cloud has gone its own share of that.
 pub var drift = @saved.value.drift
@@ -36,14 +37,11 @@ var history = undo.History<Version>.new(max_steps: most_undo_steps)
 pub var gesture: Gesture? = none
 
 // This is what's seen and heard, so it includes the gesture that's being made.
-pub live garden = if @gesture is some(gesture) {
+pub live shown = if @gesture is some(gesture) {
   gesture.applied_to(@settled, @drift)
 } else {
   @settled
 }
-
-// These leave the gesture out, so each has the position that `set_pace` knows it by.
-pub live clouds = @settled.clouds
 
 pub live can_undo = @history.can_undo()
 pub live can_redo = @history.can_redo()
@@ -56,7 +54,7 @@ pub fn drag_gesture(from: Spot, to: Spot) {
   if edit @gesture is some(gesture) { gesture.drag(from, to, @drift) }
 }
 
-pub fn finish_gesture() { make_change(:replacement, copy @garden, @drift) }
+pub fn finish_gesture() { make_change(:replacement, copy @shown, @drift) }
 
 pub fn cancel_gesture() { @gesture = none }
 

@@ -15,7 +15,7 @@ pub var is_paused = Window.matches_media("(prefers-reduced-motion: reduce)")
 // The clock has been advanced up to this moment.
 var counted_to = Clock.monotonic()
 
-pub live tones = studio.garden.tones(studio.drift)
+pub live tones = studio.shown.tones(studio.drift)
 
 pub fn toggle_pause() {
   @is_paused = not @is_paused

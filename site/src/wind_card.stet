@@ -9,7 +9,7 @@ import ./wind { Heading, Strength, Wind }
 const heading_step = 5
 
 pub view WindCard() {
-  live current = studio.garden.wind
+  live current = studio.shown.wind
   live strength: Int = @current.strength
   live heading: Int = @current.heading
 
