@@ -4,10 +4,11 @@
 // or the wind blows. So it can be heard while it's being made, and nothing has to be put back if
 // it's abandoned.
 import ./cloud { Cloud, Kind }
-import ./farm { Farm, Flower }
+import ./farm
 import ./field { Plot, Point, Spot }
 import ./garden { Garden, differs_only_in_motion }
 import ./wind { Drift, Shift }
+import ./wiring { Wiring }
 
 pub type Tool = wire | bypass | panel | cloud(Kind) | erase | carry
 
@@ -20,11 +21,6 @@ pub type Gesture =
   | erasing_panels(plots: List<Plot>)
   | erasing_cloud(position: Size)
   | carrying(position: Size, held_at: Shift)
-
-// `path` is the whole chain as it will be. A mere click on a chain mustn't cut it short, so the
-// path counts only once it `has_changed`. `wire` is the path as it was before the hand began to go
-// along it.
-pub data Wiring { flower: Flower, path: List<Plot>, wire: List<Plot>, has_changed: Bool }
 
 pub table Refusal | message: Str {
   off_the_plots   | "Panels go on the mown plots. Start on one of those."
@@ -49,7 +45,10 @@ pub fn Gesture.new(tool: Tool, garden: Garden, point: Point, drift: Drift) -> Ge
 
   panel = if point.plot() is some(plot) { garden.farm.panel_at(plot) } else { none }
   match tool {
-    :wire => :wiring(start_wiring(garden.farm, point.plot() else fail Refusal.off_the_plots))
+    :wire => {
+      plot = point.plot() else fail Refusal.off_the_plots
+      :wiring(Wiring.start(garden.farm, plot) else fail Refusal.no_spare_flower)
+    }
     :bypass => {
       pressed = panel else fail Refusal.no_panel
       :fitting([pressed.plot], not pressed.has_bypass)
@@ -77,19 +76,6 @@ pub fn Gesture.new(tool: Tool, garden: Garden, point: Point, drift: Drift) -> Ge
       :carrying(position, garden.clouds[position].shift(drift))
     }
   }
-}
-
-// A wire carries on from a wired panel, and starts a new chain anywhere else.
-fn start_wiring(farm: Farm, plot: Plot) -> Wiring {
-  if farm.panel_at(plot)?.chain is some(flower) {
-    plots = farm.chain(flower).map(panel => panel.plot)
-    position = plots.find(plot) else panic("a wired panel is in its chain")
-    path = plots[..position + 1]
-    return Wiring { flower, path, wire: path, has_changed: false }
-  }
-
-  flower = farm.spare_flower() else fail Refusal.no_spare_flower
-  Wiring { flower, path: [plot], wire: [plot], has_changed: true }
 }
 
 pub fn Gesture.drag(edit self, from: Spot, to: Spot, drift: Drift) {
@@ -123,54 +109,6 @@ fn Gesture.visit(edit self, point: Point, drift: Drift) {
   }
 }
 
-// Going back along the wire takes it up again, with whatever was picked up in its gaps.
-fn Wiring.reach(edit self, plot: Plot) {
-  // While the hand keeps to the wire's last stretch, that wire isn't forgotten, whatever is
-  // crossed. At the stretch's other end, the chain is just the wire up to there.
-  spec wire = old @wire
-  claim if is_on_last_stretch(wire, old @path)
-      and is_on_last_stretch(wire, [plot])
-      and old @path.last() != plot {
-    if wire.find(plot) == wire.size - 2 {
-      @path == wire[..wire.size - 1] and @wire == @path and @has_changed
-    } else {
-      @wire == wire and is_on_last_stretch(wire, @path)
-    }
-  }
-
-  end = @path.last() else panic("a path keeps its first plot")
-  if plot == end { return }
-  is_along_wire = is_along(@wire, end, plot)
-  if is_along_wire and @wire.find(plot) is some(position) {
-    @path = @wire[..position + 1]
-    @has_changed = true
-
-    // The wire may only be passing over any other panel, on its way to this one.
-    if position == @wire.size - 2 { _ = @wire.pop() }
-  } else if @path.size >= 2 and @path[@path.size - 2] == plot {
-    _ = @path.pop()
-    @has_changed = true
-  } else if not @path.has(plot) and @path.size < farm.longest_chain {
-    @path.push(plot)
-    @has_changed = true
-  }
-
-  if not is_along_wire { @wire = @path }
-}
-
-spec fn is_on_last_stretch(wire: [Plot], path: [Plot]) -> Bool {
-  wire.size >= 2
-    and path.last() is some(end)
-    and end.is_between(wire[wire.size - 2], wire[wire.size - 1])
-}
-
-// Whether one stretch of the wire, from a panel to the next, passes by both plots.
-fn is_along(wire: [Plot], from: Plot, to: Plot) -> Bool {
-  any i in 1..wire.size {
-    from.is_between(wire[i - 1], wire[i]) and to.is_between(wire[i - 1], wire[i])
-  }
-}
-
 pub fn Gesture.applied_to(self, take garden: Garden, drift: Drift) -> Garden {
   // The tools for the sky leave the farm alone, and the other way round.
   claim if self is :drawing(_) | :erasing_cloud(_) | :carrying(_, _) {
@@ -196,13 +134,10 @@ pub fn Gesture.applied_to(self, take garden: Garden, drift: Drift) -> Garden {
   }
 
   claim result.wind == old garden.wind and result.is_blended == old garden.is_blended
-  claim every flower: Flower { result.farm.root(flower) == (old garden).farm.root(flower) }
+  claim every flower: farm.Flower { result.farm.root(flower) == (old garden).farm.root(flower) }
 
   match self {
-    :wiring(wiring) => if wiring.has_changed {
-      garden.farm.unwire_chain(wiring.flower)
-      for plot in wiring.path { garden.farm.wire(plot, wiring.flower) }
-    }
+    :wiring(wiring) => wiring.apply_to(edit garden.farm)
     :fitting(plots, has_bypass) => for plot in plots { garden.farm.set_bypass(plot, has_bypass) }
     :laying(plots) => for plot in plots { garden.farm.lay(plot) }
     :moving(from, to) => garden.farm.move(from, to)
@@ -218,7 +153,7 @@ pub fn Gesture.applied_to(self, take garden: Garden, drift: Drift) -> Garden {
 // Why going further does nothing, if that's so.
 pub fn Gesture.limit(self) -> Text? {
   match self {
-    :wiring(wiring) if wiring.path.size == farm.longest_chain => {
+    :wiring(wiring) if wiring.is_full() => {
       "That's as long as a chain gets: {farm.longest_chain} panels."
     }
     :drawing(drawn) if drawn.is_full() =>

@@ -1,4 +1,5 @@
 import random
+import ./farm { Farm, Flower }
 import ./field { Column, Row }
 
 fn center(column: Column, row: Row) -> Point { Plot { column, row }.center() }
@@ -101,6 +102,13 @@ test "going back can also end on an earlier panel that the wire passes over" {
     drag_over(edit shortened, :wire, [(last, 2), (column, 2)])
     expect_poppy_to_end_at(position, garden, shortened)
   }
+}
+
+test "a drag that turns round in a gap gives back the plots that it picked up there" {
+  var garden = Garden { farm: Farm() }
+  for column in [0, 4] { garden.farm.wire(Plot { column, row: 0 }, :poppy) }
+  drag_over(edit garden, :wire, [(4, 0), (1, 0), (3, 0)])
+  expect route(garden, :poppy) == "0,0 4,0 3,0" and garden.farm.panels.size == 3
 }
 
 test "a drag that isn't along the wire can cross its own chain, or close a ring" {
