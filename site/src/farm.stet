@@ -95,7 +95,6 @@ pub fn Farm.lay(edit self, plot: Plot) {
 
 // If the panel was in a chain, the wire closes up around the gap.
 pub fn Farm.remove(edit self, plot: Plot) {
-  claim every panel in @panels { panel.plot != plot }
   claim @panels == old @panels.filter(it => it.plot != plot)
 
   if @position_of(plot) is some(position) { _ = @panels.remove(position) }
@@ -125,10 +124,6 @@ pub fn Farm.set_bypass(edit self, plot: Plot, has_bypass: Bool) {
 // Adds a plot's panel to the end of a chain, and so takes it out of any other. An empty plot gets a
 // new panel. Nothing happens if the chain is full.
 pub fn Farm.wire(edit self, plot: Plot, flower: Flower) {
-  claim if length_of(old @panels, flower) < longest_chain {
-    any panel in @panels { panel.plot == plot and panel.chain == flower }
-  }
-
   spec had_bypass = any panel in old @panels { panel.plot == plot and panel.has_bypass }
   claim @panels
     == if length_of(old @panels, flower) < longest_chain {
