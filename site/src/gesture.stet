@@ -4,7 +4,7 @@
 // or the wind blows. So it can be heard while it's being made, and nothing has to be put back if
 // it's abandoned.
 import ./cloud { Cloud, Kind }
-import ./farm
+import ./farm { Flower }
 import ./field { Plot, Point, Spot }
 import ./garden { Garden, differs_only_in_motion }
 import ./wind { Drift, Shift }
@@ -134,7 +134,7 @@ pub fn Gesture.applied_to(self, take garden: Garden, drift: Drift) -> Garden {
   }
 
   claim result.wind == old garden.wind and result.is_blended == old garden.is_blended
-  claim every flower: farm.Flower { result.farm.root(flower) == (old garden).farm.root(flower) }
+  claim every flower: Flower { result.farm.root(flower) == (old garden).farm.root(flower) }
 
   match self {
     :wiring(wiring) => wiring.apply_to(edit garden.farm)

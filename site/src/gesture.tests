@@ -1,5 +1,5 @@
 import random
-import ./farm { Farm, Flower }
+import ./farm { Farm }
 import ./field { Column, Row }
 
 fn center(column: Column, row: Row) -> Point { Plot { column, row }.center() }
