@@ -41,6 +41,10 @@ pub fn Cloud.new(kind: Kind, center: Point) -> Cloud {
 
 pub fn Cloud.shift(self, drift: Drift) -> Shift { @start.after(drift, @pace) }
 
+// Where the sky of a cloud that's made now is. Such a cloud has the default `start`, so its sky has
+// already slid by its share of the drift, and its puffs have to be placed to allow for that.
+pub fn shift_of_new_cloud(drift: Drift, pace: Pace) -> Shift { Shift().after(drift, pace) }
+
 // The point of its sky that's over this point of the ground.
 pub fn Cloud.above(self, ground: Point, drift: Drift) -> Point { @shift(drift).above(ground) }
 

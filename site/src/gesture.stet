@@ -59,7 +59,7 @@ pub fn Gesture.new(tool: Tool, garden: Garden, point: Point, drift: Drift) -> Ge
     }
     :cloud(kind) => {
       if garden.clouds.size == cloud.most_clouds { fail Refusal.sky_is_full }
-      :drawing(Cloud(kind, Shift().after(drift, wind.full_pace).above(point)))
+      :drawing(Cloud(kind, cloud.shift_of_new_cloud(drift, wind.full_pace).above(point)))
     }
     :erase => {
       overhead = garden.cloud_over(point, drift)

@@ -34,7 +34,7 @@ fn redrawn_cloud(drawn: Cloud, from: Drift, to: Drift) -> Cloud {
   }
 
   here = drawn.shift(from)
-  there = Shift().after(to, drawn.pace)
+  there = cloud.shift_of_new_cloud(to, drawn.pace)
   puffs = drawn.puffs.map(puff => Puff { ..puff, center: there.above(here.below(puff.center)) })
   prove every ground: Point {
     every center: Point {

@@ -11,7 +11,7 @@ const speed_per_strength = 6.0
 
 // Drift is counted in millionths of a unit. With whole numbers, a thousand small steps end exactly
 // where one long step does, so the forecast can't stray from what's played.
-const fineness = 1_000_000
+const drift_fineness = 1_000_000
 
 pub type Strength = Int where 0 <= it <= strongest
 
@@ -35,20 +35,23 @@ fn Wind.velocity(self) -> (Int, Int) {
   (whole(speed * angle.sin()), whole(-speed * angle.cos()))
 }
 
-fn whole(speed: F64) -> Int { speed.round().to_int_clamped(-fineness, fineness) }
+fn whole(speed: F64) -> Int {
+  speed.round().to_int_clamped(-drift_fineness, drift_fineness)
+}
 
 // A cloud's speed, as a percentage of the wind's.
 pub const full_pace = 100
 pub const fastest_pace = 200
 pub type Pace = Int where 0 <= it <= fastest_pace
 
-// Once the wind has gone a hundred times round the sky, a cloud at any pace is back where it began.
-const lap_width: Int = field.width * fineness * full_pace
-const lap_height: Int = field.height * fineness * full_pace
+// A drift's lap is a hundred times round the sky. After that, a cloud at any pace is back where it
+// began.
+const drift_lap_width: Int = field.width * drift_fineness * full_pace
+const drift_lap_height: Int = field.height * drift_fineness * full_pace
 
 // How far the wind has blown.
 pub type Drift { x: Int, y: Int }
-  claim 0 <= @x < lap_width and 0 <= @y < lap_height
+  claim 0 <= @x < drift_lap_width and 0 <= @y < drift_lap_height
 
 pub Drift is Json
 
@@ -65,8 +68,8 @@ pub fn Drift.after(self, wind: Wind, milliseconds: Lapse) -> Drift {
 
   (across, down) = wind.velocity()
   Drift {
-    x: (@x + across * milliseconds).floor_mod(lap_width),
-    y: (@y + down * milliseconds).floor_mod(lap_height),
+    x: (@x + across * milliseconds).floor_mod(drift_lap_width),
+    y: (@y + down * milliseconds).floor_mod(drift_lap_height),
   }
 }
 
@@ -76,11 +79,15 @@ pub proof fn steps_add_up(drift: Drift, wind: Wind, first: Lapse, second: Lapse)
 }
 
 // A shift is a hundred times as fine as a drift, so that a percentage of a drift needs no rounding.
-const shift_fineness: Int = fineness * full_pace
+const shift_fineness: Int = drift_fineness * full_pace
 
-// How far one cloud's sky has slid over the ground. A lap of these is once round the sky.
+// A shift's lap is once round the sky.
+const shift_lap_width: Int = field.width * shift_fineness
+const shift_lap_height: Int = field.height * shift_fineness
+
+// How far one cloud's sky has slid over the ground.
 pub type Shift { x: Int, y: Int }
-  claim 0 <= @x < lap_width and 0 <= @y < lap_height
+  claim 0 <= @x < shift_lap_width and 0 <= @y < shift_lap_height
 
 pub Shift is Json
 pub Shift is Bytes
@@ -90,7 +97,7 @@ pub fn Shift.new() -> Shift { Shift { x: 0, y: 0 } }
 pub fn Shift.after(self, drift: Drift, pace: Pace) -> Shift {
   claim never panics
 
-  Shift { x: (@x + drift.x * pace) % lap_width, y: (@y + drift.y * pace) % lap_height }
+  Shift { x: (@x + drift.x * pace) % shift_lap_width, y: (@y + drift.y * pace) % shift_lap_height }
 }
 
 // Wherever it is, a cloud goes the wind's way by exactly its share. It doesn't jump when the drift
@@ -104,8 +111,8 @@ pub proof fn a_cloud_goes_its_share_of_the_wind(
 ) {
   spec now = start.after(drift, pace)
   spec later = start.after(drift.after(wind, milliseconds), pace)
-  claim later.x == (now.x + wind.velocity().0 * milliseconds * pace).floor_mod(lap_width)
-  claim later.y == (now.y + wind.velocity().1 * milliseconds * pace).floor_mod(lap_height)
+  claim later.x == (now.x + wind.velocity().0 * milliseconds * pace).floor_mod(shift_lap_width)
+  claim later.y == (now.y + wind.velocity().1 * milliseconds * pace).floor_mod(shift_lap_height)
   claim if pace == 0 { later == now }
 }
 
@@ -114,8 +121,8 @@ pub fn Shift.before(self, drift: Drift, pace: Pace) -> Shift {
   claim result.after(drift, pace) == self
 
   Shift {
-    x: (@x - drift.x * pace).floor_mod(lap_width),
-    y: (@y - drift.y * pace).floor_mod(lap_height),
+    x: (@x - drift.x * pace).floor_mod(shift_lap_width),
+    y: (@y - drift.y * pace).floor_mod(shift_lap_height),
   }
 }
 
@@ -127,8 +134,8 @@ pub fn Shift.moved(self, across: Int, down: Int) -> Shift {
   }
 
   Shift {
-    x: (@x + across.floor_mod(field.width) * shift_fineness) % lap_width,
-    y: (@y + down.floor_mod(field.height) * shift_fineness) % lap_height,
+    x: (@x + across.floor_mod(field.width) * shift_fineness) % shift_lap_width,
+    y: (@y + down.floor_mod(field.height) * shift_fineness) % shift_lap_height,
   }
 }
 
