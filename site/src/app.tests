@@ -2,7 +2,7 @@ import test_tabs { css, open_blank_tab, open_tab, wait }
 import ./cloud { Cloud }
 import ./field { Point }
 import ./garden { Garden }
-import ./helpers { open_garden, panel_count }
+import ./helpers { drag_over, middle, open_garden, panel_count, playing }
 import ./samples { Sample }
 import ./toolbar
 
@@ -13,6 +13,25 @@ test "the first garden's panels and wires are drawn" {
   expect panel_count(tab) == 26 and tab.count(css(".bypass")) == 17
   wire = tab.attribute(css(".wire[data-chain=cornflower] .core"), "points")
   expect wire == "1085,130 1195,130 1195,240"
+}
+
+test "the README's first piece plays as it says" {
+  set_time_limit(120s)
+  tab = open_tab("/")
+  for control in ["Listen", "Gardens", "Bare field", "Pause"] { tab.click(control) }
+  row = [middle(3, 2), middle(6, 2)]
+  tab.click("Wire")
+  drag_over(tab, row)
+  expect playing(tab) == "C4, 400 W" and tab.texts(css(".chains .name")) == ["Poppy C4"]
+  tab.click("Storm")
+  drag_over(tab, [middle(4, 2)])
+  expect tab.texts(css(".now .chord, .now .power b")) == ["Silence", "0 W"]
+  tab.click("Bypass")
+  drag_over(tab, row)
+  expect playing(tab) == "G3, 300 W"
+  tab.click("Resume")
+  wait(15s)
+  expect playing(tab) == "C4, 400 W"
 }
 
 test "the page fits a phone, and the field and the forecast both fit a laptop" {
