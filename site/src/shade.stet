@@ -55,6 +55,7 @@ pub proof fn a_new_cloud_never_adds_power(
     if before.is_blended {
       cloud.a_matched_blended_sky_is_no_darker(after.clouds, drift, before.clouds, drift, ground)
     } else {
+      // The prover can do without this, but it shows the half for Blend off.
       cloud.a_cloud_never_brightens(before.clouds, after.clouds, added, ground, drift)
     }
   }
